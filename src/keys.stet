@@ -1,0 +1,43 @@
+// What each key does.
+import extra/term_ui as ui
+import extra/tui { Key }
+import ./app { App }
+
+// How many rows the cursor jumps with Shift. A row is as tall as two columns are wide.
+const jump_rows = 4
+
+table Arrow | key: Key | letter: Char | capital: Char | columns: Int | rows: Int {
+  left      | :left    | 'h'          | 'H'           | -1           | 0
+  down      | :down    | 'j'          | 'J'           | 0            | 1
+  up        | :up      | 'k'          | 'K'           | 0            | -1
+  right     | :right   | 'l'          | 'L'           | 1            | 0
+}
+
+// Returns whether any of these characters was typed.
+fn is_typed(chars: Str) -> Bool {
+  for char in chars.chars {
+    if ui.is_pressed(:char(char)) { return true }
+  }
+
+  false
+}
+
+pub fn handle(edit app: App) {
+  cursor_keys(edit app)
+  if is_typed("q") { ui.quit() }
+}
+
+fn cursor_keys(edit app: App) {
+  for arrow in Arrow.all {
+    if ui.is_pressed(arrow.key) or ui.is_pressed(:char(arrow.letter)) {
+      app.move_cursor(arrow.columns, arrow.rows)
+    }
+
+    if ui.is_pressed(arrow.key, mods: :shift) or ui.is_pressed(:char(arrow.capital)) {
+      app.move_cursor(arrow.columns * 2 * jump_rows, arrow.rows * jump_rows)
+    }
+  }
+
+  if is_typed("+=") { app.zoom(1) }
+  if is_typed("-") { app.zoom(-1) }
+}

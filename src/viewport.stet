@@ -1,0 +1,67 @@
+// Which part of the chart is on the screen.
+//
+// The map is drawn in braille dots, two across and four down in each cell, which makes them about
+// square. The cells lie on a grid that's fixed to the chart, so the cursor can return to exactly
+// the same point after the map has scrolled.
+import ./plane { Point }
+
+// A dot is 2^zoom units wide. At the last zoom, the whole world fits on a small screen.
+const max_zoom = 18
+type Zoom = Int where 0 <= it <= max_zoom
+
+// The map scrolls when the cursor is this many cells from its edge.
+const scroll_margin = 2
+
+// Columns count from the left, and rows from the top.
+pub data Cell { column: Int, row: Int }
+
+pub data Viewport { center: Point, zoom: Zoom = 8, columns: Size = 0, rows: Size = 0 }
+
+pub fn Viewport.dot_size(self) -> Int { 1 << @zoom }
+
+// Counts cells from the one at latitude and longitude 0.
+fn Viewport.grid_cell(self, point: Point) -> Cell {
+  dot = @dot_size()
+  Cell { column: (point.x + dot).floor_div(2 * dot), row: (2 * dot - point.y).floor_div(4 * dot) }
+}
+
+fn Viewport.top_left(self) -> Cell {
+  middle = @grid_cell(@center)
+  Cell { column: middle.column - @columns / 2, row: middle.row - @rows / 2 }
+}
+
+// The cell that shows a point, which may be off the screen.
+pub fn Viewport.cell_of(self, point: Point) -> Cell {
+  cell = @grid_cell(point)
+  corner = @top_left()
+  Cell { column: cell.column - corner.column, row: cell.row - corner.row }
+}
+
+pub fn Viewport.middle_of(self, cell: Cell) -> Point {
+  corner = @top_left()
+  Point {
+    x: (corner.column + cell.column) * 2 * @dot_size(),
+    y: -(corner.row + cell.row) * 4 * @dot_size(),
+  }
+}
+
+// Scrolls as little as it takes to show the point.
+pub fn Viewport.follow(edit self, point: Point) {
+  cell = @cell_of(point)
+  @center = @middle_of(Cell {
+    column: @columns / 2 + overshoot(cell.column, @columns),
+    row: @rows / 2 + overshoot(cell.row, @rows),
+  })
+}
+
+// How far a column or a row is outside the margins. It's negative before the first one.
+fn overshoot(at: Int, size: Size) -> Int {
+  if size <= 2 * scroll_margin { return at - size / 2 }
+  at - at.clamp(scroll_margin, size - 1 - scroll_margin)
+}
+
+// A positive number of steps zooms in, each to twice the size.
+pub fn Viewport.zoom_on(edit self, point: Point, steps: Int) {
+  @zoom = (@zoom - steps).clamp(0, max_zoom)
+  @center = point
+}
