@@ -1,0 +1,190 @@
+// Places along a line, as exact fractions of the way from its start to its end.
+
+// Two fractions can be the same number and have different fields, so compare them by `is_before`.
+pub data Fraction { numerator: Int, denominator: Int } where denominator > 0
+
+pub const zero = Fraction { numerator: 0, denominator: 1 }
+pub const one = Fraction { numerator: 1, denominator: 1 }
+
+pub spec fn precedes(a: Fraction, b: Fraction) -> Bool {
+  opaque
+  a.numerator * b.denominator < b.numerator * a.denominator
+}
+
+pub fn Fraction.is_before(self, other: Fraction) -> Bool {
+  claim result == precedes(self, other)
+
+  i128(@numerator) * other.denominator < i128(other.numerator) * @denominator
+}
+
+pub fn Fraction.to_float(self) -> F64 { F64(@numerator) / F64(@denominator) }
+
+// The places from `from` up to `to`, but not `to` itself. So spans that meet share no place, and
+// one that ends where it starts is empty.
+pub data Span { from: Fraction, to: Fraction }
+
+pub const whole = Span { from: zero, to: one }
+
+pub spec fn holds(span: Span, place: Fraction) -> Bool {
+  not precedes(place, span.from) and precedes(place, span.to)
+}
+
+// The spans of a line that something covers, such as a field of ice. They may overlap.
+pub type Layer = List<Span>
+
+pub spec fn covers(layer: [Span], place: Fraction) -> Bool {
+  any span in layer { holds(span, place) }
+}
+
+// Whether `top` is the first layer that covers the place, or is none and no layer does.
+pub spec fn is_top(layers: [Layer], place: Fraction, top: Size?) -> Bool {
+  match top {
+    some(index) => index < layers.size
+      and covers(layers[index], place)
+      and every above in 0..index { not covers(layers[above], place) }
+    none => every index in 0..layers.size { not covers(layers[index], place) }
+  }
+}
+
+pub data Piece { span: Span, layer: Size? }
+
+// Cuts a span wherever the first layer that covers it changes.
+pub fn divide(span: Span, layers: [Layer]) -> List<Piece> {
+  // Nothing is lost or repeated: the pieces run end to end, from the span's start to its end.
+  claim result.is_empty() == not precedes(span.from, span.to)
+  claim if not result.is_empty() {
+    result[0].span.from == span.from and result[result.size - 1].span.to == span.to
+  }
+
+  claim every i in 1..result.size { result[i - 1].span.to == result[i].span.from }
+  claim every piece in result { precedes(piece.span.from, piece.span.to) }
+
+  // No cut is missed or misplaced, and there are no others.
+  claim every piece in result { is_uniform(layers, piece) }
+  claim every i in 1..result.size { result[i - 1].layer != result[i].layer }
+
+  var pieces = List<Piece>(), at = span.from
+  while at.is_before(span.to) {
+    invariant if pieces.is_empty() {
+      at == span.from
+    } else {
+      pieces[0].span.from == span.from
+        and pieces[pieces.size - 1].span.to == at
+        and precedes(span.from, span.to)
+        and (at == span.to or precedes(at, span.to))
+    }
+
+    invariant every i in 1..pieces.size { pieces[i - 1].span.to == pieces[i].span.from }
+    invariant every piece in pieces { precedes(piece.span.from, piece.span.to) }
+    invariant every piece in pieces { is_uniform(layers, piece) }
+    invariant every i in 1..pieces.size { pieces[i - 1].layer != pieces[i].layer }
+
+    var piece = first_piece(Span { from: at, to: span.to }, layers)
+    at = piece.span.to
+    if pieces.last() is some(before) and before.layer == piece.layer {
+      proof joins_up(layers, before, piece)
+      piece.span.from = before.span.from
+      _ = pieces.pop()
+    }
+
+    pieces.push(piece)
+  }
+
+  pieces
+}
+
+// Whether the piece's layer is the top one at every place in it.
+pub spec fn is_uniform(layers: [Layer], piece: Piece) -> Bool {
+  every place: Fraction {
+    if holds(piece.span, place) { is_top(layers, place, piece.layer) }
+  }
+}
+
+// Returns the start of a span, up to the next place where any layer begins or ends.
+fn first_piece(span: Span, layers: [Layer]) -> Piece {
+  proved require precedes(span.from, span.to)
+  claim result.span.from == span.from and precedes(span.from, result.span.to)
+  claim result.span.to == span.to or precedes(result.span.to, span.to)
+  claim is_uniform(layers, result)
+
+  proof order_laws()
+  var end = span.to
+  for index, layer in layers {
+    invariant precedes(span.from, end) and (end == span.to or precedes(end, span.to))
+    invariant every done in 0..index {
+      has_no_end_within(layers[done], Span { from: span.from, to: end })
+    }
+
+    end = next_end(Span { from: span.from, to: end }, layer)
+  }
+
+  Piece { span: Span { from: span.from, to: end }, layer: top_layer(layers, span.from) }
+}
+
+spec fn has_no_end_within(layer: [Span], span: Span) -> Bool {
+  every other in layer {
+    not (precedes(span.from, other.from) and precedes(other.from, span.to))
+      and not (precedes(span.from, other.to) and precedes(other.to, span.to))
+  }
+}
+
+// Returns the first place inside the span where the layer begins or ends, or else the span's end.
+fn next_end(span: Span, layer: [Span]) -> Fraction {
+  proved require precedes(span.from, span.to)
+  claim precedes(span.from, result) and (result == span.to or precedes(result, span.to))
+  claim has_no_end_within(layer, Span { from: span.from, to: result })
+
+  proof order_laws()
+  var end = span.to
+  for index, other in layer {
+    invariant precedes(span.from, end) and (end == span.to or precedes(end, span.to))
+    invariant has_no_end_within(layer[..index], Span { from: span.from, to: end })
+
+    if span.from.is_before(other.from) and other.from.is_before(end) { end = other.from }
+    if span.from.is_before(other.to) and other.to.is_before(end) { end = other.to }
+  }
+
+  end
+}
+
+fn top_layer(layers: [Layer], place: Fraction) -> Size? {
+  claim is_top(layers, place, result)
+
+  layers.find_where(
+    layer => layer.any(span => not place.is_before(span.from) and place.is_before(span.to))
+  )
+}
+
+proof fn joins_up(layers: [Layer], first: Piece, second: Piece) {
+  require first.span.to == second.span.from and first.layer == second.layer
+  require precedes(first.span.from, first.span.to) and precedes(second.span.from, second.span.to)
+  require is_uniform(layers, first) and is_uniform(layers, second)
+  claim precedes(first.span.from, second.span.to)
+  claim is_uniform(layers, Piece {
+    span: Span { from: first.span.from, to: second.span.to },
+    layer: first.layer,
+  })
+
+  order_laws()
+}
+
+// Comparing fractions by their cross products puts them in order.
+proof fn order_laws() {
+  claim every a: Fraction {
+    every b: Fraction { not (precedes(a, b) and precedes(b, a)) }
+  }
+
+  claim every a: Fraction {
+    every b: Fraction {
+      every c: Fraction {
+        if precedes(a, c) { precedes(a, b) or precedes(b, c) }
+      }
+    }
+  } by {
+    lies_on_one_side(a, b, c)
+  }
+}
+
+proof fn lies_on_one_side(a: Fraction, b: Fraction, c: Fraction) {
+  claim if precedes(a, c) { precedes(a, b) or precedes(b, c) }
+}
