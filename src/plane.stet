@@ -1,5 +1,108 @@
 // The flat sheet that the chart is drawn on. Its coordinates are whole numbers, so that questions
 // about sides and crossings have exact answers.
+import ./spans { Fraction }
 
 // x grows eastward and y northward. earth.stet says where a point is on the globe.
 pub data Point { x: Int, y: Int }
+
+pub fn Point.plus(self, offset: Point) -> Point { Point { x: @x + offset.x, y: @y + offset.y } }
+
+pub data Line { from: Point, to: Point }
+
+pub fn Line.moved(self, offset: Point) -> Line {
+  Line { from: @from.plus(offset), to: @to.plus(offset) }
+}
+
+// The lines from each point to the next.
+pub fn lines_through(points: [Point]) -> List<Line> {
+  List.filled_by(max(points.size - 1, 0), i => Line { from: points[i], to: points[i + 1] })
+}
+
+// Returns the point that's nearest to a place on the line.
+pub fn Line.at(self, place: Fraction) -> Point {
+  Point { x: between(@from.x, @to.x, place), y: between(@from.y, @to.y, place) }
+}
+
+// Halves are always rounded up, so moving a line moves all of its points by the same amount.
+fn between(from: Int, to: Int, place: Fraction) -> Int {
+  claim 2 * ((result - from) * place.denominator - (to - from) * place.numerator).abs()
+    <= place.denominator
+
+  twice = 2 * i128(to - from) * place.numerator
+  from + Int((twice + place.denominator).floor_div(2 * i128(place.denominator)))
+}
+
+// This is positive if the point is to the left of the line, and zero if it's in line with it.
+pub fn Line.side(self, point: Point) -> Int {
+  (@to.x - @from.x) * (point.y - @from.y) - (@to.y - @from.y) * (point.x - @from.x)
+}
+
+// Returns the place where this line meets another, if both were endless, or none if they're
+// parallel.
+pub fn Line.crossing(self, other: Line) -> Fraction? {
+  claim (result is none)
+    == ((@to.x - @from.x) * (other.to.y - other.from.y)
+      == (@to.y - @from.y) * (other.to.x - other.from.x))
+  claim if result is some(place) { is_exactly_on(self, place, other) }
+
+  start = other.side(@from)
+  approach = start - other.side(@to)
+  if approach == 0 { return none }
+  if approach > 0 {
+    Fraction { numerator: start, denominator: approach }
+  } else {
+    Fraction { numerator: -start, denominator: -approach }
+  }
+}
+
+// Whether a place on a line is in line with another. x and y are multiplied by the denominator.
+spec fn is_exactly_on(line: Line, place: Fraction, other: Line) -> Bool {
+  x = (line.from.x - other.from.x) * place.denominator + (line.to.x - line.from.x) * place.numerator
+  y = (line.from.y - other.from.y) * place.denominator + (line.to.y - line.from.y) * place.numerator
+  x * (other.to.y - other.from.y) == y * (other.to.x - other.from.x)
+}
+
+// Whether the two lines have any point in common, including their ends.
+pub fn Line.touches(self, other: Line) -> Bool {
+  @bounds().overlaps(other.bounds())
+    and @side(other.from).sign() * @side(other.to).sign() <= 0
+    and other.side(@from).sign() * other.side(@to).sign() <= 0
+}
+
+// A rectangle, with its edges.
+pub data Bounds { low: Point, high: Point }
+
+pub fn Line.bounds(self) -> Bounds { Bounds { low: @from, high: @from }.including(@to) }
+
+// Returns none if there are no points.
+pub fn Bounds.around(points: [Point]) -> Bounds? {
+  first = try points.first()
+  var bounds = Bounds { low: first, high: first }
+  for point in points { bounds = bounds.including(point) }
+  bounds
+}
+
+fn Bounds.including(self, point: Point) -> Bounds {
+  Bounds {
+    low: Point { x: min(@low.x, point.x), y: min(@low.y, point.y) },
+    high: Point { x: max(@high.x, point.x), y: max(@high.y, point.y) },
+  }
+}
+
+pub fn Bounds.widened(self, margin: Int) -> Bounds {
+  Bounds {
+    low: @low.plus(Point { x: -margin, y: -margin }),
+    high: @high.plus(Point { x: margin, y: margin }),
+  }
+}
+
+pub fn Bounds.overlaps(self, other: Bounds) -> Bool {
+  @low.x <= other.high.x
+    and other.low.x <= @high.x
+    and @low.y <= other.high.y
+    and other.low.y <= @high.y
+}
+
+pub fn Bounds.middle(self) -> Point {
+  Point { x: (@low.x + @high.x).floor_div(2), y: (@low.y + @high.y).floor_div(2) }
+}

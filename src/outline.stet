@@ -1,0 +1,134 @@
+// The outline of an ice field or a shoal. Its edge counts as inside it.
+import ./plane { Bounds, Line, Point }
+import ./spans { Fraction, Layer, Span }
+
+// An outline encloses some area, and never touches itself.
+pub type Outline { pub readonly corners: List<Point>, pub readonly bounds: Bounds }
+
+pub table Flaw    | message: Str {
+  too_few_corners | "an outline needs at least three corners"
+  no_area         | "an outline's corners can't all be in line"
+  crosses_itself  | "an outline can't cross or touch itself"
+}
+
+// A corner may be repeated, and the last may be the first again.
+pub fn Outline.new(points: [Point]) -> Outline {
+  var corners = copy points
+  corners.dedup()
+  if corners.last() == corners.first() { _ = corners.pop() }
+  if corners.size < 3 { fail Flaw.too_few_corners }
+
+  edges = edges_of(corners)
+  if corners.all(corner => edges[0].side(corner) == 0) { fail Flaw.no_area }
+  if crosses_itself(edges) { fail Flaw.crosses_itself }
+
+  bounds = Bounds.around(corners) else panic("it has corners")
+  Outline { corners, bounds }
+}
+
+fn edges_of(corners: [Point]) -> List<Line> {
+  List.filled_by(corners.size, i => edge_from(corners, i))
+}
+
+fn edge_from(corners: [Point], index: Size) -> Line {
+  Line { from: corners[index], to: corners[if index + 1 == corners.size { 0 } else { index + 1 }] }
+}
+
+// Neighbors aren't compared, since an edge that doubles back touches the one after next as well.
+fn crosses_itself(edges: [Line]) -> Bool {
+  for i, edge in edges {
+    for j in i + 2..edges.size {
+      if j - i != edges.size - 1 and edge.touches(edges[j]) { return true }
+    }
+  }
+
+  false
+}
+
+pub fn Outline.edges(self) -> List<Line> { edges_of(@corners) }
+
+pub fn Outline.moved(self, offset: Point) -> Outline {
+  Outline {
+    corners: @corners.map(corner => corner.plus(offset)),
+    bounds: Bounds { low: @bounds.low.plus(offset), high: @bounds.high.plus(offset) },
+  }
+}
+
+// Counts the edges due east of the point.
+pub fn Outline.contains(self, point: Point) -> Bool {
+  spot = Line { from: point, to: point }
+  if not @bounds.overlaps(spot.bounds()) { return false }
+
+  var is_inside = false
+  for edge in @edges() {
+    if edge.touches(spot) { return true }
+    rises = edge.to.y > point.y
+    if rises != (edge.from.y > point.y) and rises == (edge.side(point) > 0) {
+      is_inside = not is_inside
+    }
+  }
+
+  is_inside
+}
+
+// Whether any point of the line is inside.
+pub fn Outline.touches(self, line: Line) -> Bool {
+  @bounds.overlaps(line.bounds())
+    and (@contains(line.from) or @edges().any(edge => edge.touches(line)))
+}
+
+// Returns the spans of the line that are inside. They may reach past its ends.
+pub fn Outline.cover(self, line: Line) -> Layer {
+  if not @bounds.overlaps(line.bounds()) { return [] }
+  cover_of(@corners, line)
+}
+
+// Like `cover`, but with all that's within `margin` of the outline, both east to west and north to
+// south.
+pub fn Outline.cover_with_margin(self, line: Line, margin: Int) -> Layer {
+  reach = line.bounds().widened(margin)
+  if not @bounds.overlaps(reach) { return [] }
+
+  var layer = @cover(line)
+  for edge in @edges() {
+    if edge.bounds().overlaps(reach) { layer.append(cover_of(thickened(edge, margin), line)) }
+  }
+
+  layer
+}
+
+// The hexagon that a square sweeps out as it slides along the edge.
+fn thickened(edge: Line, margin: Int) -> [Point; 6] {
+  x = if edge.from.x <= edge.to.x { margin } else { -margin }
+  y = if edge.from.y <= edge.to.y { margin } else { -margin }
+  [
+    edge.from.plus(Point { x: -x, y }),
+    edge.from.plus(Point { x: -x, y: -y }),
+    edge.from.plus(Point { x, y: -y }),
+    edge.to.plus(Point { x, y: -y }),
+    edge.to.plus(Point { x, y }),
+    edge.to.plus(Point { x: -x, y }),
+  ]
+}
+
+// A line may pass through corners or run along edges. One that's a hair to its left or right does
+// neither, so it goes in and out by turns, and the line is inside wherever either of those is.
+fn cover_of(corners: [Point], line: Line) -> Layer {
+  var layer = Layer()
+  for hand in [1, -1] {
+    var places = List<Fraction>()
+    for index in 0..corners.size {
+      edge = edge_from(corners, index)
+      if (hand * line.side(edge.from) > 0) != (hand * line.side(edge.to) > 0) {
+        places.push(line.crossing(edge) else panic("an edge that changes sides isn't parallel"))
+      }
+    }
+
+    places.sort_with((a, b) => a.is_before(b))
+    for index in 0..places.size by 2 {
+      layer.push(Span { from: places[index], to: places[index + 1] })
+    }
+  }
+
+  layer
+}
