@@ -2,17 +2,13 @@
 import ./plane { Line, Point }
 import ./spans { Fraction }
 
-// On so small a grid, lines often pass through corners and run along edges.
-pub type Small = Int where 0 <= it <= 6
-pub type Spot = (Small, Small)
-
 pub fn points(pairs: [(Int, Int)]) -> List<Point> { pairs.map(((x, y)) => Point { x, y }) }
 
 pub fn line(from: (Int, Int), to: (Int, Int)) -> Line {
   Line { from: Point { x: from.0, y: from.1 }, to: Point { x: to.0, y: to.1 } }
 }
 
-// Places spread along a line. The denominator is a prime too large for two lines of the small grid
+// Places spread along a line. The denominator is a prime too large for two lines of a small grid
 // to cross at one of them.
 pub fn sample_places() -> List<Fraction> {
   List.filled_by(40, i => Fraction { numerator: 12 + 25 * i, denominator: 1009 })

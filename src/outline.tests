@@ -1,14 +1,6 @@
 import random
 import ./model { line, points }
-
-fn random_point(edit rng: random.Rng) -> Point { Point { x: rng.below(7), y: rng.below(7) } }
-
-fn random_outline(edit rng: random.Rng) -> Outline {
-  loop {
-    corners = List.filled_by(3 + rng.below(5), _ => random_point(edit rng))
-    return Outline.new(corners) catch _ { continue }
-  }
-}
+import ./samples { random_outline, random_point }
 
 fn is_covered(layer: Layer, place: Fraction) -> Bool {
   layer.any(span => span.from.is_before(place) and place.is_before(span.to))
@@ -26,8 +18,8 @@ test "an outline has to enclose something, once" {
 test "a line is inside an outline just where the model says" (seed: u64) {
   var rng = random.new(seed)
   for _ in 0..20 {
-    outline = random_outline(edit rng)
-    along = Line { from: random_point(edit rng), to: random_point(edit rng) }
+    outline = random_outline(edit rng, 1)
+    along = Line { from: random_point(edit rng, 1), to: random_point(edit rng, 1) }
     expect outline.contains(along.from) == model.is_in(outline.corners, along, spans.zero)
     if along.from == along.to { continue }
 

@@ -1,0 +1,41 @@
+// What the mate has drawn, as it lies at the starting hour.
+import ./outline { Outline }
+import ./plane { Line, Point }
+
+// Sea ice seldom makes even two knots, so a speed above this is a slip of the finger.
+pub const max_knots = 10
+
+// In hundredths of a knot.
+pub type Speed = Int where 0 <= it <= 100 * max_knots
+
+// In degrees clockwise from true north.
+pub type Bearing = Int where 0 <= it < 360
+
+pub data Drift { speed: Speed, toward: Bearing }
+
+// A field with no drift is fixed to the shore.
+pub data Field { outline: Outline, drift: Drift? = none }
+
+// No two corners in a row are the same.
+pub type Channel { pub readonly corners: List<Point> }
+
+// Returns none if the points are all the same, or there aren't any.
+pub fn Channel.of(points: [Point]) -> Channel? {
+  var corners = copy points
+  corners.dedup()
+  if corners.size < 2 { none } else { Channel { corners } }
+}
+
+pub fn Channel.legs(self) -> List<Line> { plane.lines_through(@corners) }
+
+pub data Chart {
+  fields: List<Field> = [],
+  shoals: List<Outline> = [],
+  channels: List<Channel> = [],
+}
+
+// Returns the fields' indexes from the top down, for where they overlap. Shore-fixed ice is above
+// drifting ice, and otherwise a later field is above an earlier one.
+pub fn stacking_order(fields: [Field]) -> List<Size> {
+  List.filled_by(fields.size, i => Size(i)).sorted_by(i => (fields[i].drift is not none, -i))
+}

@@ -1,0 +1,64 @@
+// Charts for the tests. They're on the equator, where a mile is 1,000 units.
+import random
+import ./chart { Channel, Chart, Drift, Field }
+import ./model { points }
+import ./outline { Outline }
+import ./plane { Point }
+
+pub const north_1kn = Drift { speed: 100, toward: 0 }
+pub const east_1kn = Drift { speed: 100, toward: 90 }
+pub const west_1kn = Drift { speed: 100, toward: 270 }
+
+pub fn rectangle(west: Int, south: Int, east: Int, north: Int) -> Outline {
+  corners = points([(west, south), (east, south), (east, north), (west, north)])
+  Outline.new(corners) catch _ { panic("it isn't a rectangle") }
+}
+
+pub fn channel(corners: [(Int, Int)]) -> Channel {
+  Channel.of(points(corners)) else panic("it has no length")
+}
+
+// A channel runs east from fixed ice into a field that drifts, and crosses between them at x = 0.
+pub fn two_fields(drift: Drift) -> Chart {
+  Chart {
+    fields: [
+      Field { outline: rectangle(-5000, -9000, 0, 9000) },
+      Field { outline: rectangle(0, -9000, 5000, 9000), drift },
+    ],
+    channels: [channel([(-4000, 0), (4000, 0)])],
+  }
+}
+
+// Corners are on a grid of 7 by 7, so lines often pass through them and run along edges.
+pub fn random_point(edit rng: random.Rng, spacing: Int) -> Point {
+  Point { x: spacing * rng.below(7), y: spacing * rng.below(7) }
+}
+
+pub fn random_outline(edit rng: random.Rng, spacing: Int) -> Outline {
+  loop {
+    corners = List.filled_by(3 + rng.below(5), _ => random_point(edit rng, spacing))
+    return Outline.new(corners) catch _ { continue }
+  }
+}
+
+pub fn random_chart(seed: u64) -> Chart {
+  var rng = random.new(seed), chart = Chart {}
+  for _ in 0..rng.below(5) {
+    toward = if rng.below(2) == 0 { 90 * rng.below(4) } else { rng.below(360) }
+    drift: Drift? = if rng.below(3) == 0 {
+      none
+    } else {
+      Drift { speed: 25 * rng.below(4), toward }
+    }
+
+    chart.fields.push(Field { outline: random_outline(edit rng, 1000), drift })
+  }
+
+  for _ in 0..rng.below(3) { chart.shoals.push(random_outline(edit rng, 500)) }
+  while chart.channels.size < 2 {
+    corners = List.filled_by(2 + rng.below(4), _ => random_point(edit rng, 1000))
+    if Channel.of(corners) is some(drawn) { chart.channels.push(drawn) }
+  }
+
+  chart
+}
