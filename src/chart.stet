@@ -16,6 +16,10 @@ pub data Drift { speed: Speed, toward: Bearing }
 // A field with no drift is fixed to the shore.
 pub data Field { outline: Outline, drift: Drift? = none }
 
+pub fn Field.moved(self, offset: Point) -> Field {
+  Field { ..self, outline: @outline.moved(offset) }
+}
+
 // No two corners in a row are the same.
 pub type Channel { pub readonly corners: List<Point> }
 

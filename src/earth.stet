@@ -19,7 +19,7 @@ pub data Position { latitude: F64, longitude: F64 }
 fn northing(latitude: F64) -> F64 { latitude.to_radians().tan().asinh().to_degrees() }
 
 fn to_units(degrees: F64) -> Int {
-  (degrees * F64(units_per_degree)).round().to_int() else panic("the angle was checked")
+  (degrees * F64(units_per_degree)).round().to_int() else panic("the angle is finite")
 }
 
 // Returns none if the position is off the chart.
@@ -47,6 +47,21 @@ pub fn position_of(point: Point) -> Position {
 
 fn latitude_at(y: Int) -> F64 {
   (F64(y) / F64(units_per_degree)).to_radians().sinh().atan().to_degrees()
+}
+
+// A mile is a minute of latitude, which the projection stretches toward the poles.
+fn units_per_mile(near: Point) -> F64 {
+  F64(units_per_minute) / latitude_at(near.y).to_radians().cos()
+}
+
+// What to add to a point to go that many nautical miles on a bearing, at the scale of the chart
+// near a point that's on it.
+pub fn offset_by(miles: F64, bearing: F64, near: Point) -> Point {
+  degrees = miles * units_per_mile(near) / F64(units_per_degree)
+  Point {
+    x: to_units(degrees * bearing.to_radians().sin()),
+    y: to_units(degrees * bearing.to_radians().cos()),
+  }
 }
 
 // Writes a position as a mate would, in degrees and minutes.

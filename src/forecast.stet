@@ -1,0 +1,91 @@
+// Where the ice and its channels are at a given hour. It's always worked out from the chart as it
+// was drawn, and never from the hour before, so no error builds up.
+import ./chart { Chart, Field }
+import ./earth
+import ./outline { Outline }
+import ./plane { Bounds, Point }
+import ./stretch { Segment }
+
+// Ten days, which is as far as forecasts of the wind reach.
+pub const last_hour = 240
+pub type Hour = Int where 0 <= it <= last_hour
+
+// Each list is in the chart's order.
+pub data Forecast { fields: List<Field>, shoals: List<Outline>, channels: List<List<Segment>> }
+
+pub fn Forecast.of(drawn: Chart, hour: Hour) -> Forecast {
+  // Shoals and shore-fixed ice never move.
+  claim result.shoals == drawn.shoals
+  claim result.fields.size == drawn.fields.size
+  claim every i, field in drawn.fields {
+    if field.drift is none { result.fields[i] == field }
+  }
+
+  // The starting hour is the original chart.
+  claim if hour == 0 {
+    result.fields == drawn.fields and result.channels == attached(drawn)
+  }
+
+  // Every stretch is carried along with its field.
+  claim result.channels.size == drawn.channels.size
+  claim every c, segments in attached(drawn) {
+    result.channels[c].size == segments.size and every i, before in segments {
+      is_carried(before, result.channels[c][i], drawn.fields, result.fields)
+    }
+  }
+
+  offsets = drawn.fields.map(field => offset(field, drawn.fields, hour))
+  Forecast {
+    fields: List.filled_by(drawn.fields.size, i => drawn.fields[i].moved(offsets[i])),
+    shoals: drawn.shoals,
+    channels: attached(drawn).map(segments => segments.map(segment => carried(segment, offsets))),
+  }
+}
+
+// Whether a segment has kept its place among its field's corners, or has stayed still if it's in
+// open water.
+spec fn is_carried(
+  before: Segment,
+  after: Segment,
+  fields_before: [Field],
+  fields_after: [Field],
+) -> Bool {
+  (east, north) = (after.leg.from.x - before.leg.from.x, after.leg.from.y - before.leg.from.y)
+  after.span == before.span
+    and after.field == before.field
+    and is_shifted(before.leg.to, after.leg.to, east, north)
+    and match before.field {
+      none => east == 0 and north == 0
+      some(f) => f < fields_before.size
+        and f < fields_after.size
+        and fields_after[f].outline.corners.size == fields_before[f].outline.corners.size
+        and every i, corner in fields_before[f].outline.corners {
+          is_shifted(corner, fields_after[f].outline.corners[i], east, north)
+        }
+    }
+}
+
+spec fn is_shifted(before: Point, after: Point, east: Int, north: Int) -> Bool {
+  after.x == before.x + east and after.y == before.y + north
+}
+
+fn attached(drawn: Chart) -> List<List<Segment>> {
+  drawn.channels.map(channel => stretch.attach(channel, drawn.fields))
+}
+
+fn carried(segment: Segment, offsets: [Point]) -> Segment {
+  field = segment.field else return segment
+  Segment { ..segment, leg: segment.leg.moved(offsets[field]) }
+}
+
+// How far one of the fields has drifted.
+fn offset(field: Field, fields: [Field], hour: Hour) -> Point {
+  drift = field.drift else return Point { x: 0, y: 0 }
+
+  // The chart's scale changes with latitude. Fields that have the same drift share one scale, or
+  // they would slowly shear a channel that runs between them.
+  alike = fields.filter(other => other.drift == drift).flat_map(other => other.outline.corners)
+  bounds = Bounds.around(alike) else panic("the field itself has that drift")
+  hourly = earth.offset_by(F64(drift.speed) / 100.0, F64(drift.toward), bounds.middle())
+  Point { x: hourly.x * hour, y: hourly.y * hour }
+}

@@ -1,0 +1,42 @@
+import ./chart { Drift }
+import ./earth { Position }
+import ./model { line }
+import ./plane { Line }
+import ./samples { channel, north_1kn, rectangle, two_fields }
+
+test "a drifting field shears its stretch away from the one in fixed ice" {
+  later = Forecast.of(two_fields(north_1kn), 3)
+  expect later.fields.map(field => field.outline)
+    == [rectangle(-5000, -9000, 0, 9000), rectangle(0, -6000, 5000, 12_000)]
+  expect later.channels[0].map(segment => segment.line())
+    == [line((-4000, 0), (0, 0)), line((0, 3000), (4000, 3000))]
+}
+
+fn off_oulu(minutes_north: F64) -> Point {
+  earth.point_at(Position { latitude: 65.0 + minutes_north / 60.0, longitude: 24.0 })
+    else panic("it's on the chart")
+}
+
+fn square_at(middle: Point, drift: Drift) -> Field {
+  Field { outline: rectangle(-900, -900, 900, 900).moved(middle), drift }
+}
+
+test "half a knot for four hours is two miles, in any direction" (toward: chart.Bearing) {
+  drawn = Chart { fields: [square_at(off_oulu(0.0), Drift { speed: 50, toward })] }
+  moved = earth.position_of(Forecast.of(drawn, 4).fields[0].outline.bounds.middle())
+
+  // A minute of latitude is a mile, and at 65° a minute of longitude is 0.4226 of one.
+  expect ((moved.latitude - 65.0) * 60.0 - 2.0 * F64(toward).to_radians().cos()).abs() < 0.005
+  expect ((moved.longitude - 24.0) * 60.0 * 0.4226 - 2.0 * F64(toward).to_radians().sin()).abs()
+    < 0.005
+}
+
+test "fields that have the same drift keep their distance, whatever their latitudes" {
+  drawn = Chart {
+    fields: [square_at(off_oulu(0.0), north_1kn), square_at(off_oulu(40.0), north_1kn)],
+  }
+
+  later = Forecast.of(drawn, last_hour)
+  expect later.fields[1].outline.bounds.low.y - later.fields[0].outline.bounds.low.y
+    == off_oulu(40.0).y - off_oulu(0.0).y
+}
