@@ -2,7 +2,9 @@
 //
 // The chart is a Mercator projection, as sea charts are, so a straight line is a steady course. Its
 // unit is a thousandth of a minute of longitude, which is about 0.8 m in the Bay of Bothnia.
-import ./plane { Point }
+import ./plane { Line, Point }
+
+pub const metres_per_mile = 1852
 
 const units_per_minute = 1000
 const units_per_degree = 60 * units_per_minute
@@ -62,6 +64,13 @@ pub fn offset_by(miles: F64, bearing: F64, near: Point) -> Point {
     x: to_units(degrees * bearing.to_radians().sin()),
     y: to_units(degrees * bearing.to_radians().cos()),
   }
+}
+
+// The length of a line, at the scale of the chart halfway along it.
+pub fn metres(line: Line) -> Int {
+  units = F64(line.to.x - line.from.x).hypot(F64(line.to.y - line.from.y))
+  miles = units / units_per_mile(line.bounds().middle())
+  (miles * F64(metres_per_mile)).round().to_int() else panic("the length is finite")
 }
 
 // Writes a position as a mate would, in degrees and minutes.

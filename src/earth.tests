@@ -25,3 +25,8 @@ test "a position beyond the chart has no point" {
 test "longitude carries on past the 180th meridian" {
   expect position_of(Point { x: 181 * 60_000, y: 0 }).longitude == -179.0
 }
+
+test "a minute of latitude is a mile, and so are two of longitude at 60°" {
+  expect metres(Line { from: at(65.0, 24.0), to: at(65.0 + 1.0 / 60.0, 24.0) }) == 1852
+  expect metres(Line { from: at(60.0, 24.0), to: at(60.0, 24.0 + 2.0 / 60.0) }) == 1852
+}

@@ -1,0 +1,106 @@
+// The way along a channel at some hour: its usable legs, and the gaps between them.
+import ./earth
+import ./forecast { Forecast }
+import ./outline { Outline }
+import ./plane { Line, Point }
+import ./spans
+import ./survey { Reach }
+
+// Why there's a gap. If there are several causes, the last of these is given.
+pub type Cause = sheared | closed | shoal
+
+// `crosses_shoal` and `ice_metres` are about the straight line across the gap, which may not be
+// where the channel lay.
+pub data Gap { cause: Cause, crosses_shoal: Bool, ice_metres: Int }
+
+// A usable leg has its field's index, or none in open water.
+pub type Passage = usable(Size?) | gap(Gap)
+
+pub data Leg { line: Line, passage: Passage }
+
+pub type Route { pub readonly legs: List<Leg> }
+  // The route never jumps, so a break in the channel can only be crossed by a gap.
+  claim is_unbroken(@legs)
+
+spec fn is_unbroken(legs: [Leg]) -> Bool {
+  every i in 1..legs.size { legs[i - 1].line.to == legs[i].line.from }
+}
+
+spec fn usable_legs(legs: [Leg]) -> [Leg] { legs.filter(leg => leg.passage is :usable(_)) }
+
+spec fn usable_reaches(reaches: [Reach]) -> [Leg] {
+  reaches
+    .filter(reach => reach.condition is :usable)
+    .map(reach => Leg { line: reach.line, passage: :usable(reach.field) })
+}
+
+pub fn Route.of(reaches: [Reach], now: Forecast) -> Route {
+  // It runs from one end of the channel to the other.
+  claim result.legs.is_empty() == reaches.is_empty()
+  claim if not reaches.is_empty() {
+    result.legs[0].line.from == reaches[0].line.from
+      and result.legs[result.legs.size - 1].line.to == reaches[reaches.size - 1].line.to
+  }
+
+  // It has all the usable reaches, in order, and calls nothing else usable.
+  claim usable_legs(result.legs) == usable_reaches(reaches)
+  claim every leg in usable_legs(result.legs) { not touches_any(now.shoals, leg.line) }
+
+  first = reaches.first() else return Route { legs: [] }
+  var legs = List<Leg>(), at = first.line.from, cause: Cause? = none
+  for index, reach in reaches {
+    invariant is_unbroken(legs) and usable_legs(legs) == usable_reaches(reaches[..index])
+    invariant every leg in usable_legs(legs) { not touches_any(now.shoals, leg.line) }
+    invariant if legs.is_empty() {
+      at == first.line.from
+    } else {
+      legs[0].line.from == first.line.from and legs[legs.size - 1].line.to == at
+    }
+
+    invariant if index > 0 and cause is none {
+      not legs.is_empty() and at == reaches[index - 1].line.to
+    }
+
+    match reach.condition {
+      :over_shoal => cause = :shoal
+      :closed => cause = cause else :closed
+      :usable => {
+        // This asks again by other means, since a slip in the survey could put a ship aground.
+        if touches_any(now.shoals, reach.line) { panic("a usable reach is on a shoal") }
+        if cause is not none or at != reach.line.from {
+          legs.push(gap(Line { from: at, to: reach.line.from }, cause else :sheared, now))
+        }
+
+        legs.push(Leg { line: reach.line, passage: :usable(reach.field) })
+        (at, cause) = (reach.line.to, none)
+      }
+    }
+  }
+
+  if cause is some(last_cause) {
+    legs.push(gap(Line { from: at, to: reaches[reaches.size - 1].line.to }, last_cause, now))
+  }
+
+  Route { legs }
+}
+
+fn touches_any(shoals: [Outline], line: Line) -> Bool { shoals.any(shoal => shoal.touches(line)) }
+
+fn gap(line: Line, cause: Cause, now: Forecast) -> Leg {
+  claim result.line == line and result.passage is :gap(_)
+
+  crosses_shoal = touches_any(now.shoals, line)
+  Leg { line, passage: :gap(Gap { cause, crosses_shoal, ice_metres: metres_in_ice(line, now) }) }
+}
+
+fn metres_in_ice(line: Line, now: Forecast) -> Int {
+  ice = now.fields.flat_map(field => field.outline.cover(line))
+  spans.divide(spans.whole, [ice])
+    .filter(piece => piece.layer is not none)
+    .sum(piece => earth.metres(Line { from: line.at(piece.span.from), to: line.at(piece.span.to) }))
+}
+
+// Returns each gap, with the line across it.
+pub fn Route.gaps(self) -> List<(Line, Gap)> {
+  @legs.filter_map(leg => if leg.passage is :gap(found) { (leg.line, found) } else { none })
+}

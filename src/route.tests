@@ -1,0 +1,67 @@
+import ./chart { Chart, Drift }
+import ./forecast { Hour }
+import ./model { line }
+import ./samples { channel, east_1kn, north_1kn, rectangle, two_fields, west_1kn }
+
+fn route_at(drawn: Chart, hour: Hour) -> Route {
+  now = Forecast.of(drawn, hour)
+  Route.of(survey.survey(Forecast.of(drawn, 0), now)[0], now)
+}
+
+test "a channel has no gap until its fields move" {
+  expect route_at(two_fields(north_1kn), 0).gaps().is_empty()
+  expect route_at(two_fields(north_1kn), 2).legs == [
+    Leg { line: line((-4000, 0), (0, 0)), passage: :usable(0) },
+    Leg {
+      line: line((0, 0), (0, 2000)),
+      passage: :gap(Gap { cause: :sheared, crosses_shoal: false, ice_metres: 3704 }),
+    },
+    Leg { line: line((0, 2000), (4000, 2000)), passage: :usable(1) },
+  ]
+}
+
+test "a gap where the ice has opened has none to break" {
+  expect route_at(two_fields(east_1kn), 1).gaps()
+    == [(line((0, 0), (1000, 0)), Gap { cause: :sheared, crosses_shoal: false, ice_metres: 0 })]
+}
+
+test "ice that closes head on leaves a gap, though the ends meet" {
+  expect route_at(two_fields(west_1kn), 1).gaps()
+    == [(line((0, 0), (0, 0)), Gap { cause: :closed, crosses_shoal: false, ice_metres: 0 })]
+}
+
+test "a sheared gap says if a shoal lies between its ends" {
+  drawn = Chart { ..two_fields(north_1kn), shoals: [rectangle(-100, 500, 100, 600)] }
+  expect route_at(drawn, 2).gaps()[0].1
+    == Gap { cause: :sheared, crosses_shoal: true, ice_metres: 3704 }
+}
+
+test "a shoal makes a gap at either end of a channel, or of all of it" {
+  var drawn = two_fields(north_1kn)
+  drawn.shoals = [rectangle(-4500, -9, -3000, 9), rectangle(3000, -9, 4500, 9)]
+  expect route_at(drawn, 0).gaps().map(((across, found)) => (across, found.cause))
+    == [(line((-4000, 0), (-2996, 0)), :shoal), (line((2996, 0), (4000, 0)), :shoal)]
+
+  drawn.shoals = [rectangle(-4500, -9, 4500, 9)]
+  expect route_at(drawn, 0).legs.map(leg => leg.line) == [line((-4000, 0), (4000, 0))]
+  expect route_at(drawn, 0).gaps().size == 1
+}
+
+test "with no shoals, a channel is whole at the start, and stays so if all the ice stands still" (
+  seed: u64,
+) {
+  var drawn = Chart { ..samples.random_chart(seed), shoals: [] }
+  legs = route_at(drawn, 0).legs
+  expect route_at(drawn, 0).gaps().is_empty()
+  expect drawn.channels[0].corners[1..].all(corner => legs.any(leg => leg.line.to == corner))
+
+  for edit field in drawn.fields {
+    field.drift = field.drift.map(drift => Drift { ..drift, speed: 0 })
+  }
+
+  expect route_at(drawn, 7).legs == legs
+}
+
+test "any chart has a route at any hour" (seed: u64, hour: Hour) {
+  expect not route_at(samples.random_chart(seed), hour).legs.is_empty()
+}
