@@ -15,27 +15,33 @@ const scroll_margin = 2
 // Columns count from the left, and rows from the top.
 pub data Cell { column: Int, row: Int }
 
+// Dots count from the top left too.
+pub data Dot { x: Int, y: Int }
+
+pub fn Dot.cell(self) -> Cell { Cell { column: @x.floor_div(2), row: @y.floor_div(4) } }
+
 pub data Viewport { center: Point, zoom: Zoom = 8, columns: Size = 0, rows: Size = 0 }
 
 pub fn Viewport.dot_size(self) -> Int { 1 << @zoom }
 
-// Counts cells from the one at latitude and longitude 0.
-fn Viewport.grid_cell(self, point: Point) -> Cell {
-  dot = @dot_size()
-  Cell { column: (point.x + dot).floor_div(2 * dot), row: (2 * dot - point.y).floor_div(4 * dot) }
+// Counts dots from the cell whose middle is at latitude and longitude 0.
+fn Viewport.grid_dot(self, point: Point) -> Dot {
+  Dot { x: point.x.floor_div(@dot_size()) + 1, y: (-point.y).floor_div(@dot_size()) + 2 }
 }
 
 fn Viewport.top_left(self) -> Cell {
-  middle = @grid_cell(@center)
+  middle = @grid_dot(@center).cell()
   Cell { column: middle.column - @columns / 2, row: middle.row - @rows / 2 }
 }
 
-// The cell that shows a point, which may be off the screen.
-pub fn Viewport.cell_of(self, point: Point) -> Cell {
-  cell = @grid_cell(point)
+// The dot that shows a point, which may be off the screen.
+pub fn Viewport.dot_of(self, point: Point) -> Dot {
+  dot = @grid_dot(point)
   corner = @top_left()
-  Cell { column: cell.column - corner.column, row: cell.row - corner.row }
+  Dot { x: dot.x - 2 * corner.column, y: dot.y - 4 * corner.row }
 }
+
+pub fn Viewport.cell_of(self, point: Point) -> Cell { @dot_of(point).cell() }
 
 pub fn Viewport.middle_of(self, cell: Cell) -> Point {
   corner = @top_left()

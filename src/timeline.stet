@@ -1,0 +1,34 @@
+// The chart, the hour that's being looked at, and what that hour holds.
+import ./chart { Chart }
+import ./forecast { Forecast, Hour }
+import ./route { Route }
+import ./survey { Reach }
+
+// `reaches` and `routes` have an item for each channel.
+pub data Outlook { forecast: Forecast, reaches: List<List<Reach>>, routes: List<Route> }
+
+fn Outlook.of(drawn: Chart, hour: Hour) -> Outlook {
+  now = Forecast.of(drawn, hour)
+  reaches = survey.survey(Forecast.of(drawn, 0), now)
+  Outlook { forecast: now, reaches, routes: reaches.map(channel => Route.of(channel, now)) }
+}
+
+// The interface copies its state at every key, so the large parts are frozen.
+pub type Timeline {
+  pub readonly chart: Frozen<Chart>,
+  pub readonly hour: Hour,
+  pub readonly outlook: Frozen<Outlook>,
+}
+  // What's shown depends on the chart and the hour alone, and not on the hours seen before.
+  claim @outlook.value == Outlook.of(@chart.value, @hour)
+
+pub fn Timeline.new(take drawn: Chart) -> Timeline {
+  Timeline { outlook: Frozen.of(Outlook.of(drawn, 0)), hour: 0, chart: Frozen.of(drawn) }
+}
+
+pub fn Timeline.go_to(edit self, hour: Hour) {
+  claim @hour == hour and @chart == old @chart
+
+  @outlook = Frozen.of(Outlook.of(@chart.value, hour))
+  @hour = hour
+}
