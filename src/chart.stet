@@ -13,6 +13,8 @@ pub type Bearing = Int where 0 <= it < 360
 
 pub data Drift { speed: Speed, toward: Bearing }
 
+pub fn Drift.knots(self) -> F64 { F64(@speed) / 100.0 }
+
 // A field with no drift is fixed to the shore.
 pub data Field { outline: Outline, drift: Drift? = none }
 
@@ -38,8 +40,20 @@ pub data Chart {
   channels: List<Channel> = [],
 }
 
+// The corners of everything on the chart.
+pub fn Chart.corners(self) -> List<Point> {
+  @fields.flat_map(field => field.outline.corners)
+    + @shoals.flat_map(shoal => shoal.corners)
+    + @channels.flat_map(channel => channel.corners)
+}
+
 // Returns the fields' indexes from the top down, for where they overlap. Shore-fixed ice is above
 // drifting ice, and otherwise a later field is above an earlier one.
 pub fn stacking_order(fields: [Field]) -> List<Size> {
   List.filled_by(fields.size, i => Size(i)).sorted_by(i => (fields[i].drift is not none, -i))
+}
+
+// Returns the index of the field that's on top at a point, or none in open water.
+pub fn field_at(fields: [Field], point: Point) -> Size? {
+  stacking_order(fields).first_where(index => fields[index].outline.contains(point))
 }

@@ -73,6 +73,8 @@ pub fn metres(line: Line) -> Int {
   (miles * F64(metres_per_mile)).round().to_int() else panic("the length is finite")
 }
 
+pub fn to_miles(length_in_metres: Int) -> F64 { F64(length_in_metres) / F64(metres_per_mile) }
+
 // Writes a position as a mate would, in degrees and minutes.
 pub fn describe(point: Point) -> Text {
   position = position_of(point)

@@ -40,4 +40,5 @@ fn cursor_keys(edit app: App) {
 
   if is_typed("+=") { app.zoom(1) }
   if is_typed("-") { app.zoom(-1) }
+  if is_typed("v") { app.view_all() }
 }

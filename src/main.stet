@@ -7,6 +7,7 @@ import screen_io { ScreenIo }
 import terminal
 import extra/term_ui as ui
 import ./app { App }
+import ./chart { Chart }
 import ./view
 
 // Charts drifting ice and the channels broken through it.
@@ -31,7 +32,7 @@ fn run_on_screen(edit app: App) -> ui.Ending {
 
 fn main() -> u8 {
   _ = cli.read<Options>("icechart") catch e { return cli.report(e) }
-  var app = App {}
+  var app = App.new(Chart {})
   ending = run_on_screen(edit app) catch e {
     return io.report(1, "icechart: can't use the terminal: {e}")
   }

@@ -1,7 +1,8 @@
 // The chart, the hour that's being looked at, and what that hour holds.
 import ./chart { Chart }
 import ./forecast { Forecast, Hour }
-import ./route { Route }
+import ./plane { Line }
+import ./route { Gap, Route }
 import ./survey { Reach }
 
 // `reaches` and `routes` have an item for each channel.
@@ -11,6 +12,23 @@ fn Outlook.of(drawn: Chart, hour: Hour) -> Outlook {
   now = Forecast.of(drawn, hour)
   reaches = survey.survey(Forecast.of(drawn, 0), now)
   Outlook { forecast: now, reaches, routes: reaches.map(channel => Route.of(channel, now)) }
+}
+
+// A gap with the line across it. Its name, such as C2-G1, is the same on the screen and in an
+// export.
+pub data NamedGap { name: Text, line: Line, gap: Gap }
+
+pub fn gap_name(channel: Size, gap: Size) -> Text { "C{channel + 1}-G{gap + 1}" }
+
+pub fn Outlook.gaps(self) -> List<NamedGap> {
+  var named = List<NamedGap>()
+  for channel, way in @routes {
+    for index, (line, gap) in way.gaps() {
+      named.push(NamedGap { name: gap_name(channel, index), line, gap })
+    }
+  }
+
+  named
 }
 
 // The interface copies its state at every key, so the large parts are frozen.

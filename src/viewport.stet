@@ -3,7 +3,7 @@
 // The map is drawn in braille dots, two across and four down in each cell, which makes them about
 // square. The cells lie on a grid that's fixed to the chart, so the cursor can return to exactly
 // the same point after the map has scrolled.
-import ./plane { Point }
+import ./plane { Bounds, Point }
 
 // A dot is 2^zoom units wide. At the last zoom, the whole world fits on a small screen.
 const max_zoom = 18
@@ -70,4 +70,15 @@ fn overshoot(at: Int, size: Size) -> Int {
 pub fn Viewport.zoom_on(edit self, point: Point, steps: Int) {
   @zoom = (@zoom - steps).clamp(0, max_zoom)
   @center = point
+}
+
+// Shows all of a rectangle, as large as it fits.
+pub fn Viewport.fit(edit self, bounds: Bounds) {
+  (@center, @zoom) = (bounds.middle(), 0)
+  while @zoom < max_zoom and not (@shows(bounds.low) and @shows(bounds.high)) { @zoom += 1 }
+}
+
+fn Viewport.shows(self, point: Point) -> Bool {
+  cell = @cell_of(point)
+  0 <= cell.column < @columns and 0 <= cell.row < @rows
 }
