@@ -1,20 +1,35 @@
 // The state of the interface, and what the mate can do to it.
-import ./chart { Chart }
+import ./chart { Channel, Chart, Field }
 import ./earth { Position }
+import ./outline { Outline }
 import ./plane { Bounds, Point }
+import ./sketch { Sketch, Tool }
 import ./timeline { Timeline }
+import ./typed
 import ./viewport { Cell, Viewport }
 
 // An empty chart opens in the Bay of Bothnia, off Oulu.
 const home = earth.point_at(Position { latitude: 65.0, longitude: 24.0 }) else panic("it's at sea")
 
+pub type Question = drift_of_new(Outline) | drift_of(Size)
+
+pub data Prompt { question: Question, answer: Text = "", is_refused: Bool = false }
+
+// A notice stays until the next key.
+pub data Notice { text: Text, is_warning: Bool }
+
 pub data App {
   timeline: Timeline,
   cursor: Point = home,
   viewport: Viewport = Viewport { center: home },
+  sketch: Sketch? = none,
+  prompt: Prompt? = none,
+  notice: Notice? = none,
 }
 
 pub fn App.new(take drawn: Chart) -> App { App { timeline: Timeline.new(drawn) } }
+
+pub fn App.warn(edit self, take text: Text) { @notice = Notice { text, is_warning: true } }
 
 pub fn App.resize(edit self, columns: Size, rows: Size) {
   if (columns, rows) == (@viewport.columns, @viewport.rows) { return }
@@ -40,7 +55,88 @@ pub fn App.move_cursor(edit self, columns: Int, rows: Int) {
     y: if rows == 0 { @cursor.y } else { to.y },
   })
 
+  @snap_to_corner()
   @viewport.follow(@cursor)
 }
 
+// The cursor lands on a corner that's in its cell, so that neighboring fields can share an edge
+// exactly, with no sliver of water between them.
+fn App.snap_to_corner(edit self) {
+  cell = @viewport.cell_of(@cursor)
+  corners =
+    (if @sketch is some(drawing) { drawing.corners } else { [] }) + @timeline.chart.corners()
+  @cursor = corners.first_where(corner => @viewport.cell_of(corner) == cell) else @cursor
+}
+
 pub fn App.zoom(edit self, steps: Int) { @viewport.zoom_on(@cursor, steps) }
+
+pub fn App.begin_sketch(edit self, tool: Tool) { @sketch = Sketch { tool, corners: [@cursor] } }
+
+pub fn App.add_corner(edit self) {
+  edit drawing = @sketch else return
+  if drawing.corners.last() != some(@cursor) { drawing.corners.push(@cursor) }
+}
+
+pub fn App.remove_corner(edit self) {
+  edit drawing = @sketch else return
+  _ = drawing.corners.pop()
+  if drawing.corners.is_empty() { @sketch = none }
+}
+
+// A shape that's refused stays on the screen, to be mended.
+pub fn App.finish_sketch(edit self) {
+  drawing = @sketch else return
+  points = drawing.ending_at(@cursor)
+  @add_shape(drawing.tool, points) catch flaw { return @warn("Not yet: {flaw.message}.") }
+}
+
+fn App.add_shape(edit self, tool: Tool, points: [Point]) {
+  match tool {
+    :fixed_ice => {
+      field = Field { outline: Outline.new(points) }
+      @timeline.change((edit drawn) => drawn.fields.push(field))
+    }
+    :drifting_ice => {
+      @prompt = Prompt { question: :drift_of_new(Outline.new(points)) }
+      return
+    }
+    :shoal => {
+      shoal = Outline.new(points)
+      @timeline.change((edit drawn) => drawn.shoals.push(shoal))
+    }
+    :channel => {
+      channel = Channel.of(points) else return @warn("Not yet: a channel needs two ends.")
+      @timeline.change((edit drawn) => drawn.channels.push(channel))
+    }
+  }
+
+  @sketch = none
+}
+
+pub fn App.ask_for_drift(edit self) {
+  index = chart.field_at(@timeline.outlook.forecast.fields, @cursor)
+    else return @warn("There's no ice under the cursor.")
+  @prompt = Prompt { question: :drift_of(index) }
+}
+
+// An answer that can't be read leaves the prompt open.
+pub fn App.submit_answer(edit self) {
+  asked = @prompt.take() else return
+  if not @apply_answer(asked.question, asked.answer) {
+    @prompt = Prompt { ..asked, is_refused: true }
+  }
+}
+
+fn App.apply_answer(edit self, question: Question, answer: Str) -> Bool {
+  drift = typed.drift(answer)
+  if drift is none and not answer.trim().equals_no_case_ascii("fixed") { return false }
+  match question {
+    :drift_of_new(outline) => {
+      @timeline.change((edit drawn) => drawn.fields.push(Field { outline, drift }))
+      @sketch = none
+    }
+    :drift_of(index) => @timeline.change((edit drawn) => drawn.fields[index].drift = drift)
+  }
+
+  true
+}

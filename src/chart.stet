@@ -13,7 +13,17 @@ pub type Bearing = Int where 0 <= it < 360
 
 pub data Drift { speed: Speed, toward: Bearing }
 
-pub fn Drift.knots(self) -> F64 { F64(@speed) / 100.0 }
+pub type Knots = Decimal(2)
+
+// Returns none if either number is out of range. North can be 0 or 360.
+pub fn Drift.of(knots: Knots, degrees: Int) -> Drift? {
+  Drift {
+    speed: try Speed.of(knots.units),
+    toward: try Bearing.of(if degrees == 360 { 0 } else { degrees }),
+  }
+}
+
+pub fn Drift.knots(self) -> Knots { Knots.units(@speed) }
 
 // A field with no drift is fixed to the shore.
 pub data Field { outline: Outline, drift: Drift? = none }

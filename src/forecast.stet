@@ -86,6 +86,6 @@ fn offset(field: Field, fields: [Field], hour: Hour) -> Point {
   // they would slowly shear a channel that runs between them.
   alike = fields.filter(other => other.drift == drift).flat_map(other => other.outline.corners)
   bounds = Bounds.around(alike) else panic("the field itself has that drift")
-  hourly = earth.offset_by(drift.knots(), F64(drift.toward), bounds.middle())
+  hourly = earth.offset_by(F64(drift.speed) / 100.0, F64(drift.toward), bounds.middle())
   Point { x: hourly.x * hour, y: hourly.y * hour }
 }

@@ -2,6 +2,7 @@
 import extra/term_ui as ui
 import extra/tui { Key }
 import ./app { App }
+import ./sketch { Tool }
 
 // How many rows the cursor jumps with Shift. A row is as tall as two columns are wide.
 const jump_rows = 4
@@ -23,8 +24,32 @@ fn is_typed(chars: Str) -> Bool {
 }
 
 pub fn handle(edit app: App) {
+  ui.intercept_keys(_ => {
+    app.notice = none
+    false
+  })
+
   cursor_keys(edit app)
+  if app.sketch is none { chart_keys(edit app) } else { sketch_keys(edit app) }
+}
+
+fn chart_keys(edit app: App) {
+  for tool in Tool.all {
+    if ui.is_pressed(:char(tool.key)) { app.begin_sketch(tool) }
+  }
+
+  if is_typed("m") { app.ask_for_drift() }
   if is_typed("q") { ui.quit() }
+}
+
+fn sketch_keys(edit app: App) {
+  if is_typed(" ") { app.add_corner() }
+  if ui.is_pressed(:backspace) { app.remove_corner() }
+  if ui.is_pressed(:enter) { app.finish_sketch() }
+  if ui.is_pressed(:escape) { app.sketch = none }
+  if is_typed("fdscmq") {
+    app.warn("Finish this shape with Enter first, or drop it with Esc.")
+  }
 }
 
 fn cursor_keys(edit app: App) {

@@ -6,6 +6,7 @@ import ./earth
 import ./outline { Outline }
 import ./picture { Picture, Stroke }
 import ./plane { Line, Point }
+import ./sketch { Sketch }
 import ./survey { Condition }
 import ./timeline { Outlook }
 import ./viewport { Cell, Viewport }
@@ -111,4 +112,18 @@ fn paint_scale(edit picture: Picture) {
   }
 
   picture.write(start, "├─────────┤ {words.distance(earth.metres(bar))}", lettering)
+}
+
+pub fn paint_sketch(edit picture: Picture, drawing: Sketch, cursor: Point) {
+  if drawing.tool.is_outline {
+    picture.draw(Line { from: cursor, to: drawing.corners[0] }, :dashed, lettering)
+  }
+
+  for line in plane.lines_through(drawing.ending_at(cursor)) {
+    picture.draw(line, :thin, lettering)
+  }
+
+  for corner in drawing.corners {
+    picture.write(picture.viewport.cell_of(corner), "o", lettering)
+  }
 }

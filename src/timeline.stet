@@ -50,3 +50,10 @@ pub fn Timeline.go_to(edit self, hour: Hour) {
   @outlook = Frozen.of(Outlook.of(@chart.value, hour))
   @hour = hour
 }
+
+pub fn Timeline.change(edit self, f: fn(edit Chart)) {
+  var changed = copy @chart.value
+  f(edit changed)
+  @outlook = Frozen.of(Outlook.of(changed, @hour))
+  @chart = Frozen.of(changed)
+}

@@ -8,6 +8,9 @@ import ./keys
 import ./map
 import ./words
 
+const warning = Style { color: :red, bold: true }
+const muted = Style { dim: true }
+
 pub fn show(edit app: App) {
   ui.with_size((columns, rows) => {
     app.resize(columns, rows)
@@ -15,11 +18,48 @@ pub fn show(edit app: App) {
   })
 
   ui.label("{earth.describe(app.cursor)}  {beneath_cursor(app)}")
+  hint_line(app)
   keys.handle(edit app)
+  prompt_dialog(edit app)
+}
+
+fn hint_line(app: App) {
+  if app.notice is some(notice) {
+    ui.label(notice.text, style: if notice.is_warning { warning } else { Style { color: :green } })
+  } else if app.sketch is some(drawing) {
+    ui.label("Drawing {drawing.tool.title}:  Space corner  Enter finish  Backspace back  Esc drop")
+  } else {
+    ui.label("f fixed  d drifting  s shoal  c channel  q quit", style: muted)
+  }
+}
+
+fn prompt_dialog(edit app: App) {
+  edit asked = app.prompt else return
+  var is_submitted = false, is_canceled = false
+  ui.dialog("prompt", "How does this ice move?", width: :fixed(58), () => {
+    ui.text(
+      "Type its speed in knots and the direction that it drifts TOWARD, such as 0.4 135 or 0.4 SE. Or type fixed."
+    )
+    is_submitted = ui.text_input("answer", edit asked.answer)
+    if asked.is_refused {
+      ui.text(
+        "The speed is 0 to {chart.max_knots}, with up to two decimals, and the direction is 0 to 360 or N, NE, E and so on.",
+        style: warning,
+      )
+    }
+
+    ui.label("Enter accept  Esc cancel", style: muted)
+    is_canceled = ui.is_pressed(:escape)
+  })
+
+  if is_submitted { app.submit_answer() }
+  if is_canceled { app.prompt = none }
 }
 
 fn draw_map(edit frame: Frame, app: App) {
-  map.paint(app.timeline.outlook.value, app.viewport).copy_to(edit frame)
+  var picture = map.paint(app.timeline.outlook.value, app.viewport)
+  if app.sketch is some(drawing) { map.paint_sketch(edit picture, drawing, app.cursor) }
+  picture.copy_to(edit frame)
   cell = app.viewport.cell_of(app.cursor)
   frame.put(cell.column, cell.row, "╋", Style {
     color: map.lettering,

@@ -1,6 +1,9 @@
 // These tests type at the view, with no terminal.
-import ./chart { Chart }
+import ./chart { Chart, Drift }
 import ./samples { north_1kn, rectangle, two_fields }
+
+const escape = "\x1b"
+const backspace = "\x7f"
 
 type Bridge { app: App, session: ui.Session }
 
@@ -46,7 +49,7 @@ test "a chart opens with all of it in view, and each thing has its own pattern" 
 test "the status line says what's under the cursor" {
   var bridge = open(with_shoal())
   expect bridge.press("h").contains("W  shore-fixed ice")
-  expect bridge.press("lllll").contains("E  ice drifting 1 kn toward 000°")
+  expect bridge.press("lllll").contains("E  ice drifting 1.00 kn toward 000°")
   expect bridge.press("K").contains("E  shoal, ice drifting")
   expect bridge.press("LLLLLLLL").contains("E  open water")
   expect bridge.press("v").contains("00°00.00'N 000°00.00'E")
@@ -56,4 +59,55 @@ test "a screen of any size can be drawn" (columns: u8, rows: u8, seed: u64) {
   var bridge = open(samples.random_chart(seed))
   bridge.session.resize((Int(columns) % 100, Int(rows) % 40))
   _ = bridge.press("Lv")
+}
+
+fn chart_after(keys: Str) -> Chart {
+  var bridge = open()
+  _ = bridge.press(keys)
+  bridge.app.timeline.chart.value
+}
+
+test "each tool adds its shape, with the cursor as the last corner" {
+  drawn = chart_after("fL K\rdL K \r0.4 se\rsL K H\rcLL\r")
+  expect drawn.fields.map(field => field.drift) == [none, Drift { speed: 40, toward: 135 }]
+  expect drawn.fields.all(field => field.outline.corners.size == 3)
+  expect drawn.shoals.map(shoal => shoal.corners.size) == [4]
+  expect drawn.channels.map(channel => channel.corners.size) == [2]
+}
+
+test "an outline that crosses itself is refused, and Backspace mends it" {
+  var bridge = open()
+  expect bridge.press("fL KH L\r").contains("can't cross or touch itself")
+  expect bridge.press(backspace).contains("Drawing shore-fixed ice")
+  _ = bridge.press("\r")
+  expect bridge.app.timeline.chart.fields.size == 1 and bridge.app.sketch is none
+}
+
+test "a shape isn't lost to a stray key, but Esc drops it" {
+  var bridge = open()
+  expect bridge.press("c\r").contains("a channel needs two ends")
+  expect bridge.press("Lq").contains("Finish this shape") and not bridge.session.has_quit()
+  _ = bridge.press(escape)
+  expect bridge.app.sketch is none and bridge.app.timeline.chart.value == Chart {}
+}
+
+test "a drift that can't be read is asked for again, and Esc goes back to the outline" {
+  var bridge = open()
+  expect bridge.press("dL K\r40 135\r").contains("The speed is 0 to 10")
+  expect bridge.press(escape).contains("Drawing drifting ice")
+  expect bridge.app.timeline.chart.fields.is_empty()
+}
+
+test "m changes how the field under the cursor moves" {
+  expect chart_after("fL K\rm1 90\r").fields[0].drift == Drift { speed: 100, toward: 90 }
+  expect chart_after("dL K\r1 90\rmFixed\r").fields[0].drift is none
+  expect open().press("m").contains("no ice under the cursor")
+}
+
+test "the cursor lands exactly on a corner that was drawn at another zoom" {
+  var bridge = open()
+  _ = bridge.press("+++fLlkk Klll\r")
+  corner = bridge.app.cursor
+  _ = bridge.press("--LH")
+  expect bridge.app.cursor == corner
 }
