@@ -1,12 +1,14 @@
 // The state of the interface, and what the mate can do to it.
 import ./chart { Channel, Chart, Field }
 import ./earth { Position }
+import ./forecast { last_hour }
 import ./outline { Outline }
 import ./plane { Bounds, Point }
 import ./sketch { Sketch, Tool }
 import ./timeline { Timeline }
 import ./typed
 import ./viewport { Cell, Viewport }
+import ./words
 
 // An empty chart opens in the Bay of Bothnia, off Oulu.
 const home = earth.point_at(Position { latitude: 65.0, longitude: 24.0 }) else panic("it's at sea")
@@ -25,9 +27,14 @@ pub data App {
   sketch: Sketch? = none,
   prompt: Prompt? = none,
   notice: Notice? = none,
+  is_playing: Bool = false,
+  // The number of gaps that the cursor has visited at this hour.
+  gaps_visited: Size = 0,
 }
 
 pub fn App.new(take drawn: Chart) -> App { App { timeline: Timeline.new(drawn) } }
+
+pub fn App.tell(edit self, take text: Text) { @notice = Notice { text, is_warning: false } }
 
 pub fn App.warn(edit self, take text: Text) { @notice = Notice { text, is_warning: true } }
 
@@ -40,7 +47,9 @@ pub fn App.resize(edit self, columns: Size, rows: Size) {
 }
 
 pub fn App.view_all(edit self) {
-  bounds = Bounds.around(@timeline.chart.corners()) else return
+  drifted = @timeline.outlook.forecast.fields.flat_map(field => field.outline.corners)
+  bounds =
+    Bounds.around(@timeline.chart.corners() + drifted.map(earth.nearest_on_chart)) else return
   @viewport.fit(bounds)
   @cursor = bounds.middle()
 }
@@ -70,7 +79,32 @@ fn App.snap_to_corner(edit self) {
 
 pub fn App.zoom(edit self, steps: Int) { @viewport.zoom_on(@cursor, steps) }
 
-pub fn App.begin_sketch(edit self, tool: Tool) { @sketch = Sketch { tool, corners: [@cursor] } }
+// The hour stops at either end of the slider.
+pub fn App.slide(edit self, hours: Int) {
+  @timeline.go_to((@timeline.hour + hours).clamp(0, last_hour))
+  @gaps_visited = 0
+  if @timeline.hour == last_hour { @is_playing = false }
+}
+
+pub fn App.visit_next_gap(edit self) {
+  gaps = @timeline.outlook.gaps()
+  if gaps.is_empty() { return @tell("No channel has a gap at this hour.") }
+
+  next = gaps[@gaps_visited % gaps.size]
+  @gaps_visited += 1
+  @cursor = earth.nearest_on_chart(next.line.bounds().middle())
+  @viewport.follow(@cursor)
+  @warn("{next.name}: {words.advice(next.gap)}.")
+}
+
+pub fn App.begin_sketch(edit self, tool: Tool) {
+  if @timeline.hour > 0 {
+    return @warn("Shapes are drawn at the starting hour. Press 0 to go back to it.")
+  }
+
+  @is_playing = false
+  @sketch = Sketch { tool, corners: [@cursor] }
+}
 
 pub fn App.add_corner(edit self) {
   edit drawing = @sketch else return

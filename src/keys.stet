@@ -2,10 +2,14 @@
 import extra/term_ui as ui
 import extra/tui { Key }
 import ./app { App }
+import ./forecast { last_hour }
 import ./sketch { Tool }
 
 // How many rows the cursor jumps with Shift. A row is as tall as two columns are wide.
 const jump_rows = 4
+
+const jump_hours = 6
+const time_per_played_hour = 250ms
 
 table Arrow | key: Key | letter: Char | capital: Char | columns: Int | rows: Int {
   left      | :left    | 'h'          | 'H'           | -1           | 0
@@ -30,7 +34,28 @@ pub fn handle(edit app: App) {
   })
 
   cursor_keys(edit app)
-  if app.sketch is none { chart_keys(edit app) } else { sketch_keys(edit app) }
+  if app.sketch is not none { return sketch_keys(edit app) }
+  time_keys(edit app)
+  chart_keys(edit app)
+}
+
+fn time_keys(edit app: App) {
+  for (chars, hours) in [
+    ("].", 1),
+    ("[,", -1),
+    ("}>", jump_hours),
+    ("\{<", -jump_hours),
+    ("0", -last_hour),
+  ] {
+    if is_typed(chars) {
+      app.is_playing = false
+      app.slide(hours)
+    }
+  }
+
+  if is_typed("p") { app.is_playing = not app.is_playing }
+  if app.is_playing and ui.every("play", time_per_played_hour) { app.slide(1) }
+  if is_typed("n") { app.visit_next_gap() }
 }
 
 fn chart_keys(edit app: App) {
@@ -47,7 +72,7 @@ fn sketch_keys(edit app: App) {
   if ui.is_pressed(:backspace) { app.remove_corner() }
   if ui.is_pressed(:enter) { app.finish_sketch() }
   if ui.is_pressed(:escape) { app.sketch = none }
-  if is_typed("fdscmq") {
+  if is_typed("fdscmq[],.p") {
     app.warn("Finish this shape with Enter first, or drop it with Esc.")
   }
 }

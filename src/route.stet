@@ -13,6 +13,9 @@ pub type Cause = sheared | closed | shoal
 // where the channel lay.
 pub data Gap { cause: Cause, crosses_shoal: Bool, ice_metres: Int }
 
+// Breaking ice won't mend a gap like this. The ship has to find a way round the shoal.
+pub fn Gap.needs_detour(self) -> Bool { @cause is :shoal or @crosses_shoal }
+
 // A usable leg has its field's index, or none in open water.
 pub type Passage = usable(Size?) | gap(Gap)
 

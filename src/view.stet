@@ -4,23 +4,38 @@ import extra/tui { Frame, Style }
 import ./app { App }
 import ./chart
 import ./earth
+import ./forecast { Hour }
 import ./keys
 import ./map
+import ./sidebar
 import ./words
 
 const warning = Style { color: :red, bold: true }
 const muted = Style { dim: true }
 
 pub fn show(edit app: App) {
-  ui.with_size((columns, rows) => {
-    app.resize(columns, rows)
+  ui.with_size((columns, rows) => ui.row(() => {
+    has_sidebar = columns >= 3 * sidebar.width
+    app.resize(if has_sidebar { columns - sidebar.width } else { columns }, rows)
     ui.canvas((edit frame) => draw_map(edit frame, app))
-  })
+    if has_sidebar { sidebar.show(app.timeline.outlook.value, rows) }
+  }))
 
+  ui.canvas(height: :fixed(1), (edit frame) => draw_slider(edit frame, app.timeline.hour))
   ui.label("{earth.describe(app.cursor)}  {beneath_cursor(app)}")
   hint_line(app)
   keys.handle(edit app)
   prompt_dialog(edit app)
+}
+
+// The track shows two days at first, and grows by two when the hour passes its end.
+fn draw_slider(edit frame: Frame, hour: Hour) {
+  end = max(hour, 1).round_up(48)
+  track = max(frame.columns - 18, 1)
+  done = hour * (track - 1) / end
+  frame.put(0, 0, (if hour == 0 { "Start" } else { "+{hour} h" }).pad_end(8), Style { bold: true })
+  frame.append("━".repeat(done) + "●", Style { color: :cyan, bold: true })
+  frame.append("{"─".repeat(track - 1 - done)}  +{end} h", muted)
 }
 
 fn hint_line(app: App) {
@@ -29,7 +44,7 @@ fn hint_line(app: App) {
   } else if app.sketch is some(drawing) {
     ui.label("Drawing {drawing.tool.title}:  Space corner  Enter finish  Backspace back  Esc drop")
   } else {
-    ui.label("f fixed  d drifting  s shoal  c channel  q quit", style: muted)
+    ui.label("f fixed  d drifting  s shoal  c channel  [ ] hour  q quit", style: muted)
   }
 }
 

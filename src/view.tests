@@ -111,3 +111,43 @@ test "the cursor lands exactly on a corner that was drawn at another zoom" {
   _ = bridge.press("--LH")
   expect bridge.app.cursor == corner
 }
+
+test "advancing the hour shears the channel, and carries a stretch over the shoal" {
+  var bridge = open(with_shoal())
+  expect bridge.press("").contains("C1 8.0 nm whole")
+  sheared = bridge.press("]")
+  expect sheared.contains("+1 h") and sheared.contains("G1 1.0 nm sheared")
+  expect bridge.press("n").contains("C1-G1: sheared apart, with 1.0 nm of ice to break.")
+  aground = bridge.press("]]")
+  expect aground.contains("C1 5.0 nm usable") and aground.contains("G2 3.0 nm SHOAL")
+  expect aground.contains("!!!!!!")
+  expect bridge.press("nn").contains("C1-G2: the channel is over a SHOAL")
+}
+
+test "going back to the starting hour restores the screen" {
+  var bridge = open(with_shoal())
+  original = bridge.press("")
+  expect bridge.press("]]}") != original
+  expect bridge.press("\{[[") == original
+  expect bridge.press("}".repeat(41)).contains("+240 h  ━")
+  expect bridge.press("0[") == original
+}
+
+test "p plays the hours until it's pressed again" {
+  var bridge = open(with_shoal())
+  _ = bridge.press("p")
+  for _ in 0..3 {
+    bridge.session.advance(250ms)
+    _ = bridge.press("")
+  }
+
+  _ = bridge.press("p")
+  bridge.session.advance(1s)
+  expect bridge.press("").contains("+3 h")
+}
+
+test "at a later hour nothing can be drawn, but a field's drift can be changed" {
+  var bridge = open(with_shoal())
+  expect bridge.press("]c").contains("drawn at the starting hour") and bridge.app.sketch is none
+  expect bridge.press("llm2 0\r").contains("G1 2.0 nm sheared")
+}

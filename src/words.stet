@@ -1,6 +1,7 @@
 // How the screen words the chart's numbers.
 import ./chart { Field }
 import ./earth { metres_per_mile }
+import ./route { Gap }
 
 // Anything under a cable, which is a tenth of a mile, is given in metres.
 pub fn distance(metres: Int) -> Text {
@@ -11,6 +12,25 @@ pub fn distance(metres: Int) -> Text {
 pub fn ice(field: Field) -> Text {
   drift = field.drift else return "shore-fixed ice"
   "ice drifting {drift.knots()} kn toward {drift.toward.zero_pad(3)}°"
+}
+
+// What has happened at a gap, and what to do about it.
+pub fn advice(gap: Gap) -> Text {
+  cause = match gap.cause {
+    :sheared => "sheared apart"
+    :closed => "closed by ice"
+    :shoal => return "the channel is over a SHOAL, so find a way round"
+  }
+
+  if gap.crosses_shoal {
+    return "{cause}, with a SHOAL between the ends, so find a way round"
+  }
+
+  if gap.ice_metres > 0 {
+    return "{cause}, with {distance(gap.ice_metres)} of ice to break"
+  }
+
+  if gap.cause is :closed { "{cause}, so expect a ridge" } else { "{cause}, across open water" }
 }
 
 test distance {
