@@ -27,6 +27,8 @@ pub data App {
   sketch: Sketch? = none,
   prompt: Prompt? = none,
   notice: Notice? = none,
+  // Why the latest change isn't in the chart's file.
+  save_problem: Text? = none,
   is_playing: Bool = false,
   // The number of gaps that the cursor has visited at this hour.
   gaps_visited: Size = 0,

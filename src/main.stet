@@ -1,27 +1,49 @@
-// icechart
+// icechart FILE
 //
-// Shows an ice chart on the terminal until the user quits.
+// Shows an ice chart on the terminal until the user quits, and keeps it in FILE as it changes.
 import cli
 import io
 import screen_io { ScreenIo }
+import system { unquoted_line }
 import terminal
 import extra/term_ui as ui
 import ./app { App }
-import ./chart { Chart }
+import ./chart_file { ChartFile }
+import ./chart_json
 import ./view
 
-// Charts drifting ice and the channels broken through it.
-data Options is cli.Cli {}
+// Charts drifting ice and the channels broken through it. Press ? in the program for its keys.
+data Options {
+  file: cli.File,  // the chart, which is created if it's new
+}
+
+Options is cli.Cli { file as "FILE" }
 
 // How long the program has to finish after a signal such as SIGTERM.
 const time_to_stop = 5s
+const save_interval = 250ms
+
+type State { app: App, file: ChartFile }
+
+fn State.is_saved(self) -> Bool { @file.holds(@app.timeline.chart) }
+
+// After a failure the mate can go on working, and the save is tried again.
+fn autosave(edit state: State) {
+  if not state.is_saved() and ui.every("save", save_interval) {
+    state.app.save_problem = none
+    state.file.save(state.app.timeline.chart) catch problem {
+      state.app.save_problem = problem.reason
+    }
+  }
+}
 
 // Takes over the terminal, runs the view until it ends, and then puts the terminal back.
-fn run_on_screen(edit app: App) -> ui.Ending {
+fn run_on_screen(edit state: State) -> ui.Ending {
   screen_options = ui.Options { uses_mouse: false, uses_alt: false }
   (ending, received) = terminal.full_screen(time_to_stop, screen => with ScreenIo = screen.io() {
-    ui.run(edit app, screen_options, (edit draft, edit provider) => with ui.View = edit provider {
-      view.show(edit draft)
+    ui.run(edit state, screen_options, (edit draft, edit provider) => with ui.View = edit provider {
+      view.show(edit draft.app)
+      autosave(edit draft)
     })
   })
 
@@ -31,15 +53,28 @@ fn run_on_screen(edit app: App) -> ui.Ending {
 }
 
 fn main() -> u8 {
-  _ = cli.read<Options>("icechart") catch e { return cli.report(e) }
-  var app = App.new(Chart {})
-  ending = run_on_screen(edit app) catch e {
-    return io.report(1, "icechart: can't use the terminal: {e}")
+  options = cli.read<Options>("icechart") catch e { return cli.report(e) }
+  (file, drawn) = chart_file.open(options.file.path()) catch problem {
+    return io.report(1, "icechart: can't open the chart: {unquoted_line(problem.reason)}")
   }
 
-  // Save the user's work however it ended, but act on what they chose only after a quit.
-  match ending {
+  var state = State { app: App.new(drawn), file }
+  exit_code: u8 = match run_on_screen(edit state) {
     :quit => 0
     :interrupted => 130  // as a shell reports Ctrl-C
+  } catch e {
+    io.report(1, "icechart: can't use the terminal: {e}")
   }
+
+  if not state.is_saved() {
+    state.file.save(state.app.timeline.chart) catch problem {
+      Console.print(chart_json.encode(state.app.timeline.chart.value))
+      return io.report(
+        1,
+        "icechart: can't save the chart, so it's printed above: {unquoted_line(problem.reason)}",
+      )
+    }
+  }
+
+  exit_code
 }

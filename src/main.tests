@@ -1,38 +1,114 @@
-// These tests run the real main on a fake terminal. Time is simulated, so waiting takes no time.
-import sockets { FakeSignals }
-import system { FakeEnv, FakeLog, FakeStdin, FakeStdout }
-import unix { FakeTerminal }
+// These tests run the real main on a simulated machine, where waiting takes no time.
+import tasks
+import extra/tui
+import server/scenarios {
+  HostProcess, becomes_true, main_host, read_file, run_command, start_command, write_file,
+}
+import ./chart { Chart }
 
-with Env = FakeEnv.new(),
-  Log = FakeLog.new(),
-  Signals = FakeSignals.new(),
-  Stdin = FakeStdin { input: [], stays_open: true },
-  Stdout, Console = FakeStdout.new(),
-  Terminal = FakeTerminal.new()
+// The keys that draw a triangle of fixed ice, and a channel.
+const ice = "fL K\r"
+const channel = "cHH\r"
 
-test "q quits, and the terminal is put back" {
-  // If the q were lost, the program would rightly keep running.
-  run_as_written()
-  Stdin.after(1s, "+")
-  Stdin.after(2s, "q")
-  expect main() == 0 and Terminal.mode is :normal
-  expect Stdout.out.contains("65°00.00'N")
+fn screen(program: HostProcess) -> Text {
+  var pane = tui.Pane.new(80, 24, 0)
+  _ = pane.push(program.terminal_output().bytes)
+  pane.frame(0).text()
 }
 
-test "Ctrl-C isn't a success" {
-  run_as_written()
-  Stdin.after(1s, "\x03")
-  expect main() == 130
+// Types the keys, and waits for the screen to show the text.
+fn press(program: HostProcess, keys: Str, expected: Str) {
+  program.type_text(keys)
+  expect becomes_true(2s, () => screen(program).contains(expected))
 }
 
-test "the terminal is put back after SIGTERM" {
-  run_as_written()  // If the signal were lost, the program would rightly keep running.
-  Signals.after(1s, :term)
-  _ = main()
-  expect Terminal.mode is :normal and Signals.exit_signal == :term
+// This sequence leaves the full screen.
+fn has_put_terminal_back(program: HostProcess) -> Bool {
+  program.terminal_output().contains("\x1b[?1049l")
 }
 
-test "it says so if there's no terminal" {
-  Terminal.attached = false
-  expect main() == 1 and Log.lines.any(line => line.contains("can't use the terminal"))
+fn launch(arguments: Str = "bay.json") -> HostProcess {
+  program = start_command(arguments, has_terminal: true)
+  press(program, "", "Start")
+  program
+}
+
+// Returns the number of fields and of channels in the file.
+fn saved_counts() -> (Int, Int) {
+  saved = chart_json.decode(read_file("bay.json") else "\{}")
+  (saved.fields.size, saved.channels.size)
+}
+
+test "a chart is saved at the starting hour, and is there the next time" with scenarios {
+  scenarios.run(main, autostart: false, () => {
+    first = launch()
+    first.type_text("dL K\r1 90\r{channel}}q")
+    expect first.wait_for_exit(1s) == 0 and has_put_terminal_back(first)
+    expect chart_json.decode(read_file("bay.json") else "").fields[0].outline.corners[0]
+      == App.new(Chart {}).cursor
+    press(launch(), "", "nm whole")
+  })
+}
+
+test "the chart is saved however the program is stopped" with scenarios {
+  scenarios.run(main, autostart: false, () => {
+    interrupted = launch()
+    interrupted.type_text("{ice}\x03")
+    expect interrupted.wait_for_exit(1s) == 130 and saved_counts() == (1, 0)
+
+    terminated = launch()
+    press(terminated, channel, "C1")
+    terminated.signal(:term)
+    _ = terminated.wait_for_exit(1s)
+    expect saved_counts() == (1, 1) and has_put_terminal_back(terminated)
+
+    killed = launch()
+    press(killed, channel, "C2")
+    _ = tasks.sleep(500ms)
+    killed.signal(:kill)
+    expect saved_counts() == (1, 2)
+  })
+}
+
+test "a full disk is reported until there's room again" with scenarios {
+  scenarios.run(main, autostart: false, () => {
+    program = launch()
+    main_host().edit_disk(disk => disk.free_bytes = 0)
+    press(program, ice, "NOT SAVED")
+    main_host().edit_disk(disk => disk.free_bytes = 1 << 20)
+    expect becomes_true(1s, () => not screen(program).contains("NOT SAVED"))
+    expect saved_counts() == (1, 0)
+  })
+}
+
+test "when two copies change a chart at once, one is saved and the other is printed"
+    with scenarios {
+  scenarios.run(main, autostart: false, () => {
+    (first, second) = (launch(), launch())
+    first.type_text("{ice}q")
+    second.type_text("{channel}q")
+    codes = (first.wait_for_exit(3s), second.wait_for_exit(3s))
+    expect (codes, saved_counts()) == ((0, 1), (1, 0))
+      or (codes, saved_counts()) == ((1, 0), (0, 1))
+    printed = (if codes.0 == 1 { first } else { second }).terminal_output()
+    expect printed.contains(`"corners"`)
+      and printed.contains("another program has changed the file")
+  })
+}
+
+test "a file that isn't a chart is left alone" with scenarios {
+  scenarios.run(main, autostart: false, () => {
+    write_file("bay.json", "shopping list")
+    result = run_command("bay.json")
+    expect result.exit_code == 1 and result.stderr.contains("can't open the chart")
+    expect read_file("bay.json") == "shopping list"
+  })
+}
+
+test "it says so if there's no terminal" with scenarios {
+  scenarios.run(main, autostart: false, () => {
+    result = run_command("bay.json")
+    expect result.exit_code == 1 and result.stderr.contains("can't use the terminal")
+    expect read_file("bay.json") is none
+  })
 }

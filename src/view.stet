@@ -14,6 +14,7 @@ const warning = Style { color: :red, bold: true }
 const muted = Style { dim: true }
 
 pub fn show(edit app: App) {
+  if app.save_problem is some(problem) { ui.label("NOT SAVED: {problem}", style: warning) }
   ui.with_size((columns, rows) => ui.row(() => {
     has_sidebar = columns >= 3 * sidebar.width
     app.resize(if has_sidebar { columns - sidebar.width } else { columns }, rows)
