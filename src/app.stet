@@ -29,6 +29,8 @@ pub data App {
   notice: Notice? = none,
   // Why the latest change isn't in the chart's file.
   save_problem: Text? = none,
+  // The keys can't reach the disk, so main does the export and clears this.
+  wants_export: Bool = false,
   is_playing: Bool = false,
   // The number of gaps that the cursor has visited at this hour.
   gaps_visited: Size = 0,
@@ -97,6 +99,11 @@ pub fn App.visit_next_gap(edit self) {
   @cursor = earth.nearest_on_chart(next.line.bounds().middle())
   @viewport.follow(@cursor)
   @warn("{next.name}: {words.advice(next.gap)}.")
+}
+
+pub fn App.request_export(edit self) {
+  if @timeline.chart.channels.is_empty() { return @warn("There's no channel to export.") }
+  (@wants_export, @is_playing) = (true, false)
 }
 
 pub fn App.begin_sketch(edit self, tool: Tool) {

@@ -73,6 +73,12 @@ pub fn metres(line: Line) -> Int {
   (miles * F64(metres_per_mile)).round().to_int() else panic("the length is finite")
 }
 
+// The true course along a line, in whole degrees from 0 to 359.
+pub fn course(line: Line) -> Int {
+  degrees = F64(line.to.x - line.from.x).atan2(F64(line.to.y - line.from.y)).to_degrees()
+  (degrees.round().to_int() else panic("an angle is finite")).floor_mod(360)
+}
+
 pub fn to_miles(length_in_metres: Int) -> F64 { F64(length_in_metres) / F64(metres_per_mile) }
 
 // Writes a position as a mate would, in degrees and minutes.

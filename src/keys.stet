@@ -64,6 +64,7 @@ fn chart_keys(edit app: App) {
   }
 
   if is_typed("m") { app.ask_for_drift() }
+  if is_typed("e") { app.request_export() }
   if is_typed("q") { ui.quit() }
 }
 
@@ -72,7 +73,7 @@ fn sketch_keys(edit app: App) {
   if ui.is_pressed(:backspace) { app.remove_corner() }
   if ui.is_pressed(:enter) { app.finish_sketch() }
   if ui.is_pressed(:escape) { app.sketch = none }
-  if is_typed("fdscmq[],.p") {
+  if is_typed("fdscmeq[],.p") {
     app.warn("Finish this shape with Enter first, or drop it with Esc.")
   }
 }

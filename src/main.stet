@@ -1,4 +1,4 @@
-// icechart FILE
+// icechart FILE [--export-to FOLDER]
 //
 // Shows an ice chart on the terminal until the user quits, and keeps it in FILE as it changes.
 import cli
@@ -10,14 +10,16 @@ import extra/term_ui as ui
 import ./app { App }
 import ./chart_file { ChartFile }
 import ./chart_json
+import ./export
 import ./view
 
 // Charts drifting ice and the channels broken through it. Press ? in the program for its keys.
 data Options {
-  file: cli.File,  // the chart, which is created if it's new
+  file: cli.File,        // the chart, which is created if it's new
+  export_to: cli.File?,  // put exports in this folder, and not in the working one
 }
 
-Options is cli.Cli { file as "FILE" }
+Options is cli.Cli { file as "FILE", export_to as "--export-to FOLDER" }
 
 // How long the program has to finish after a signal such as SIGTERM.
 const time_to_stop = 5s
@@ -37,12 +39,29 @@ fn autosave(edit state: State) {
   }
 }
 
+// The chart bay.json at hour 6 is exported as bay-h006.csv and bay-h006.gpx.
+fn write_export(edit app: App, options: Options) {
+  folder: Path = if options.export_to is some(given) { given.path() } else { "." }
+  file_name = options.file.text().cut_last('/').1 else options.file.text()
+  name = "{file_name.trim_suffix(".json")}-h{app.timeline.hour.zero_pad(3)}"
+  {
+    io.make_folders(folder)
+    io.save("{folder}/{name}.csv", export.to_csv(app.timeline))
+    io.save("{folder}/{name}.gpx", export.to_gpx(app.timeline))
+  } catch e {
+    return app.warn("NOT EXPORTED: {e}")
+  }
+
+  app.tell("Exported {export.tally(app.timeline)} to {name}.csv and .gpx")
+}
+
 // Takes over the terminal, runs the view until it ends, and then puts the terminal back.
-fn run_on_screen(edit state: State) -> ui.Ending {
+fn run_on_screen(edit state: State, options: Options) -> ui.Ending {
   screen_options = ui.Options { uses_mouse: false, uses_alt: false }
   (ending, received) = terminal.full_screen(time_to_stop, screen => with ScreenIo = screen.io() {
     ui.run(edit state, screen_options, (edit draft, edit provider) => with ui.View = edit provider {
       view.show(edit draft.app)
+      if replace(edit draft.app.wants_export, false) { write_export(edit draft.app, options) }
       autosave(edit draft)
     })
   })
@@ -59,7 +78,7 @@ fn main() -> u8 {
   }
 
   var state = State { app: App.new(drawn), file }
-  exit_code: u8 = match run_on_screen(edit state) {
+  exit_code: u8 = match run_on_screen(edit state, options) {
     :quit => 0
     :interrupted => 130  // as a shell reports Ctrl-C
   } catch e {

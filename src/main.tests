@@ -112,3 +112,25 @@ test "it says so if there's no terminal" with scenarios {
     expect read_file("bay.json") is none
   })
 }
+
+test "e exports the hour that's shown, even if more keys follow at once" with scenarios {
+  scenarios.run(main, autostart: false, () => {
+    program = launch()
+    press(program, "e", "no channel to export")
+    press(program, "{channel}}e]e", "Exported 1 usable stretch and 0 gaps to bay-h007.csv and .gpx")
+
+    // That's the chart's nearest point to 65°N, which is a tenth of a metre away.
+    expect (read_file("bay-h006.csv") else "").contains("6,C1-S1,usable,1,64.999999,24.000000,270,")
+    expect (read_file("bay-h007.gpx") else "").contains("At +7 h: open water")
+  })
+}
+
+test "exports can go to another folder, and one that fails says so" with scenarios {
+  scenarios.run(main, autostart: false, () => {
+    program = launch("./bay.json --export-to plotter")
+    press(program, "{channel}e", "Exported")
+    expect read_file("plotter/bay-h000.gpx") is not none
+    main_host().edit_disk(disk => disk.free_bytes = 0)
+    press(program, "]e", "NOT EXPORTED")
+  })
+}

@@ -45,7 +45,7 @@ fn hint_line(app: App) {
   } else if app.sketch is some(drawing) {
     ui.label("Drawing {drawing.tool.title}:  Space corner  Enter finish  Backspace back  Esc drop")
   } else {
-    ui.label("f fixed  d drifting  s shoal  c channel  [ ] hour  q quit", style: muted)
+    ui.label("f fixed  d drifting  s shoal  c channel  [ ] hour  e export  q quit", style: muted)
   }
 }
 

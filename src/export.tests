@@ -1,0 +1,67 @@
+import ./chart { Chart }
+import ./earth { Position }
+import ./forecast { Hour }
+import ./model
+import ./samples { channel, north_1kn, rectangle, two_fields }
+import ./spans
+
+fn at_hour(drawn: Chart, hour: Hour) -> Timeline {
+  var shown = Timeline.new(drawn)
+  shown.go_to(hour)
+  shown
+}
+
+test "the CSV lists stretches and gaps in the order that a ship meets them" {
+  drawn = Chart {
+    ..two_fields(north_1kn),
+    shoals: [rectangle(3004, 2000, 4500, 4000)],
+    channels: [channel([(-3000, 600), (-3000, 0), (4200, 0)])],
+  }
+
+  expect tally(at_hour(drawn, 3)) == "2 usable stretches and 2 gaps"
+  expect to_csv(at_hour(drawn, 3)).lines() == [
+    "hour,section,status,waypoint,latitude,longitude,course,miles,note",
+    "3,C1-S1,usable,1,0.010000,-0.050000,180,0.60,shore-fixed ice",
+    "3,C1-S1,usable,2,0.000000,-0.050000,090,3.00,shore-fixed ice",
+    "3,C1-S1,usable,3,0.000000,0.000000,,,shore-fixed ice",
+    `3,C1-G1,gap,1,0.000000,0.000000,000,3.00,"sheared apart, with 3.0 nm of ice to break"`,
+    `3,C1-G1,gap,2,0.050000,0.000000,,,"sheared apart, with 3.0 nm of ice to break"`,
+    "3,C1-S2,usable,1,0.050000,0.000000,090,3.00,ice drifting 1.00 kn toward 000°",
+    "3,C1-S2,usable,2,0.050000,0.050000,,,ice drifting 1.00 kn toward 000°",
+    `3,C1-G2,gap,1,0.050000,0.050000,090,1.20,"the channel is over a SHOAL, so find a way round"`,
+    `3,C1-G2,gap,2,0.050000,0.070000,,,"the channel is over a SHOAL, so find a way round"`,
+  ]
+}
+
+test "the GPX has a route for each stretch, and only marks for a gap" {
+  gpx = to_gpx(at_hour(two_fields(north_1kn), 3))
+  expect gpx.count("<rte>") == 2 and gpx.count("<rtept") == 4 and gpx.count("<wpt") == 2
+  expect gpx.contains(`<wpt lat="0.050000" lon="0.000000"><name>C1-G1-2</name>`)
+  expect gpx.contains(`<rtept lat="0.050000" lon="0.066667"><name>C1-S2-2</name></rtept>`)
+}
+
+fn point_in(row: [Text]) -> Point {
+  (some(latitude), some(longitude)) =
+    (row[4].to_float(), row[5].to_float()) else panic("they aren't numbers")
+  earth.point_at(Position { latitude, longitude }) else panic("it's off the chart")
+}
+
+test "read back, no usable leg is on a shoal, and no channel jumps without a gap" (
+  seed: u64,
+  hour: u8,
+) {
+  drawn = samples.random_chart(seed)
+  rows = csv.rows(to_csv(at_hour(drawn, Int(hour) % 6)), ',')
+  for index in 2..rows.size {
+    (before, row) = (rows[index - 1], rows[index])
+    leg = Line { from: point_in(before), to: point_in(row) }
+    if row[1] != before[1] {
+      is_same_channel = row[1].cut('-').0 == before[1].cut('-').0
+      expect not is_same_channel or leg.from == leg.to
+    } else if row[2] == "usable" {
+      for place in model.sample_places() + [spans.zero, spans.one] {
+        expect not drawn.shoals.any(shoal => model.is_in(shoal.corners, leg, place))
+      }
+    }
+  }
+}
