@@ -156,6 +156,44 @@ fn App.add_shape(edit self, tool: Tool, points: [Point]) {
   @sketch = none
 }
 
+// Erases the channel in the cursor's cell, or else the shoal or the field that's under the cursor.
+pub fn App.erase(edit self) {
+  if @timeline.hour > 0 {
+    return @warn("Shapes are erased at the starting hour. Press 0 to go back to it.")
+  }
+
+  cell = Outline.new(@viewport.corners_of(@viewport.cell_of(@cursor))) catch _ {
+    panic("a cell is a rectangle")
+  }
+
+  shapes = @timeline.chart
+  if shapes.channels.find_last_where(channel => channel.legs().any(leg => cell.touches(leg)))
+      is some(index) {
+    @timeline.change((edit drawn) => drawn.channels.remove(index))
+    @tell("Erased channel C{index + 1}. Press u to undo.")
+  } else if shapes.shoals.find_last_where(shoal => shoal.contains(@cursor)) is some(index) {
+    @timeline.change((edit drawn) => drawn.shoals.remove(index))
+    @tell("Erased a shoal. Press u to undo.")
+  } else if chart.field_at(shapes.fields, @cursor) is some(index) {
+    @timeline.change((edit drawn) => drawn.fields.remove(index))
+    @tell("Erased a field of ice. Press u to undo.")
+  } else {
+    @warn("There's nothing under the cursor to erase.")
+  }
+}
+
+pub fn App.undo(edit self) {
+  if @timeline.undo() {
+    @tell("Undone. Press r to redo.")
+  } else {
+    @warn("There's nothing to undo.")
+  }
+}
+
+pub fn App.redo(edit self) {
+  if @timeline.redo() { @tell("Redone.") } else { @warn("There's nothing to redo.") }
+}
+
 pub fn App.ask_for_drift(edit self) {
   index = chart.field_at(@timeline.outlook.forecast.fields, @cursor)
     else return @warn("There's no ice under the cursor.")

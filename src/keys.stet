@@ -64,6 +64,9 @@ fn chart_keys(edit app: App) {
   }
 
   if is_typed("m") { app.ask_for_drift() }
+  if is_typed("x") or ui.is_pressed(:delete) { app.erase() }
+  if is_typed("u") { app.undo() }
+  if is_typed("r") { app.redo() }
   if is_typed("e") { app.request_export() }
   if is_typed("q") { ui.quit() }
 }
@@ -73,7 +76,7 @@ fn sketch_keys(edit app: App) {
   if ui.is_pressed(:backspace) { app.remove_corner() }
   if ui.is_pressed(:enter) { app.finish_sketch() }
   if ui.is_pressed(:escape) { app.sketch = none }
-  if is_typed("fdscmeq[],.p") {
+  if is_typed("fdscmxureq[],.p") {
     app.warn("Finish this shape with Enter first, or drop it with Esc.")
   }
 }

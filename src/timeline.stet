@@ -36,6 +36,9 @@ pub type Timeline {
   pub readonly chart: Frozen<Chart>,
   pub readonly hour: Hour,
   pub readonly outlook: Frozen<Outlook>,
+  // The charts to go back and forward to, with the nearest last.
+  undo_stack: List<Frozen<Chart>> = [],
+  redo_stack: List<Frozen<Chart>> = [],
 }
   // What's shown depends on the chart and the hour alone, and not on the hours seen before.
   claim @outlook.value == Outlook.of(@chart.value, @hour)
@@ -54,6 +57,30 @@ pub fn Timeline.go_to(edit self, hour: Hour) {
 pub fn Timeline.change(edit self, f: fn(edit Chart)) {
   var changed = copy @chart.value
   f(edit changed)
-  @outlook = Frozen.of(Outlook.of(changed, @hour))
-  @chart = Frozen.of(changed)
+  if changed == @chart.value { return }
+
+  @undo_stack.push(@chart)
+  @redo_stack.clear()
+  @show(Frozen.of(changed))
+}
+
+// Returns false if there's nothing to undo.
+pub fn Timeline.undo(edit self) -> Bool {
+  earlier = @undo_stack.pop() else return false
+  @redo_stack.push(@chart)
+  @show(earlier)
+  true
+}
+
+// Returns false if there's nothing to redo.
+pub fn Timeline.redo(edit self) -> Bool {
+  later = @redo_stack.pop() else return false
+  @undo_stack.push(@chart)
+  @show(later)
+  true
+}
+
+fn Timeline.show(edit self, take drawn: Frozen<Chart>) {
+  @outlook = Frozen.of(Outlook.of(drawn.value, @hour))
+  @chart = drawn
 }

@@ -151,3 +151,24 @@ test "at a later hour nothing can be drawn, but a field's drift can be changed" 
   expect bridge.press("]c").contains("drawn at the starting hour") and bridge.app.sketch is none
   expect bridge.press("llm2 0\r").contains("G1 2.0 nm sheared")
 }
+
+test "x erases the channel, then the shoal, then the ice, one at a time" {
+  var bridge = open(Chart { ..with_shoal(), shoals: [rectangle(-500, -500, 500, 500)] })
+  expect bridge.press("]x").contains("erased at the starting hour")
+  expect bridge.press("0x").contains("Erased channel C1")
+  expect bridge.press("x").contains("Erased a shoal")
+  _ = bridge.press("x")
+  expect bridge.app.timeline.chart.value == Chart { fields: [with_shoal().fields[1]] }
+  expect bridge.press("xx").contains("nothing under the cursor")
+}
+
+test "u undoes each change and r redoes it, until something else is changed" {
+  var bridge = open(with_shoal())
+  _ = bridge.press("xm1 90\rsL K\r")
+  changed = bridge.app.timeline.chart.value
+  expect bridge.press("uuuu").contains("nothing to undo")
+  expect bridge.app.timeline.chart.value == with_shoal()
+  _ = bridge.press("rrr")
+  expect bridge.app.timeline.chart.value == changed
+  expect bridge.press("ucH\rr").contains("nothing to redo")
+}

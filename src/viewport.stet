@@ -82,3 +82,15 @@ fn Viewport.shows(self, point: Point) -> Bool {
   cell = @cell_of(point)
   0 <= cell.column < @columns and 0 <= cell.row < @rows
 }
+
+// The corners of the area that a cell shows.
+pub fn Viewport.corners_of(self, cell: Cell) -> [Point; 4] {
+  middle = @middle_of(cell)
+  (x, y) = (@dot_size(), 2 * @dot_size())
+  [
+    middle.plus(Point { x: -x, y: -y }),
+    middle.plus(Point { x, y: -y }),
+    middle.plus(Point { x, y }),
+    middle.plus(Point { x: -x, y }),
+  ]
+}
