@@ -13,7 +13,7 @@ import ./words
 // An empty chart opens in the Bay of Bothnia, off Oulu.
 const home = earth.point_at(Position { latitude: 65.0, longitude: 24.0 }) else panic("it's at sea")
 
-pub type Question = drift_of_new(Outline) | drift_of(Size)
+pub type Question = drift_of_new(Outline) | drift_of(Size) | position
 
 pub data Prompt { question: Question, answer: Text = "", is_refused: Bool = false }
 
@@ -31,6 +31,7 @@ pub data App {
   save_problem: Text? = none,
   // The keys can't reach the disk, so main does the export and clears this.
   wants_export: Bool = false,
+  is_showing_help: Bool = false,
   is_playing: Bool = false,
   // The number of gaps that the cursor has visited at this hour.
   gaps_visited: Size = 0,
@@ -210,13 +211,21 @@ pub fn App.submit_answer(edit self) {
 
 fn App.apply_answer(edit self, question: Question, answer: Str) -> Bool {
   drift = typed.drift(answer)
-  if drift is none and not answer.trim().equals_no_case_ascii("fixed") { return false }
+  is_motion = drift is not none or answer.trim().equals_no_case_ascii("fixed")
   match question {
     :drift_of_new(outline) => {
+      if not is_motion { return false }
       @timeline.change((edit drawn) => drawn.fields.push(Field { outline, drift }))
       @sketch = none
     }
-    :drift_of(index) => @timeline.change((edit drawn) => drawn.fields[index].drift = drift)
+    :drift_of(index) => {
+      if not is_motion { return false }
+      @timeline.change((edit drawn) => drawn.fields[index].drift = drift)
+    }
+    :position => {
+      @cursor = typed.position(answer) else return false
+      if not @viewport.shows(@cursor) { @viewport.center = @cursor }
+    }
   }
 
   true

@@ -1,7 +1,7 @@
 // What each key does.
 import extra/term_ui as ui
 import extra/tui { Key }
-import ./app { App }
+import ./app { App, Prompt }
 import ./forecast { last_hour }
 import ./sketch { Tool }
 
@@ -34,6 +34,7 @@ pub fn handle(edit app: App) {
   })
 
   cursor_keys(edit app)
+  if is_typed("?") { app.is_showing_help = true }
   if app.sketch is not none { return sketch_keys(edit app) }
   time_keys(edit app)
   chart_keys(edit app)
@@ -95,4 +96,5 @@ fn cursor_keys(edit app: App) {
   if is_typed("+=") { app.zoom(1) }
   if is_typed("-") { app.zoom(-1) }
   if is_typed("v") { app.view_all() }
+  if is_typed("g") { app.prompt = Prompt { question: :position } }
 }

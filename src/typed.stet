@@ -1,6 +1,9 @@
 // Reads what the mate types at a prompt. A decimal comma is as good as a point.
 import ./chart { Drift, Knots }
+import ./earth { Position }
+import ./plane { Point }
 
+const north_or_south = ascii_set("ns")
 const compass_points = ["n", "ne", "e", "se", "s", "sw", "w", "nw"]
 
 // Reads a speed in knots and the direction that the ice moves toward, as in "0.4 135" or "0,4 SE".
@@ -13,4 +16,44 @@ pub fn drift(text: Str) -> Drift? {
 fn bearing(word: Str) -> Int? {
   if compass_points.find(word) is some(index) { return 45 * index }
   word.trim_suffix("°").to_int()
+}
+
+// Reads a latitude and a longitude, as in "65 01.5N 24 30E", "65.025N 24.5E" or "65.025 24.5".
+pub fn position(text: Str) -> Point? {
+  plain = text.lower_ascii()
+    .replace(", ", " ")
+    .replace(",", ".")
+    .replace("°", " ")
+    .replace("'", " ")
+    .trim()
+  split = plain.find_in(north_or_south) else {
+    [north, east] = plain.words().list() else return none
+    return earth.point_at(Position {
+      latitude: try north.to_float(),
+      longitude: try east.to_float(),
+    })
+  }
+
+  (before, after) = (plain[..split], plain[split + 1..])
+  latitude = if plain[split] == 'n' { try angle(before) } else { -(try angle(before)) }
+  longitude = if after.strip_suffix("e") is some(east) {
+    try angle(east)
+  } else {
+    -(try angle(try after.strip_suffix("w")))
+  }
+
+  earth.point_at(Position { latitude, longitude })
+}
+
+// Reads degrees, or whole degrees and minutes, with no sign.
+fn angle(text: Str) -> F64? {
+  if text.has('-') { return none }
+  match text.words().list() {
+    [degrees] => degrees.to_float()
+    [degrees, minutes] => {
+      part = try minutes.to_float()
+      if part < 60.0 { F64(try degrees.to_int()) + part / 60.0 } else { none }
+    }
+    else => none
+  }
 }

@@ -13,3 +13,36 @@ test drift {
   "fast north" => none
   ""           => none
 }
+
+test "a position can be typed in minutes or in degrees, or as the screen shows it" {
+  for text in [
+    "65 01.5N 24 30E",
+    "65 1,5 n 024 30 e ",
+    "65.025N 24.5E",
+    "65.025, 24.5",
+    "65,025 24,5",
+    "65°01.50'N 024°30.00'E",
+  ] {
+    expect position(text).map(earth.describe) == "65°01.50'N 024°30.00'E"
+  }
+
+  for text in ["60 30S 0 15W", "-60.5 -0.25"] {
+    expect position(text).map(earth.describe) == "60°30.00'S 000°15.00'W"
+  }
+}
+
+test "a position that's incomplete, ambiguous or off the chart is refused" {
+  for text in [
+    "", "65N", "65N 24", "65 30 24 10", "65 60N 24E", "65.5 30N 24E", "-65N 24E", "86N 24E",
+    "nan inf",
+  ] {
+    expect position(text) is none
+  }
+}
+
+test "any text can be typed at a prompt" (text: Text, north: F64, east: F64) {
+  for answer in [text, "{north} {east}", "{north}N {east}E", "{north} {text}"] {
+    _ = drift(answer)
+    if position(answer) is some(point) { expect earth.is_on_chart(point) }
+  }
+}

@@ -5,6 +5,7 @@ import ./app { App }
 import ./chart
 import ./earth
 import ./forecast { Hour }
+import ./help
 import ./keys
 import ./map
 import ./sidebar
@@ -27,6 +28,7 @@ pub fn show(edit app: App) {
   hint_line(app)
   keys.handle(edit app)
   prompt_dialog(edit app)
+  if app.is_showing_help and help.show() { app.is_showing_help = false }
 }
 
 // The track shows two days at first, and grows by two when the hour passes its end.
@@ -45,25 +47,41 @@ fn hint_line(app: App) {
   } else if app.sketch is some(drawing) {
     ui.label("Drawing {drawing.tool.title}:  Space corner  Enter finish  Backspace back  Esc drop")
   } else {
-    ui.label("f fixed  d drifting  s shoal  c channel  [ ] hour  e export  q quit", style: muted)
+    ui.label(
+      "f fixed  d drifting  s shoal  c channel  [ ] hour  e export  ? keys  q quit",
+      style: muted,
+    )
   }
+}
+
+data Wording { title: Text, request: Text, refusal: Text }
+
+const drift_wording = Wording {
+  title: "How does this ice move?",
+  request: "Type its speed in knots and the direction that it drifts TOWARD, such as 0.4 135 or "
+    + "0.4 SE. Or type fixed.",
+  refusal: "The speed is 0 to {chart.max_knots}, with up to two decimals, and the direction is "
+    + "0 to 360 or N, NE, E and so on.",
+}
+
+const position_wording = Wording {
+  title: "Go to a position",
+  request: "Type a latitude and a longitude, such as 65 01.5N 24 30E or 65.025 24.5.",
+  refusal: "That isn't a position on the chart, which reaches 85° north and south.",
 }
 
 fn prompt_dialog(edit app: App) {
   edit asked = app.prompt else return
+  wording = if asked.question is :position { position_wording } else { drift_wording }
   var is_submitted = false, is_canceled = false
-  ui.dialog("prompt", "How does this ice move?", width: :fixed(58), () => {
-    ui.text(
-      "Type its speed in knots and the direction that it drifts TOWARD, such as 0.4 135 or 0.4 SE. Or type fixed."
-    )
-    is_submitted = ui.text_input("answer", edit asked.answer)
-    if asked.is_refused {
-      ui.text(
-        "The speed is 0 to {chart.max_knots}, with up to two decimals, and the direction is 0 to 360 or N, NE, E and so on.",
-        style: warning,
-      )
-    }
+  ui.dialog("prompt", wording.title, width: :fixed(58), () => {
+    ui.text(wording.request)
+    ui.row(gap: 1, () => {
+      ui.label(">", style: Style { bold: true })
+      is_submitted = ui.text_input("answer", edit asked.answer)
+    })
 
+    if asked.is_refused { ui.text(wording.refusal, style: warning) }
     ui.label("Enter accept  Esc cancel", style: muted)
     is_canceled = ui.is_pressed(:escape)
   })

@@ -1,5 +1,6 @@
 // These tests type at the view, with no terminal.
 import ./chart { Chart, Drift }
+import ./chart_json
 import ./samples { north_1kn, rectangle, two_fields }
 
 const escape = "\x1b"
@@ -171,4 +172,61 @@ test "u undoes each change and r redoes it, until something else is changed" {
   _ = bridge.press("rrr")
   expect bridge.app.timeline.chart.value == changed
   expect bridge.press("ucH\rr").contains("nothing to redo")
+}
+
+test "g puts a corner at an exact position" {
+  drawn = chart_after("g60 10N 25 00E\rcg59 55.25N 24 58E\r\r")
+  expect drawn.channels[0].corners.map(earth.describe)
+    == ["60°10.00'N 025°00.00'E", "59°55.25'N 024°58.00'E"]
+  expect open().press("gOulu\r").contains("isn't a position")
+}
+
+test "? lists all the keys, and q closes the list without quitting" {
+  var bridge = open()
+  expect bridge.press("?").contains("the chart is saved as you go")
+  expect not bridge.press("q").contains("Esc closes") and not bridge.session.has_quit()
+}
+
+const some_keys = [
+  "h",
+  "J",
+  "K",
+  "L",
+  "+",
+  "---",
+  "v",
+  "f",
+  "d",
+  "s",
+  "c",
+  " ",
+  "L K\r",
+  "\r",
+  "1 90\r",
+  escape,
+  backspace,
+  "m",
+  "g",
+  "x",
+  "u",
+  "r",
+  "]",
+  "}",
+  "0",
+  "n",
+  "?",
+]
+
+test "whatever is pressed, the cursor stays in view and the chart can be saved" (
+  choices: List<u8>,
+) {
+  var bridge = open(with_shoal())
+  for choice in choices.first_items(25) {
+    _ = bridge.press(some_keys[choice % some_keys.size])
+    expect earth.is_on_chart(bridge.app.cursor) and bridge.app.viewport.shows(bridge.app.cursor)
+    expect bridge.app.sketch is none or bridge.app.timeline.hour == 0
+  }
+
+  drawn = bridge.app.timeline.chart.value
+  expect chart_json.decode(chart_json.encode(drawn)) == drawn
 }

@@ -78,7 +78,7 @@ pub fn Viewport.fit(edit self, bounds: Bounds) {
   while @zoom < max_zoom and not (@shows(bounds.low) and @shows(bounds.high)) { @zoom += 1 }
 }
 
-fn Viewport.shows(self, point: Point) -> Bool {
+pub fn Viewport.shows(self, point: Point) -> Bool {
   cell = @cell_of(point)
   0 <= cell.column < @columns and 0 <= cell.row < @rows
 }
