@@ -7,7 +7,7 @@ import ./spans
 import ./survey { Reach }
 
 // Why there's a gap. If there are several causes, the last of these is given.
-pub type Cause = sheared | closed | shoal
+pub type Cause = closed | sheared | shoal
 
 // `crosses_shoal` and `ice_metres` are about the straight line across the gap, which may not be
 // where the channel lay.
@@ -60,9 +60,13 @@ pub fn Route.of(reaches: [Reach], now: Forecast) -> Route {
       legs[0].line.from == first.line.from and legs[legs.size - 1].line.to == at
     }
 
+    invariant if index == 0 { legs.is_empty() }
     invariant if index > 0 and cause is none {
       not legs.is_empty() and at == reaches[index - 1].line.to
     }
+
+    has_parted = index > 0 and reaches[index - 1].line.to != reach.line.from
+    if has_parted and cause != some(:shoal) { cause = :sheared }
 
     match reach.condition {
       :over_shoal => cause = :shoal
@@ -70,8 +74,8 @@ pub fn Route.of(reaches: [Reach], now: Forecast) -> Route {
       :usable => {
         // This asks again by other means, since a slip in the survey could put a ship aground.
         if touches_any(now.shoals, reach.line) { panic("a usable reach is on a shoal") }
-        if cause is not none or at != reach.line.from {
-          legs.push(gap(Line { from: at, to: reach.line.from }, cause else :sheared, now))
+        if cause is some(found) {
+          legs.push(gap(Line { from: at, to: reach.line.from }, found, now))
         }
 
         legs.push(Leg { line: reach.line, passage: :usable(reach.field) })
@@ -92,8 +96,15 @@ fn touches_any(shoals: [Outline], line: Line) -> Bool { shoals.any(shoal => shoa
 fn gap(line: Line, cause: Cause, now: Forecast) -> Leg {
   claim result.line == line and result.passage is :gap(_)
 
-  crosses_shoal = touches_any(now.shoals, line)
-  Leg { line, passage: :gap(Gap { cause, crosses_shoal, ice_metres: metres_in_ice(line, now) }) }
+  // Ice that's pushed straight along a channel leaves its ends together.
+  is_head_on = cause is :sheared and line.from == line.to
+  found = Gap {
+    cause: if is_head_on { :closed } else { cause },
+    crosses_shoal: touches_any(now.shoals, line),
+    ice_metres: metres_in_ice(line, now),
+  }
+
+  Leg { line, passage: :gap(found) }
 }
 
 fn metres_in_ice(line: Line, now: Forecast) -> Int {

@@ -30,6 +30,10 @@ test "ice that closes head on leaves a gap, though the ends meet" {
     == [(line((0, 0), (0, 0)), Gap { cause: :closed, crosses_shoal: false, ice_metres: 0 })]
 }
 
+test "a gap is sheared if its ends have slid apart, even if some of it has closed too" {
+  expect route_at(two_fields(Drift { speed: 100, toward: 350 }), 3).gaps()[0].1.cause == :sheared
+}
+
 test "a sheared gap says if a shoal lies between its ends" {
   drawn = Chart { ..two_fields(north_1kn), shoals: [rectangle(-100, 500, 100, 600)] }
   expect route_at(drawn, 2).gaps()[0].1
