@@ -12,12 +12,12 @@ import ./timeline { Outlook }
 import ./viewport { Cell, Viewport }
 import ./words
 
-pub const sea = Color.numbered(232)
-pub const lettering = Color.numbered(231)
+pub const sea = Color.numbered(17)
+pub const lettering = picture.white
 pub const usable_color = Color.numbered(83)
 pub const gap_color = Color.numbered(226)
 pub const closed_color = Color.numbered(213)
-pub const danger_color = Color.numbered(196)
+pub const danger_color = Color.numbered(160)
 
 pub data Paint { background: Color, pattern: Color, edge: Color }
 
@@ -45,7 +45,7 @@ const arrows = ['↑', '↗', '→', '↘', '↓', '↙', '←', '↖']
 table pen(condition: Condition) -> (Stroke, Color) {
   :usable     => (:thick, usable_color)
   :closed     => (:marks('#'), closed_color)
-  :over_shoal => (:marks('!'), danger_color)
+  :over_shoal => (:band('!'), danger_color)
 }
 
 pub fn paint(outlook: Outlook, viewport: Viewport) -> Picture {
@@ -55,7 +55,7 @@ pub fn paint(outlook: Outlook, viewport: Viewport) -> Picture {
     paint_field(edit picture, fields[index], index)
   }
 
-  for shoal in outlook.forecast.shoals { paint_area(edit picture, shoal, shoal_paint, '+', 2) }
+  for shoal in outlook.forecast.shoals { paint_area(edit picture, shoal, shoal_paint, '+', 1) }
   paint_channels(edit picture, outlook)
   paint_scale(edit picture)
   picture
@@ -64,7 +64,7 @@ pub fn paint(outlook: Outlook, viewport: Viewport) -> Picture {
 fn paint_field(edit picture: Picture, field: Field, index: Size) {
   if field.drift is some(drift) {
     arrow = if drift.speed == 0 { '·' } else { arrows[(2 * drift.toward + 45) / 90 % 8] }
-    paint_area(edit picture, field.outline, drifting_paints[index % drifting_paints.size], arrow, 4)
+    paint_area(edit picture, field.outline, drifting_paints[index % drifting_paints.size], arrow, 3)
   } else {
     paint_area(edit picture, field.outline, fixed_paint, '/', 2)
   }
@@ -85,13 +85,7 @@ fn paint_area(edit picture: Picture, outline: Outline, paint: Paint, mark: Char,
 
 // What matters more is drawn later, so that it isn't hidden.
 fn paint_channels(edit picture: Picture, outlook: Outlook) {
-  gaps = outlook.gaps()
-  for gap in gaps { picture.draw(gap.line, :dashed, gap_color) }
-
-  for index, reaches in outlook.reaches {
-    start = picture.viewport.cell_of(reaches[0].line.from)
-    picture.write(Cell { ..start, row: start.row - 1 }, "C{index + 1}", usable_color)
-  }
+  for gap in outlook.gaps() { picture.draw(gap.line, :marks('×'), gap_color) }
 
   for condition in Condition.all {
     (stroke, color) = pen(condition)
@@ -101,6 +95,17 @@ fn paint_channels(edit picture: Picture, outlook: Outlook) {
       }
     }
   }
+
+  for index, reaches in outlook.reaches {
+    label_start(edit picture, reaches[0].line, "C{index + 1}")
+  }
+}
+
+// The name goes on the side that the line doesn't.
+fn label_start(edit picture: Picture, line: Line, name: Str) {
+  start = picture.viewport.cell_of(line.from)
+  column = if line.to.x > line.from.x { start.column - name.size - 1 } else { start.column + 2 }
+  picture.write(Cell { ..start, column }, name, usable_color)
 }
 
 fn paint_scale(edit picture: Picture) {

@@ -8,8 +8,11 @@ import ./viewport { Cell, Dot, Viewport }
 const braille_bits: [[u8; 2]; 4] = [[0x01, 0x08], [0x02, 0x10], [0x04, 0x20], [0x40, 0x80]]
 const blank_braille = 0x2800
 
-// How a line is drawn. A `marks` line has that character in each of its cells.
-pub type Stroke = thin | thick | dashed | marks(Char)
+pub const white = Color.numbered(231)
+
+// How a line is drawn. A `marks` line has that character in each of its cells, and a `band` is the
+// same in white on the line's color.
+pub type Stroke = thin | thick | dashed | marks(Char) | band(Char)
 
 // A cell has one color, so it holds either a character or the dots of one color.
 type Ink = char(Char) | dots(u8)
@@ -44,7 +47,7 @@ pub fn Picture.fill(
 
     for span in outline.cover(across) {
       first = (span.from.to_float() * F64(columns)).ceil().to_int_clamped(0, columns)
-      end = (span.to.to_float() * F64(columns)).ceil().to_int_clamped(0, columns)
+      end = (span.to.to_float() * F64(columns) + 1.0).floor().to_int_clamped(0, columns)
       for column in first..end {
         @tiles[row * columns + column] = Tile {
           background,
@@ -65,6 +68,9 @@ pub fn Picture.draw(edit self, line: Line, stroke: Stroke, color: Color) {
         @plot(Dot { x: dot.x + x, y: dot.y + y }, color)
       }
       :marks(char) => @put(dot.cell(), char, color)
+      :band(char) => if @index_of(dot.cell()) is some(index) {
+        @tiles[index] = Tile { background: color, color: white, ink: :char(char), is_bold: true }
+      }
     }
   }
 }

@@ -16,6 +16,8 @@ test "an area fills the cells whose middles it holds" {
   var picture = small()
   picture.fill(rectangle(-3, -1, 3, 99), :blue, :white, _ => '#')
   expect rows(picture) == ["  ###", "  ###", ""]
+  picture.fill(rectangle(-2, -4, 2, 0), :blue, :white, _ => '/')
+  expect rows(picture) == ["  ###", "  ///", "  ///"]
 }
 
 test "a line from far beyond the screen is drawn across it" {

@@ -53,9 +53,14 @@ fn usable_metres(way: Route) -> Int {
 
 fn legend() {
   legend_row(area("/ /", map.fixed_paint), "fixed", mark("⠶⠶⠶", map.usable_color), "usable")
-  legend_row(area(" ↗ ", map.drifting_paints[0]), "drift", mark("⠒ ⠒", map.gap_color), "gap")
+  legend_row(area(" ↗ ", map.drifting_paints[0]), "drift", mark("×××", map.gap_color), "gap")
   legend_row(area("+ +", map.shoal_paint), "shoal", mark("###", map.closed_color), "closed")
-  legend_row(mark("   ", map.sea), "water", mark("!!!", map.danger_color), "on shoal")
+  legend_row(
+    mark("   ", map.sea),
+    "water",
+    Run { text: "!!!", style: Style { color: map.lettering, background: map.danger_color } },
+    "on shoal",
+  )
 }
 
 fn legend_row(take left: Run, left_name: Str, take right: Run, right_name: Str) {

@@ -35,7 +35,7 @@ test "the cursor comes back to the same point after the map has scrolled" {
 }
 
 test "the cursor stops at the edge of the world" {
-  expect open().press("-".repeat(20) + "KL".repeat(20)).contains("85°00.00'N 180°00.00'E")
+  expect open().press("-".repeat(40) + "KL".repeat(20)).contains("85°00.00'N 180°00.00'E")
 }
 
 fn with_shoal() -> Chart {

@@ -5,8 +5,8 @@
 // the same point after the map has scrolled.
 import ./plane { Bounds, Point }
 
-// A dot is 2^zoom units wide. At the last zoom, the whole world fits on a small screen.
-const max_zoom = 18
+// At the last zoom, the whole world fits on a small screen.
+const max_zoom = 35
 type Zoom = Int where 0 <= it <= max_zoom
 
 // The map scrolls when the cursor is this many cells from its edge.
@@ -20,9 +20,12 @@ pub data Dot { x: Int, y: Int }
 
 pub fn Dot.cell(self) -> Cell { Cell { column: @x.floor_div(2), row: @y.floor_div(4) } }
 
-pub data Viewport { center: Point, zoom: Zoom = 8, columns: Size = 0, rows: Size = 0 }
+pub data Viewport { center: Point, zoom: Zoom = 15, columns: Size = 0, rows: Size = 0 }
 
-pub fn Viewport.dot_size(self) -> Int { 1 << @zoom }
+// A dot is 1, 2, 3, 4, 6, 8, 12 … units wide.
+pub fn Viewport.dot_size(self) -> Int {
+  if @zoom == 0 { 1 } else { (3 - @zoom % 2) << ((@zoom - 1) / 2) }
+}
 
 // Counts dots from the cell whose middle is at latitude and longitude 0.
 fn Viewport.grid_dot(self, point: Point) -> Dot {
@@ -66,14 +69,15 @@ fn overshoot(at: Int, size: Size) -> Int {
   at - at.clamp(scroll_margin, size - 1 - scroll_margin)
 }
 
-// A positive number of steps zooms in, each to twice the size.
+// A positive number of steps zooms in. Two of them double the size.
 pub fn Viewport.zoom_on(edit self, point: Point, steps: Int) {
   @zoom = (@zoom - steps).clamp(0, max_zoom)
   @center = point
 }
 
-// Shows all of a rectangle, as large as it fits.
-pub fn Viewport.fit(edit self, bounds: Bounds) {
+// Shows all of a rectangle, with some room around it for the ice to drift into.
+pub fn Viewport.fit(edit self, inner: Bounds) {
+  bounds = inner.widened(min(inner.high.x - inner.low.x, inner.high.y - inner.low.y) / 20)
   (@center, @zoom) = (bounds.middle(), 0)
   while @zoom < max_zoom and not (@shows(bounds.low) and @shows(bounds.high)) { @zoom += 1 }
 }
