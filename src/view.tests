@@ -230,3 +230,12 @@ test "whatever is pressed, the cursor stays in view and the chart can be saved" 
   drawn = bridge.app.timeline.chart.value
   expect chart_json.decode(chart_json.encode(drawn)) == drawn
 }
+
+test "a chart of the whole world, at the top speed and the last hour, is drawn at every zoom" {
+  var bridge = open()
+  _ = bridge.press("g85 -180\rdg85 180\r g84 0\r\r10 NE\r")
+  _ = bridge.press("sg-85 -180\r g-85 180\r\rg85 -179\rcg85 179\r g-85 -180\r\r")
+  expect bridge.press("}".repeat(40) + "nv").contains("+240 h")
+  for _ in 0..36 { expect bridge.press("+n").contains("C1-G") }
+  for _ in 0..36 { expect bridge.press("-n").contains("C1-G") }
+}
