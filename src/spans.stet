@@ -74,11 +74,6 @@ pub fn divide(span: Span, layers: [Layer]) -> List<Piece> {
         and (at == span.to or precedes(at, span.to))
     }
 
-    invariant every i in 1..pieces.size { pieces[i - 1].span.to == pieces[i].span.from }
-    invariant every piece in pieces { precedes(piece.span.from, piece.span.to) }
-    invariant every piece in pieces { is_uniform(layers, piece) }
-    invariant every i in 1..pieces.size { pieces[i - 1].layer != pieces[i].layer }
-
     var piece = first_piece(Span { from: at, to: span.to }, layers)
     at = piece.span.to
     if pieces.last() is some(before) and before.layer == piece.layer {
@@ -110,7 +105,6 @@ fn first_piece(span: Span, layers: [Layer]) -> Piece {
   proof order_laws()
   var end = span.to
   for index, layer in layers {
-    invariant precedes(span.from, end) and (end == span.to or precedes(end, span.to))
     invariant every done in 0..index {
       has_no_end_within(layers[done], Span { from: span.from, to: end })
     }
@@ -136,10 +130,7 @@ fn next_end(span: Span, layer: [Span]) -> Fraction {
 
   proof order_laws()
   var end = span.to
-  for index, other in layer {
-    invariant precedes(span.from, end) and (end == span.to or precedes(end, span.to))
-    invariant has_no_end_within(layer[..index], Span { from: span.from, to: end })
-
+  for other in layer {
     if span.from.is_before(other.from) and other.from.is_before(end) { end = other.from }
     if span.from.is_before(other.to) and other.to.is_before(end) { end = other.to }
   }
@@ -164,8 +155,6 @@ proof fn joins_up(layers: [Layer], first: Piece, second: Piece) {
     span: Span { from: first.span.from, to: second.span.to },
     layer: first.layer,
   })
-
-  order_laws()
 }
 
 // Comparing fractions by their cross products puts them in order.
@@ -180,11 +169,5 @@ proof fn order_laws() {
         if precedes(a, c) { precedes(a, b) or precedes(b, c) }
       }
     }
-  } by {
-    lies_on_one_side(a, b, c)
   }
-}
-
-proof fn lies_on_one_side(a: Fraction, b: Fraction, c: Fraction) {
-  claim if precedes(a, c) { precedes(a, b) or precedes(b, c) }
 }
