@@ -6,8 +6,10 @@
   start counts as closed, and needs breaking again. A stretch in shore-fixed ice is never closed.
 - **Which ice is beneath a channel where outlines overlap?** Shore-fixed ice comes before drifting
   ice, and otherwise the field that was outlined last. So a drifting field can be outlined roughly,
-  over the edge of the fixed ice.
-- **Can the mate draw at a later hour?** No, since going back has to restore the original chart.
+  over the edge of the fixed ice. The hidden part is still ice, and shows if it drifts out.
+- **Is a stretch spoiled once it has crossed a shoal, or been inside other ice?** Each hour is judged
+  by itself, so it's usable again when it has drifted clear.
+- **Can the mate draw or erase at a later hour?** No, since going back has to restore the original chart.
   He can change a field's drift at any hour.
 
 ## Rules that must always hold
@@ -17,4 +19,28 @@
 4. No stretch over a shoal is exported as usable.
 5. Wherever a channel is broken, the export has a gap.
 6. Returning to the starting hour restores the original chart.
-7. What I've drawn is never lost without my being told.
+7. A shape that I've finished is saved, or I'm told that it isn't.
+
+## Other rules
+- A channel attaches to the ice that's on the chart now, whichever of them was drawn first.
+- An outline's edge is part of it. An outline that touches itself or has no area is refused.
+- A channel in open water stays where it is, and is usable until ice drifts over it.
+- A channel within about 3 m of a shoal (at 65°N) counts as over it, so that rounding a waypoint
+  can't put it on the shoal.
+- A gap is the straight line from the end of one usable stretch to the start of the next, or to the
+  channel's end. It's listed even if it's all open water, or if ice has closed it to no length.
+- A gap is marked SHOAL if the channel there is over one, or if that straight line crosses one.
+- The slider ends at 240 hours. A speed is 0 to 10 knots in hundredths, and a direction is in whole
+  degrees.
+- The chart is a Mercator projection of a sphere. It reaches 85° north and south, and a shape can't
+  be drawn across the 180th meridian. Positions are kept to a thousandth of a minute of longitude.
+- Fields that have the same drift move as one. Their miles are measured at the latitude halfway
+  between their northern and southern ends.
+- The cursor lands on any corner that's in its cell, so that fields can share an edge exactly.
+- A chart opens at the starting hour, with nothing to undo. Its file isn't made until something is
+  drawn, and one that isn't a valid chart is refused and left alone.
+- Changes are saved within a quarter of a second, and at exit. A file that another program has
+  changed isn't written over. If the chart can't be saved, the screen says so, and at exit it's
+  printed and the exit code is 1.
+- `q` waits for an unfinished shape to be finished or dropped. Ctrl-C drops it.
+- An export replaces an earlier one of the same chart and hour.
