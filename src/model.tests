@@ -1,4 +1,5 @@
 // A slow, plain geometry for the tests to compare with. It calls none of the program's.
+import ./chart { Field }
 import ./plane { Line, Point }
 import ./spans { Fraction }
 
@@ -17,14 +18,10 @@ pub fn sample_places() -> List<Fraction> {
 // Whether a place on a line is in a polygon or on its edge, by how often the polygon winds round
 // it.
 pub fn is_in(corners: [Point], along: Line, place: Fraction) -> Bool {
-  scale = i128(place.denominator)
-  x = along.from.x * scale + i128(along.to.x - along.from.x) * place.numerator
-  y = along.from.y * scale + i128(along.to.y - along.from.y) * place.numerator
   var winding = 0
   for i, corner in corners {
-    next = corners[(i + 1) % corners.size]
-    (ax, ay) = (corner.x * scale - x, corner.y * scale - y)
-    (bx, by) = (next.x * scale - x, next.y * scale - y)
+    (ax, ay) = seen_from(along, place, corner)
+    (bx, by) = seen_from(along, place, corners[(i + 1) % corners.size])
     turn = ax * by - ay * bx
     if turn == 0 and ax * bx + ay * by <= 0 { return true }
     if ay <= 0 < by and turn > 0 { winding += 1 }
@@ -32,4 +29,42 @@ pub fn is_in(corners: [Point], along: Line, place: Fraction) -> Bool {
   }
 
   winding != 0
+}
+
+// The last fixed field that's there, or else the last drifting one.
+pub fn field_beneath(fields: [Field], leg: Line, place: Fraction) -> Size? {
+  there = fields.map(field => is_in(field.outline.corners, leg, place))
+  for is_fixed in [true, false] {
+    for index, field in reverse fields {
+      if there[index] and (field.drift is none) == is_fixed { return index }
+    }
+  }
+
+  none
+}
+
+// Whether a square that reaches `margin` each way from a place on a line meets a polygon.
+pub fn is_near(corners: [Point], along: Line, place: Fraction, margin: Int) -> Bool {
+  reach = i128(place.denominator) * margin
+  for i, corner in corners {
+    (ax, ay) = seen_from(along, place, corner)
+    (bx, by) = seen_from(along, place, corners[(i + 1) % corners.size])
+    is_apart = min(ax, bx) > reach
+      or max(ax, bx) < -reach
+      or min(ay, by) > reach
+      or max(ay, by) < -reach
+      or (ax * by - ay * bx).abs() > reach * ((bx - ax).abs() + (by - ay).abs())
+    if not is_apart { return true }
+  }
+
+  is_in(corners, along, place)
+}
+
+// How far east and north a corner is from a place on a line, times the place's denominator.
+fn seen_from(along: Line, place: Fraction, corner: Point) -> (i128, i128) {
+  (part, scale) = (i128(place.numerator), i128(place.denominator))
+  (
+    scale * (corner.x - along.from.x) - part * (along.to.x - along.from.x),
+    scale * (corner.y - along.from.y) - part * (along.to.y - along.from.y),
+  )
 }

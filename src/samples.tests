@@ -41,22 +41,25 @@ pub fn random_outline(edit rng: random.Rng, spacing: Int) -> Outline {
   }
 }
 
-pub fn random_chart(seed: u64) -> Chart {
+// On a grid this fine, many pieces of a channel are under a unit long, so rounding matters.
+pub const fine_spacing = 10
+
+pub fn random_chart(seed: u64, spacing: Int = 1000) -> Chart {
   var rng = random.new(seed), chart = Chart {}
   for _ in 0..rng.below(5) {
     toward = if rng.below(2) == 0 { 90 * rng.below(4) } else { rng.below(360) }
     drift: Drift? = if rng.below(3) == 0 {
       none
     } else {
-      Drift { speed: 25 * rng.below(4), toward }
+      Drift { speed: spacing.ceil_div(40) * rng.below(4), toward }
     }
 
-    chart.fields.push(Field { outline: random_outline(edit rng, 1000), drift })
+    chart.fields.push(Field { outline: random_outline(edit rng, spacing), drift })
   }
 
-  for _ in 0..rng.below(3) { chart.shoals.push(random_outline(edit rng, 500)) }
+  for _ in 0..rng.below(3) { chart.shoals.push(random_outline(edit rng, spacing / 2)) }
   while chart.channels.size < 2 {
-    corners = List.filled_by(2 + rng.below(4), _ => random_point(edit rng, 1000))
+    corners = List.filled_by(2 + rng.below(4), _ => random_point(edit rng, spacing))
     if Channel.of(corners) is some(drawn) { chart.channels.push(drawn) }
   }
 

@@ -1,6 +1,5 @@
 import ./model { line }
 import ./samples { channel, north_1kn, rectangle, two_fields }
-import ./spans { Fraction }
 
 fn attached(corners: [(Int, Int)], fields: [Field]) -> List<(Line, Size?)> {
   attach(channel(corners), fields).map(segment => (segment.line(), segment.field))
@@ -32,18 +31,6 @@ test "a channel that only touches a corner isn't split" {
     == [(line((-5, 5), (5, -5)), none)]
 }
 
-// The last fixed field that's there, or else the last drifting one.
-fn field_beneath(fields: [Field], leg: Line, place: Fraction) -> Size? {
-  there = fields.map(field => model.is_in(field.outline.corners, leg, place))
-  for is_fixed in [true, false] {
-    for index, field in reverse fields {
-      if there[index] and (field.drift is none) == is_fixed { return index }
-    }
-  }
-
-  none
-}
-
 test "every place on a channel is in one segment, which has the ice that the model finds there" (
   seed: u64,
 ) {
@@ -54,7 +41,8 @@ test "every place on a channel is in one segment, which has the ice that the mod
       holders = segments.filter(
         segment => segment.span.from.is_before(place) and place.is_before(segment.span.to)
       )
-      expect holders.map(segment => segment.field) == [field_beneath(drawn.fields, leg, place)]
+      expect holders.map(segment => segment.field)
+        == [model.field_beneath(drawn.fields, leg, place)]
     }
   }
 }

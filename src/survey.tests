@@ -1,6 +1,8 @@
 import ./chart { Chart, Drift, Field }
 import ./forecast { Hour }
 import ./model { line }
+import ./plane { Point }
+import ./spans { Fraction }
 import ./samples { channel, east_1kn, north_1kn, rectangle, two_fields, west_1kn }
 
 fn reaches_at(drawn: Chart, hour: Hour) -> List<Reach> {
@@ -66,5 +68,80 @@ test "the model finds no usable reach on a shoal" (seed: u64, hour: u8) {
     for place in model.sample_places() + [spans.zero, spans.one] {
       expect not drawn.shoals.any(shoal => model.is_in(shoal.corners, reach.line, place))
     }
+  }
+}
+
+// Moves a line by as much as a field has moved from one list to the other.
+fn carry(along: Line, field: Size?, from: [Field], to: [Field]) -> Line {
+  index = field else return along
+  (before, after) = (from[index].outline.corners[0], to[index].outline.corners[0])
+  along.moved(Point { x: after.x - before.x, y: after.y - before.y })
+}
+
+// The field and the condition that NOTES.md gives a place on a leg, once the fields have drifted.
+fn modeled(drawn: Chart, drifted: [Field], leg: Line, place: Fraction) -> (Size?, Condition) {
+  own = model.field_beneath(drawn.fields, leg, place)
+  carried = carry(leg, own, drawn.fields, drifted)
+  if drawn.shoals.any(shoal => model.is_near(shoal.corners, carried, place, 4)) {
+    return (own, :over_shoal)
+  }
+
+  if own is some(index) and drawn.fields[index].drift is none { return (own, :usable) }
+  for index, field in drawn.fields {
+    was_in = model.is_in(field.outline.corners, leg, place)
+    if model.is_in(drifted[index].outline.corners, carried, place) and not was_in {
+      return (own, :closed)
+    }
+  }
+
+  (own, :usable)
+}
+
+// How far along a leg a point is, east to west or north to south, whichever the leg goes farther.
+fn progress(leg: Line, point: Point) -> Int {
+  (east, north) = (leg.to.x - leg.from.x, leg.to.y - leg.from.y)
+  if east.abs() > north.abs() {
+    (point.x - leg.from.x) * east.sign()
+  } else {
+    (point.y - leg.from.y) * north.sign()
+  }
+}
+
+// Places from one whole step of a leg to another. They keep just over half a step from each, since
+// a reach's ends are rounded.
+fn places_between(from: Int, to: Int, steps: Int) -> List<Fraction> {
+  (first, last) = (from * 1009 + 505, to * 1009 - 505)
+  if first > last { return [] }
+
+  // A corner can touch the leg at a whole step, and cover none of its length.
+  List
+    .filled_by(20, i => first + (last - first) * i / 19)
+    .filter(numerator => numerator % 1009 != 0)
+    .map(numerator => Fraction { numerator, denominator: steps * 1009 })
+}
+
+test "the reaches make up the whole channel, and each is in the condition that the model finds" (
+  seed: u64,
+  hour: u8,
+) {
+  drawn = samples.random_chart(seed, each(1000, samples.fine_spacing))
+  now = Forecast.of(drawn, Int(hour) % 6)
+  for index, reaches in survey(Forecast.of(drawn, 0), now) {
+    corners = drawn.channels[index].corners
+    var at = corners[0], next_corner = 1
+    for reach in reaches {
+      leg = Line { from: corners[next_corner - 1], to: corners[next_corner] }
+      as_drawn = carry(reach.line, reach.field, now.fields, drawn.fields)
+      (from, to) = (progress(leg, as_drawn.from), progress(leg, as_drawn.to))
+      expect as_drawn.from == at and from <= to
+      for place in places_between(from, to, progress(leg, leg.to)) {
+        expect (reach.field, reach.condition) == modeled(drawn, now.fields, leg, place)
+      }
+
+      at = as_drawn.to
+      if at == leg.to and next_corner + 1 < corners.size { next_corner += 1 }
+    }
+
+    expect next_corner == corners.size - 1 and at == corners[next_corner]
   }
 }
