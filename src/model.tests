@@ -68,3 +68,35 @@ fn seen_from(along: Line, place: Fraction, corner: Point) -> (i128, i128) {
     scale * (corner.y - along.from.y) - part * (along.to.y - along.from.y),
   )
 }
+
+// Returns the part of a line's length that's in ice, from 0 to 1, and how many times it enters ice.
+pub fn share_in_ice(fields: [Field], along: Line) -> (F64, Int) {
+  // The line is cut wherever it's in line with any edge, so each piece is all ice or all water.
+  scale = 1_000_000_007
+  var cuts: List<Int> = [0, scale]
+  for field in fields {
+    corners = field.outline.corners
+    for i, a in corners {
+      b = corners[(i + 1) % corners.size]
+      (start, end) = (twice_area(a, b, along.from), twice_area(a, b, along.to))
+      if start.sign() * end.sign() < 0 { cuts.push(Int(i128(start) * scale / (start - end))) }
+    }
+  }
+
+  cuts.sort()
+  var in_ice = 0, entries = 0, was_in = false
+  for i in 1..cuts.size {
+    if cuts[i] - cuts[i - 1] < 2 { continue }
+    middle = Fraction { numerator: (cuts[i - 1] + cuts[i]) / 2, denominator: scale }
+    is_ice = fields.any(field => is_in(field.outline.corners, along, middle))
+    if is_ice { in_ice += cuts[i] - cuts[i - 1] }
+    if is_ice and not was_in { entries += 1 }
+    was_in = is_ice
+  }
+
+  (F64(in_ice) / F64(scale), entries)
+}
+
+fn twice_area(a: Point, b: Point, c: Point) -> Int {
+  a.x * (b.y - c.y) + b.x * (c.y - a.y) + c.x * (a.y - b.y)
+}

@@ -1,4 +1,4 @@
-import ./chart { Chart, Drift }
+import ./chart { Chart, Drift, Field }
 import ./forecast { Hour }
 import ./model { line }
 import ./samples { channel, east_1kn, north_1kn, rectangle, two_fields, west_1kn }
@@ -68,4 +68,24 @@ test "with no shoals, a channel is whole at the start, and stays so if all the i
 
 test "any chart has a route at any hour" (seed: u64, hour: Hour) {
   expect not route_at(samples.random_chart(seed), hour).legs.is_empty()
+}
+
+test "a gap's ice is counted once where fields overlap, and not at all in the water between" {
+  fields = [(-500, 1000), (500, 2000), (3000, 9000)].map(((west, east)) => Field {
+    outline: rectangle(west, -9, east, 9),
+  })
+
+  expect metres_in_ice(line((0, 0), (4000, 0)), Forecast.of(Chart { fields }, 0)) == 3 * 1852
+}
+
+test "a gap has as much ice to break as the model finds" (seed: u64, hour: u8) {
+  drawn = samples.random_chart(seed)
+  fields = Forecast.of(drawn, Int(hour) % 6).fields
+  for (across, found) in route_at(drawn, Int(hour) % 6).gaps() {
+    (share, entries) = model.share_in_ice(fields, across)
+    metres = 1.852 * F64(across.to.x - across.from.x).hypot(F64(across.to.y - across.from.y))
+
+    // Each run of ice has its two ends rounded by up to 1.31 m, and its length to a metre.
+    expect (F64(found.ice_metres) - share * metres).abs() <= 3.2 * F64(entries)
+  }
 }
