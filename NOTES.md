@@ -29,6 +29,8 @@
   can't put it on the shoal.
 - A gap is the straight line from the end of one usable stretch to the start of the next, or to the
   channel's end. It's listed even if it's all open water, or if ice has closed it to no length.
+- Ice or a shoal that blocks a channel makes a gap, however little of the channel it covers. A usable
+  piece whose two ends round to the same position is left out.
 - A gap is marked SHOAL if the channel there is over one, or if that straight line crosses one.
 - The slider ends at 240 hours. A speed is 0 to 10 knots in hundredths, and a direction is in whole
   degrees.

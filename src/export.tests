@@ -1,7 +1,8 @@
-import ./chart { Chart }
+import ./chart { Chart, Field }
 import ./earth { Position }
 import ./forecast { Hour }
 import ./model
+import ./outline { Outline }
 import ./samples { channel, north_1kn, rectangle, two_fields }
 import ./spans
 
@@ -38,6 +39,18 @@ test "the GPX has a route for each stretch, and only marks for a gap" {
   expect gpx.count("<rte>") == 2 and gpx.count("<rtept") == 4 and gpx.count("<wpt") == 2
   expect gpx.contains(`<wpt lat="0.050000" lon="0.000000"><name>C1-G1-2</name>`)
   expect gpx.contains(`<rtept lat="0.050000" lon="0.066667"><name>C1-S2-2</name></rtept>`)
+}
+
+test "a point of ice that's too thin to measure is still exported as a gap" {
+  needle = Outline.new(model.points([(1990, -9000), (2010, -9000), (2000, -900)]))
+  drawn = Chart {
+    fields: [Field { outline: needle, drift: north_1kn }],
+    channels: [channel([(0, 0), (4000, 0)])],
+  }
+
+  expect tally(at_hour(drawn, 1)) == "2 usable stretches and 1 gap"
+  expect to_csv(at_hour(drawn, 1))
+    .contains(`1,C1-G1,gap,1,0.000000,0.033333,,0.00,"closed by ice, so expect a ridge"`)
 }
 
 fn point_in(row: [Text]) -> Point {

@@ -38,8 +38,9 @@ fn reaches_of(segment: Segment, closed: Layer, now: Forecast) -> List<Reach> {
       none => :usable
     }
 
-    // A piece can be so short that both of its ends round to the same point.
-    if line.from != line.to {
+    // A piece can be so short that both of its ends round to the same point. There's then nothing
+    // to sail along, but it can still block the way.
+    if line.from != line.to or condition is not :usable {
       reaches.push(Reach { line, field: segment.field, condition })
     }
   }

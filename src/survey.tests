@@ -1,6 +1,7 @@
 import ./chart { Chart, Drift, Field }
 import ./forecast { Hour }
 import ./model { line }
+import ./outline { Outline }
 import ./plane { Point }
 import ./spans { Fraction }
 import ./samples { channel, east_1kn, north_1kn, rectangle, two_fields, west_1kn }
@@ -143,5 +144,37 @@ test "the reaches make up the whole channel, and each is in the condition that t
     }
 
     expect next_corner == corners.size - 1 and at == corners[next_corner]
+  }
+}
+
+test "a point of ice closes a channel, however thin it is" {
+  needle = Outline.new(model.points([(1990, -9000), (2010, -9000), (2000, -900)]))
+  drawn = Chart {
+    fields: [Field { outline: needle, drift: north_1kn }],
+    channels: [channel([(0, 0), (4000, 0)])],
+  }
+
+  expect conditions(drawn, 1) == [(0, 2000, :usable), (2000, 2000, :closed), (2000, 4000, :usable)]
+}
+
+test "a place that the model finds closed or over a shoal is never rounded away" (
+  seed: u64,
+  hour: u8,
+) {
+  var drawn = samples.random_chart(seed, samples.fine_spacing)
+  legs = drawn.channels.flat_map(whole => whole.legs())
+  drawn.channels = legs.map(leg => channel([(leg.from.x, leg.from.y), (leg.to.x, leg.to.y)]))
+  now = Forecast.of(drawn, Int(hour) % 6)
+  for index, reaches in survey(Forecast.of(drawn, 0), now) {
+    leg = legs[index]
+    for place in model.sample_places() {
+      (field, condition) = modeled(drawn, now.fields, leg, place)
+      carried = carry(leg, field, drawn.fields, now.fields)
+      step = progress(leg, leg.at(place))
+      expect condition is :usable or reaches.any(reach => {
+        (reach.field, reach.condition) == (field, condition)
+          and progress(carried, reach.line.from) <= step <= progress(carried, reach.line.to)
+      })
+    }
   }
 }
