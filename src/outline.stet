@@ -1,9 +1,11 @@
 // The outline of an ice field or a shoal. Its edge counts as inside it.
 import ./plane { Bounds, Line, Point }
+import ./rays { Vector }
 import ./spans { Fraction, Layer, Span }
 
 // An outline encloses some area, and never touches itself.
 pub type Outline { pub readonly corners: List<Point>, pub readonly bounds: Bounds }
+  claim every corner in @corners { @bounds.has(corner) }
 
 pub table Flaw    | message: Str {
   too_few_corners | "an outline needs at least three corners"
@@ -54,13 +56,34 @@ pub fn Outline.moved(self, offset: Point) -> Outline {
   }
 }
 
+spec fn around(point: Point, corners: [Point]) -> [Vector] {
+  corners.map(corner => point.toward(corner))
+}
+
 // Counts the edges due east of the point.
 pub fn Outline.contains(self, point: Point) -> Bool {
+  claim result == rays.is_inside(around(point, @corners))
+
+  spec polygon = around(point, @corners)
   spot = Line { from: point, to: point }
-  if not @bounds.overlaps(spot.bounds()) { return false }
+  if not @bounds.overlaps(spot.bounds()) {
+    proof rays.all_to_one_side(polygon)
+    return false
+  }
 
   var is_inside = false
-  for edge in @edges() {
+  for index, edge in @edges() {
+    invariant is_inside == (rays.first_crossings(polygon, rays.east(), index) % 2 == 1)
+    invariant every i in 0..index {
+      not rays.is_on_edge(polygon[i], polygon[rays.next(i, polygon.size)])
+    }
+
+    spec a = polygon[index]
+    spec b = polygon[rays.next(index, polygon.size)]
+    prove a == point.toward(edge.from) and b == point.toward(edge.to)
+    prove rays.turn(rays.east(), a) == a.y and rays.turn(rays.east(), b) == b.y
+    prove rays.turn(point.toward(edge.from), point.toward(edge.to))
+      == rays.turn(edge.from.toward(edge.to), edge.from.toward(point))
     if edge.touches(spot) { return true }
     rises = edge.to.y > point.y
     if rises != (edge.from.y > point.y) and rises == (edge.side(point) > 0) {

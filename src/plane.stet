@@ -1,11 +1,16 @@
 // The flat sheet that the chart is drawn on. Its coordinates are whole numbers, so that questions
 // about sides and crossings have exact answers.
+import ./rays { Vector }
 import ./spans { Fraction }
 
 // x grows eastward and y northward. earth.stet says where a point is on the globe.
 pub data Point { x: Int, y: Int }
 
 pub fn Point.plus(self, offset: Point) -> Point { Point { x: @x + offset.x, y: @y + offset.y } }
+
+pub spec fn Point.toward(self, other: Point) -> Vector {
+  Vector { x: other.x - @x, y: other.y - @y }
+}
 
 pub data Line { from: Point, to: Point }
 
@@ -34,6 +39,8 @@ fn between(from: Int, to: Int, place: Fraction) -> Int {
 
 // This is positive if the point is to the left of the line, and zero if it's in line with it.
 pub fn Line.side(self, point: Point) -> Int {
+  claim result == rays.turn(@from.toward(@to), @from.toward(point))
+
   (@to.x - @from.x) * (point.y - @from.y) - (@to.y - @from.y) * (point.x - @from.x)
 }
 
@@ -64,6 +71,10 @@ spec fn is_exactly_on(line: Line, place: Fraction, other: Line) -> Bool {
 
 // Whether the two lines have any point in common, including their ends.
 pub fn Line.touches(self, other: Line) -> Bool {
+  claim if other.from == other.to {
+    result == rays.is_on_edge(other.from.toward(@from), other.from.toward(@to))
+  }
+
   @bounds().overlaps(other.bounds())
     and @side(other.from).sign() * @side(other.to).sign() <= 0
     and other.side(@from).sign() * other.side(@to).sign() <= 0
@@ -72,10 +83,17 @@ pub fn Line.touches(self, other: Line) -> Bool {
 // A rectangle, with its edges.
 pub data Bounds { low: Point, high: Point }
 
+pub spec fn Bounds.has(self, point: Point) -> Bool {
+  @low.x <= point.x <= @high.x and @low.y <= point.y <= @high.y
+}
+
 pub fn Line.bounds(self) -> Bounds { Bounds { low: @from, high: @from }.including(@to) }
 
 // Returns none if there are no points.
 pub fn Bounds.around(points: [Point]) -> Bounds? {
+  claim (result is none) == points.is_empty()
+  claim if result is some(found) { points.all(point => found.has(point)) }
+
   first = try points.first()
   var bounds = Bounds { low: first, high: first }
   for point in points { bounds = bounds.including(point) }

@@ -1,0 +1,140 @@
+// What the claims mean by "inside", and the facts about it that their proofs share. None of this is
+// built. A polygon is given as the vectors to its corners from the spot that's being asked about.
+
+pub spec data Vector { x: Int, y: Int }
+
+pub spec fn east() -> Vector { Vector { x: 1, y: 0 } }
+
+// This is positive if b points to the left of a.
+pub spec fn turn(a: Vector, b: Vector) -> Int {
+  opaque
+  a.x * b.y - a.y * b.x
+}
+
+// The corner where the edge from another one ends.
+pub spec fn next(corner: Int, corners: Int) -> Int {
+  if corner + 1 == corners { 0 } else { corner + 1 }
+}
+
+// The spot is inside if it's on an edge, or a ray due east from it crosses an odd number of them.
+pub spec fn is_inside(polygon: [Vector]) -> Bool {
+  is_on_border(polygon) or crossings(polygon, east()) % 2 == 1
+}
+
+pub spec fn is_on_border(polygon: [Vector]) -> Bool {
+  any i, corner in polygon { is_on_edge(corner, polygon[next(i, polygon.size)]) }
+}
+
+pub spec fn is_on_edge(a: Vector, b: Vector) -> Bool {
+  turn(a, b) == 0 and min(a.x, b.x) <= 0 <= max(a.x, b.x) and min(a.y, b.y) <= 0 <= max(a.y, b.y)
+}
+
+pub spec fn crossings(polygon: [Vector], ray: Vector) -> Int {
+  first_crossings(polygon, ray, polygon.size)
+}
+
+// Counts only that many of the edges.
+pub spec fn first_crossings(polygon: [Vector], ray: Vector, edges: Int) -> Int {
+  claim result >= 0
+
+  if not (0 < edges <= polygon.size) { return 0 }
+  first_crossings(polygon, ray, edges - 1)
+    + Int(crosses(ray, polygon[edges - 1], polygon[next(edges - 1, polygon.size)]))
+}
+
+// A corner that's in line with the ray counts as to its right.
+pub spec fn crosses(ray: Vector, a: Vector, b: Vector) -> Bool {
+  (turn(ray, a) > 0) != (turn(ray, b) > 0) and (turn(ray, b) > 0) == (turn(a, b) > 0)
+}
+
+// Off the border, a ray in any direction gives the same answer as one due east.
+pub proof fn any_ray_will_do(polygon: [Vector], ray: Vector) {
+  require not is_on_border(polygon), ray.x != 0 or ray.y != 0
+  claim is_inside(polygon) == (crossings(polygon, ray) % 2 == 1)
+
+  if polygon.size > 0 { walk_round(polygon, ray, polygon.size) }
+}
+
+// The two rays cut the plane in two. This says whether a corner is in the part that's swept by
+// turning left from east to the ray.
+spec fn is_swept(ray: Vector, corner: Vector) -> Bool {
+  opaque
+  if ray.y > 0 {
+    corner.y > 0 and turn(ray, corner) <= 0
+  } else if ray.y < 0 {
+    corner.y > 0 or turn(ray, corner) <= 0
+  } else {
+    ray.x < 0 and (corner.y > 0 or (corner.y == 0 and corner.x < 0))
+  }
+}
+
+// The border changes parts at each crossing, and it ends in the part where it began.
+proof fn walk_round(polygon: [Vector], ray: Vector, edges: Int) {
+  require not is_on_border(polygon), ray.x != 0 or ray.y != 0, 0 < edges <= polygon.size
+  claim (first_crossings(polygon, ray, edges) % 2 == first_crossings(polygon, east(), edges) % 2)
+    == (is_swept(ray, polygon[0]) == is_swept(ray, polygon[next(edges - 1, polygon.size)]))
+
+  if edges > 1 { walk_round(polygon, ray, edges - 1) }
+  crossing_changes_part(ray, polygon[edges - 1], polygon[next(edges - 1, polygon.size)])
+}
+
+proof fn crossing_changes_part(ray: Vector, a: Vector, b: Vector) {
+  require not is_on_edge(a, b), ray.x != 0 or ray.y != 0
+  claim (crosses(ray, a, b) == crosses(east(), a, b)) == (is_swept(ray, a) == is_swept(ray, b))
+
+  prove turn(east(), a) == a.y and turn(east(), b) == b.y
+
+  signs_of_difference(turn(a, b), a.x, b.y, a.y, b.x)
+  signs_of_difference(turn(ray, a), ray.x, a.y, ray.y, a.x)
+  signs_of_difference(turn(ray, b), ray.x, b.y, ray.y, b.x)
+  prove ray.y * turn(a, b) == a.y * turn(ray, b) - b.y * turn(ray, a)
+  signs_of_difference(ray.y * turn(a, b), a.y, turn(ray, b), b.y, turn(ray, a))
+  sign_of_product(ray.y, turn(a, b))
+}
+
+pub proof fn sign_of_product(a: Int, b: Int) {
+  claim (a * b > 0) == ((a > 0 and b > 0) or (a < 0 and b < 0))
+  claim (a * b < 0) == ((a > 0 and b < 0) or (a < 0 and b > 0))
+}
+
+spec fn product_sign(a: Int, b: Int) -> Int {
+  if a == 0 or b == 0 { 0 } else if (a > 0) == (b > 0) { 1 } else { -1 }
+}
+
+proof fn signs_of_difference(difference: Int, a: Int, b: Int, c: Int, d: Int) {
+  require difference == a * b - c * d
+  claim if product_sign(a, b) > product_sign(c, d) { difference > 0 }
+  claim if product_sign(a, b) < product_sign(c, d) { difference < 0 }
+  claim if product_sign(a, b) == 0 and product_sign(c, d) == 0 { difference == 0 }
+
+  sign_of_product(a, b)
+  sign_of_product(c, d)
+}
+
+// A polygon that's all to one side of the spot doesn't have it inside.
+pub proof fn all_to_one_side(polygon: [Vector]) {
+  require polygon.all(corner => corner.x < 0)
+    or polygon.all(corner => corner.x > 0)
+    or polygon.all(corner => corner.y < 0)
+    or polygon.all(corner => corner.y > 0)
+  claim not is_inside(polygon)
+
+  prove not is_on_border(polygon)
+
+  is_abeam = polygon.all(corner => corner.y < 0) or polygon.all(corner => corner.y > 0)
+  ray = if is_abeam { east() } else { Vector { x: 0, y: 1 } }
+  prove every corner in polygon {
+    turn(ray, corner) == if is_abeam { corner.y } else { -corner.x }
+  }
+
+  none_crossed(polygon, ray, polygon.size)
+  any_ray_will_do(polygon, ray)
+}
+
+proof fn none_crossed(polygon: [Vector], ray: Vector, edges: Int) {
+  require polygon.all(corner => turn(ray, corner) < 0)
+    or polygon.all(corner => turn(ray, corner) > 0)
+  claim first_crossings(polygon, ray, edges) == 0
+
+  if edges > 0 { none_crossed(polygon, ray, edges - 1) }
+}
