@@ -74,13 +74,8 @@ pub fn share_in_ice(fields: [Field], along: Line) -> (F64, Int) {
   // The line is cut wherever it's in line with any edge, so each piece is all ice or all water.
   scale = 1_000_000_007
   var cuts: List<Int> = [0, scale]
-  for field in fields {
-    corners = field.outline.corners
-    for i, a in corners {
-      b = corners[(i + 1) % corners.size]
-      (start, end) = (twice_area(a, b, along.from), twice_area(a, b, along.to))
-      if start.sign() * end.sign() < 0 { cuts.push(Int(i128(start) * scale / (start - end))) }
-    }
+  for place in fields.flat_map(field => crossings(field.outline.corners, along)) {
+    cuts.push(Int(i128(place.numerator) * scale / place.denominator))
   }
 
   cuts.sort()
@@ -95,6 +90,20 @@ pub fn share_in_ice(fields: [Field], along: Line) -> (F64, Int) {
   }
 
   (F64(in_ice) / F64(scale), entries)
+}
+
+// The places where a line passes from one side of an edge to the other, if the edges were endless.
+pub fn crossings(corners: [Point], along: Line) -> List<Fraction> {
+  var places = List<Fraction>()
+  for i, a in corners {
+    b = corners[(i + 1) % corners.size]
+    (start, end) = (twice_area(a, b, along.from), twice_area(a, b, along.to))
+    if start.sign() * end.sign() < 0 {
+      places.push(Fraction { numerator: start.abs(), denominator: start.abs() + end.abs() })
+    }
+  }
+
+  places
 }
 
 fn twice_area(a: Point, b: Point, c: Point) -> Int {

@@ -1,4 +1,6 @@
 // The outline of an ice field or a shoal. Its edge counts as inside it.
+part proofs/outline
+
 import ./plane { Bounds, Line, Point }
 import ./rays { Vector }
 import ./spans { Fraction, Layer, Span }
@@ -94,10 +96,39 @@ pub fn Outline.contains(self, point: Point) -> Bool {
   is_inside
 }
 
+spec fn around_place(line: Line, place: Fraction, corners: [Point]) -> [Vector] {
+  corners.map(corner => line.sight(place, corner))
+}
+
+// Whether a place on a line is inside, even if it's between the chart's points.
+pub spec fn Outline.has(self, line: Line, place: Fraction) -> Bool {
+  rays.is_inside(around_place(line, place, @corners))
+}
+
+// Whether all of a line is outside, including its ends.
+pub spec fn Outline.is_clear_of(self, line: Line) -> Bool {
+  opaque
+  every place: Fraction {
+    if place.is_on_line() { not @has(line, place) }
+  }
+}
+
 // Whether any point of the line is inside.
 pub fn Outline.touches(self, line: Line) -> Bool {
+  claim if not result { @is_clear_of(line) } by {
+    prove every place: Fraction {
+      if place.is_on_line() { not @has(line, place) }
+    } by {
+      if @bounds.overlaps(line.bounds()) {
+        stays_outside(@corners, line, place)
+      } else {
+        is_outside_bounds(self, line, place)
+      }
+    }
+  }
+
   @bounds.overlaps(line.bounds())
-    and (@contains(line.from) or @edges().any(edge => edge.touches(line)))
+    and (@contains(line.from) or @edges().any(edge => line.touches(edge)))
 }
 
 // Returns the spans of the line that are inside. They may reach past its ends.

@@ -32,6 +32,16 @@ test "a line is inside an outline just where the model says" (seed: u64) {
   }
 }
 
+test "a line touches an outline just if the model finds an end or a crossing on it" (seed: u64) {
+  var rng = random.new(seed)
+  for _ in 0..20 {
+    outline = random_outline(edit rng, 1)
+    along = Line { from: random_point(edit rng, 1), to: random_point(edit rng, 1) }
+    places = model.crossings(outline.corners, along) + [spans.zero, spans.one]
+    expect outline.touches(along) == places.any(place => model.is_in(outline.corners, along, place))
+  }
+}
+
 test "a line that only meets a corner touches the outline, and one that passes by doesn't" {
   triangle = Outline.new(points([(0, 0), (4, 0), (0, 4)]))
   expect triangle.touches(line((3, -1), (5, 1)))

@@ -1,5 +1,7 @@
 // The flat sheet that the chart is drawn on. Its coordinates are whole numbers, so that questions
 // about sides and crossings have exact answers.
+part proofs/plane
+
 import ./rays { Vector }
 import ./spans { Fraction }
 
@@ -16,6 +18,21 @@ pub data Line { from: Point, to: Point }
 
 pub fn Line.moved(self, offset: Point) -> Line {
   Line { from: @from.plus(offset), to: @to.plus(offset) }
+}
+
+pub spec fn Line.heading(self) -> Vector { @from.toward(@to) }
+
+// How far to the left of the line a point is, times the line's length.
+pub spec fn Line.offset(self, point: Point) -> Int { rays.turn(@heading(), @from.toward(point)) }
+
+// The way from a place on the line to a point. It's multiplied by the place's denominator, so
+// nothing is rounded.
+pub spec fn Line.sight(self, place: Fraction, point: Point) -> Vector {
+  opaque
+  Vector {
+    x: (point.x - @from.x) * place.denominator - place.numerator * (@to.x - @from.x),
+    y: (point.y - @from.y) * place.denominator - place.numerator * (@to.y - @from.y),
+  }
 }
 
 // The lines from each point to the next.
@@ -39,7 +56,7 @@ fn between(from: Int, to: Int, place: Fraction) -> Int {
 
 // This is positive if the point is to the left of the line, and zero if it's in line with it.
 pub fn Line.side(self, point: Point) -> Int {
-  claim result == rays.turn(@from.toward(@to), @from.toward(point))
+  claim result == @offset(point)
 
   (@to.x - @from.x) * (point.y - @from.y) - (@to.y - @from.y) * (point.x - @from.x)
 }
@@ -71,6 +88,18 @@ spec fn is_exactly_on(line: Line, place: Fraction, other: Line) -> Bool {
 
 // Whether the two lines have any point in common, including their ends.
 pub fn Line.touches(self, other: Line) -> Bool {
+  claim if not result {
+    every place: Fraction {
+      if place.is_on_line() { @has_not_reached(place, other) }
+    }
+  } by {
+    prove every place: Fraction {
+      if place.is_on_line() { @has_not_reached(place, other) }
+    } by {
+      stays_apart(self, place, other)
+    }
+  }
+
   claim if other.from == other.to {
     result == rays.is_on_edge(other.from.toward(@from), other.from.toward(@to))
   }
@@ -78,6 +107,14 @@ pub fn Line.touches(self, other: Line) -> Bool {
   @bounds().overlaps(other.bounds())
     and @side(other.from).sign() * @side(other.to).sign() <= 0
     and other.side(@from).sign() * other.side(@to).sign() <= 0
+}
+
+// Whether a place is off an edge, and has it ahead just if the line's start does.
+pub spec fn Line.has_not_reached(self, place: Fraction, edge: Line) -> Bool {
+  (a, b) = (@sight(place, edge.from), @sight(place, edge.to))
+  not rays.is_on_edge(a, b)
+    and rays.crosses(@heading(), a, b)
+      == rays.crosses(@heading(), @sight(spans.zero, edge.from), @sight(spans.zero, edge.to))
 }
 
 // A rectangle, with its edges.

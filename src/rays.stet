@@ -138,3 +138,63 @@ proof fn none_crossed(polygon: [Vector], ray: Vector, edges: Int) {
 
   if edges > 0 { none_crossed(polygon, ray, edges - 1) }
 }
+
+// The ends of an edge through the spot can't be on the same side of a ray.
+pub proof fn ends_are_opposite(ray: Vector, a: Vector, b: Vector) {
+  require is_on_edge(a, b)
+  claim not (turn(ray, a) > 0 and turn(ray, b) > 0) and not (turn(ray, a) < 0 and turn(ray, b) < 0)
+
+  prove ray.x * turn(a, b) == a.x * turn(ray, b) - b.x * turn(ray, a)
+  prove ray.y * turn(a, b) == a.y * turn(ray, b) - b.y * turn(ray, a)
+
+  signs_of_difference(0, a.x, turn(ray, b), b.x, turn(ray, a))
+  signs_of_difference(0, a.y, turn(ray, b), b.y, turn(ray, a))
+}
+
+// Two views of a polygon have the same count if they agree about each edge.
+pub proof fn same_crossings(one: [Vector], other: [Vector], ray: Vector, edges: Int) {
+  require one.size == other.size
+  require every i in 0..one.size {
+    crosses(ray, one[i], one[next(i, one.size)]) == crosses(ray, other[i], other[next(i, one.size)])
+  }
+
+  claim first_crossings(one, ray, edges) == first_crossings(other, ray, edges)
+
+  if edges > 0 { same_crossings(one, other, ray, edges - 1) }
+}
+
+pub spec fn Vector.times(self, scale: Int) -> Vector { Vector { x: @x * scale, y: @y * scale } }
+
+pub proof fn scale_is_ignored(polygon: [Vector], scaled: [Vector], scale: Int) {
+  require scale > 0, scaled.size == polygon.size
+  require every i, corner in polygon { scaled[i] == corner.times(scale) }
+  claim is_inside(scaled) == is_inside(polygon)
+
+  prove every i in 0..polygon.size {
+    is_on_edge(scaled[i], scaled[next(i, polygon.size)])
+        == is_on_edge(polygon[i], polygon[next(i, polygon.size)])
+      and crosses(east(), scaled[i], scaled[next(i, polygon.size)])
+        == crosses(east(), polygon[i], polygon[next(i, polygon.size)])
+  } by {
+    edge_ignores_scale(polygon[i], polygon[next(i, polygon.size)], scale)
+  }
+
+  same_crossings(polygon, scaled, east(), polygon.size)
+}
+
+proof fn edge_ignores_scale(a: Vector, b: Vector, scale: Int) {
+  require scale > 0
+  claim is_on_edge(a.times(scale), b.times(scale)) == is_on_edge(a, b)
+  claim crosses(east(), a.times(scale), b.times(scale)) == crosses(east(), a, b)
+
+  prove turn(a.times(scale), b.times(scale)) == turn(a, b) * scale * scale
+  prove turn(east(), a) == a.y and turn(east(), a.times(scale)) == a.y * scale
+  prove turn(east(), b) == b.y and turn(east(), b.times(scale)) == b.y * scale
+
+  sign_of_product(turn(a, b), scale)
+  sign_of_product(turn(a, b) * scale, scale)
+  sign_of_product(a.x, scale)
+  sign_of_product(a.y, scale)
+  sign_of_product(b.x, scale)
+  sign_of_product(b.y, scale)
+}

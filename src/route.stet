@@ -37,6 +37,15 @@ spec fn usable_reaches(reaches: [Reach]) -> [Leg] {
     .map(reach => Leg { line: reach.line, passage: :usable(reach.field) })
 }
 
+// Whether no place on any usable leg is inside a shoal, or on its edge.
+pub spec fn keeps_off(legs: [Leg], shoals: [Outline]) -> Bool {
+  every leg in legs {
+    if leg.passage is :usable(_) {
+      every shoal in shoals { shoal.is_clear_of(leg.line) }
+    }
+  }
+}
+
 pub fn Route.of(reaches: [Reach], now: Forecast) -> Route {
   // It runs from one end of the channel to the other.
   claim result.legs.is_empty() == reaches.is_empty()
@@ -47,13 +56,13 @@ pub fn Route.of(reaches: [Reach], now: Forecast) -> Route {
 
   // It has all the usable reaches, in order, and calls nothing else usable.
   claim usable_legs(result.legs) == usable_reaches(reaches)
-  claim every leg in usable_legs(result.legs) { not touches_any(now.shoals, leg.line) }
+  claim keeps_off(result.legs, now.shoals)
 
   first = reaches.first() else return Route { legs: [] }
   var legs = List<Leg>(), at = first.line.from, cause: Cause? = none
   for index, reach in reaches {
     invariant is_unbroken(legs) and usable_legs(legs) == usable_reaches(reaches[..index])
-    invariant every leg in usable_legs(legs) { not touches_any(now.shoals, leg.line) }
+    invariant keeps_off(legs, now.shoals)
     invariant if legs.is_empty() {
       at == first.line.from
     } else {

@@ -17,6 +17,9 @@ pub fn Fraction.is_before(self, other: Fraction) -> Bool {
   i128(@numerator) * other.denominator < i128(other.numerator) * @denominator
 }
 
+// Whether the place is between the line's ends, or is one of them.
+pub spec fn Fraction.is_on_line(self) -> Bool { 0 <= @numerator <= @denominator }
+
 pub fn Fraction.to_float(self) -> F64 { F64(@numerator) / F64(@denominator) }
 
 // The places from `from` up to `to`, but not `to` itself. So spans that meet share no place, and

@@ -1,0 +1,42 @@
+// Why outline.stet's claims hold.
+part of outline
+
+proof fn is_outside_bounds(outline: Outline, line: Line, place: Fraction) {
+  require place.is_on_line(), not outline.bounds.overlaps(line.bounds())
+  claim not outline.has(line, place)
+
+  (own, reach) = (outline.bounds, line.bounds())
+  prove every corner in outline.corners {
+    (own.high.x >= reach.low.x or line.sight(place, corner).x < 0)
+      and (own.low.x <= reach.high.x or line.sight(place, corner).x > 0)
+      and (own.high.y >= reach.low.y or line.sight(place, corner).y < 0)
+      and (own.low.y <= reach.high.y or line.sight(place, corner).y > 0)
+  } by {
+    plane.seen_beyond_bounds(line, place, corner)
+  }
+
+  rays.all_to_one_side(around_place(line, place, outline.corners))
+}
+
+// A line that starts outside, and reaches no edge, has the same edges ahead of it all the way.
+proof fn stays_outside(corners: [Point], line: Line, place: Fraction) {
+  require not rays.is_inside(around(line.from, corners))
+  require every i in 0..corners.size { line.has_not_reached(place, edge_at(corners, i)) }
+  claim not rays.is_inside(around_place(line, place, corners))
+
+  (start, there) = (around(line.from, corners), around_place(line, place, corners))
+  if line.from == line.to {
+    rays.scale_is_ignored(start, there, place.denominator)
+  } else {
+    prove every i, corner in corners { start[i] == line.sight(spans.zero, corner) }
+    rays.same_crossings(start, there, line.heading(), corners.size)
+    rays.any_ray_will_do(start, line.heading())
+    rays.any_ray_will_do(there, line.heading())
+  }
+}
+
+spec fn edge_at(corners: [Point], index: Int) -> Line {
+  require 0 <= index < corners.size
+
+  Line { from: corners[index], to: corners[rays.next(index, corners.size)] }
+}
