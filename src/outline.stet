@@ -131,8 +131,58 @@ pub fn Outline.touches(self, line: Line) -> Bool {
     and (@contains(line.from) or @edges().any(edge => line.touches(edge)))
 }
 
+// Whether a line runs on from a place inside the outline, or along its edge. It does if a line
+// that's a hair to its left or right has gone in more often than it has come out.
+pub spec fn Outline.is_beneath(self, line: Line, place: Fraction) -> Bool {
+  opaque
+  has_gone_in(@corners, line, place, 1) or has_gone_in(@corners, line, place, -1)
+}
+
+spec fn has_gone_in(corners: [Point], line: Line, place: Fraction, hand: Int) -> Bool {
+  edges_passed(corners, line, place, hand, corners.size) % 2 == 1
+}
+
+// Counts only that many of the edges.
+spec fn edges_passed(corners: [Point], line: Line, place: Fraction, hand: Int, edges: Int) -> Int {
+  claim result >= 0
+
+  if not (0 < edges <= corners.size) { return 0 }
+  edges_passed(corners, line, place, hand, edges - 1)
+    + Int(line.has_passed(place, edge_at(corners, edges - 1), hand))
+}
+
+spec fn edge_at(corners: [Point], index: Int) -> Line {
+  require 0 <= index < corners.size
+
+  Line { from: corners[index], to: corners[rays.next(index, corners.size)] }
+}
+
+// Everywhere but on the edge itself, an outline is beneath a line just where the line is inside it.
+pub proof fn beneath_is_inside(outline: Outline, line: Line, place: Fraction) {
+  require not rays.is_on_border(around_place(line, place, outline.corners))
+  claim outline.is_beneath(line, place) == (line.from != line.to and outline.has(line, place))
+
+  polygon = around_place(line, place, outline.corners)
+  counts_both_ways(outline.corners, line, place, polygon.size)
+  if line.from != line.to {
+    rays.any_ray_will_do(polygon, line.heading())
+    rays.any_ray_will_do(polygon, line.heading().times(-1))
+  }
+}
+
 // Returns the spans of the line that are inside. They may reach past its ends.
 pub fn Outline.cover(self, line: Line) -> Layer {
+  claim every place: Fraction {
+    if place.is_on_line() { spans.covers(result, place) == @is_beneath(line, place) }
+  }
+
+  prove every place: Fraction {
+    if place.is_on_line() and not @bounds.overlaps(line.bounds()) { not @is_beneath(line, place) }
+  } by {
+    is_outside_bounds(self, line, place)
+    beneath_is_inside(self, line, place)
+  }
+
   if not @bounds.overlaps(line.bounds()) { return [] }
   cover_of(@corners, line)
 }
@@ -168,21 +218,45 @@ fn thickened(edge: Line, margin: Int) -> [Point; 6] {
 // A line may pass through corners or run along edges. One that's a hair to its left or right does
 // neither, so it goes in and out by turns, and the line is inside wherever either of those is.
 fn cover_of(corners: [Point], line: Line) -> Layer {
+  claim every place: Fraction {
+    spans.covers(result, place)
+      == (has_gone_in(corners, line, place, 1) or has_gone_in(corners, line, place, -1))
+  }
+
   var layer = Layer()
-  for hand in [1, -1] {
-    var places = List<Fraction>()
-    for index in 0..corners.size {
-      edge = edge_from(corners, index)
-      if (hand * line.side(edge.from) > 0) != (hand * line.side(edge.to) > 0) {
-        places.push(line.crossing(edge) else panic("an edge that changes sides isn't parallel"))
-      }
+  spans.add_by_turns(edit layer, crossing_places(corners, line, 1))
+  spans.add_by_turns(edit layer, crossing_places(corners, line, -1))
+  layer
+}
+
+fn crossing_places(corners: [Point], line: Line, hand: Int) -> List<Fraction> {
+  proved require hand == 1 or hand == -1
+  claim result.size % 2 == 0
+  claim every place: Fraction {
+    spans.count_up_to(result, place) == edges_passed(corners, line, place, hand, corners.size)
+  }
+
+  var places = List<Fraction>()
+  for index in 0..corners.size {
+    invariant (places.size % 2 == 0)
+      == (index == corners.size
+        or line.has_to_hand(corners[0], hand) == line.has_to_hand(corners[index], hand))
+    invariant every place: Fraction {
+      spans.count_up_to(places, place) == edges_passed(corners, line, place, hand, index)
     }
 
-    places.sort_with((a, b) => a.is_before(b))
-    for index in 0..places.size by 2 {
-      layer.push(Span { from: places[index], to: places[index + 1] })
+    edge = edge_from(corners, index)
+    if (hand * line.side(edge.from) > 0) != (hand * line.side(edge.to) > 0) {
+      crossing = line.crossing(edge) else panic("an edge that changes sides isn't parallel")
+      prove every place: Fraction {
+        line.has_passed(place, edge, hand) == not spans.precedes(place, crossing)
+      } by {
+        plane.passes_at_crossing(line, place, edge, hand, crossing)
+      }
+
+      places.push(crossing)
     }
   }
 
-  layer
+  places
 }

@@ -117,6 +117,19 @@ pub spec fn Line.has_not_reached(self, place: Fraction, edge: Line) -> Bool {
       == rays.crosses(@heading(), @sight(spans.zero, edge.from), @sight(spans.zero, edge.to))
 }
 
+// Whether a line that's a hair to this one's left (if `hand` is 1) or right (-1) crosses an edge,
+// at or before a place.
+pub spec fn Line.has_passed(self, place: Fraction, edge: Line, hand: Int) -> Bool {
+  (start, end) = (edge.offset(@from), edge.offset(@to))
+  there = start * place.denominator - place.numerator * (start - end)
+  @has_to_hand(edge.from, hand) != @has_to_hand(edge.to, hand)
+    and if start > end { there <= 0 } else { there >= 0 }
+}
+
+pub spec fn Line.has_to_hand(self, point: Point, hand: Int) -> Bool {
+  if hand > 0 { @offset(point) > 0 } else { @offset(point) < 0 }
+}
+
 // A rectangle, with its edges.
 pub data Bounds { low: Point, high: Point }
 

@@ -151,6 +151,19 @@ pub proof fn ends_are_opposite(ray: Vector, a: Vector, b: Vector) {
   signs_of_difference(0, a.y, turn(ray, b), b.y, turn(ray, a))
 }
 
+// The ends of an edge that points at the spot, and stops short, are on the same side of any ray.
+pub proof fn ends_are_alike(ray: Vector, a: Vector, b: Vector) {
+  require turn(a, b) == 0, not is_on_edge(a, b)
+  claim (turn(ray, a) > 0) == (turn(ray, b) > 0) and (turn(ray, a) < 0) == (turn(ray, b) < 0)
+
+  prove ray.x * turn(a, b) == a.x * turn(ray, b) - b.x * turn(ray, a)
+  prove ray.y * turn(a, b) == a.y * turn(ray, b) - b.y * turn(ray, a)
+
+  signs_of_difference(0, a.x, b.y, a.y, b.x)
+  signs_of_difference(0, a.x, turn(ray, b), b.x, turn(ray, a))
+  signs_of_difference(0, a.y, turn(ray, b), b.y, turn(ray, a))
+}
+
 // Two views of a polygon have the same count if they agree about each edge.
 pub proof fn same_crossings(one: [Vector], other: [Vector], ray: Vector, edges: Int) {
   require one.size == other.size

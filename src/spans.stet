@@ -39,6 +39,46 @@ pub spec fn covers(layer: [Span], place: Fraction) -> Bool {
   any span in layer { holds(span, place) }
 }
 
+// How many of the places are at or before another.
+pub spec fn count_up_to(places: [Fraction], place: Fraction) -> Int {
+  places.count(other => not precedes(place, other))
+}
+
+// Adds the spans of a line that goes in and comes out by turns, at places given in any order.
+pub fn add_by_turns(edit layer: Layer, take places: List<Fraction>) {
+  proved require places.size % 2 == 0
+  claim every place: Fraction {
+    covers(layer, place) == (covers(old layer, place) or count_up_to(old places, place) % 2 == 1)
+  }
+
+  proof order_laws()
+  places.sort_with((a, b) => a.is_before(b))
+  prove every place: Fraction { count_up_to(places, place) == count_up_to(old places, place) }
+  prove every place: Fraction {
+    every i, other in places { precedes(place, other) == (count_up_to(places, place) <= i) }
+  } by {
+    counts_a_prefix(places, place)
+  }
+
+  for pair in 0..places.size / 2 {
+    invariant every place: Fraction {
+      covers(layer, place)
+        == (covers(old layer, place)
+          or (count_up_to(places, place) % 2 == 1 and count_up_to(places, place) < 2 * pair))
+    }
+
+    layer.push(Span { from: places[2 * pair], to: places[2 * pair + 1] })
+  }
+}
+
+proof fn counts_a_prefix(places: [Fraction], place: Fraction) {
+  require every i in 1..places.size { not precedes(places[i], places[i - 1]) }
+  claim every i, other in places { precedes(place, other) == (count_up_to(places, place) <= i) }
+
+  order_laws()
+  if places.size > 0 { counts_a_prefix(places[..places.size - 1], place) }
+}
+
 // Whether `top` is the first layer that covers the place, or is none and no layer does.
 pub spec fn is_top(layers: [Layer], place: Fraction, top: Size?) -> Bool {
   match top {

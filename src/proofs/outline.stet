@@ -35,8 +35,23 @@ proof fn stays_outside(corners: [Point], line: Line, place: Fraction) {
   }
 }
 
-spec fn edge_at(corners: [Point], index: Int) -> Line {
-  require 0 <= index < corners.size
+// On the right, the edges that have been passed are those that a ray astern crosses. On the left,
+// they're those that change sides and that a ray ahead doesn't cross.
+proof fn counts_both_ways(corners: [Point], line: Line, place: Fraction, edges: Int) {
+  require 0 <= edges <= corners.size, not rays.is_on_border(around_place(line, place, corners))
 
-  Line { from: corners[index], to: corners[rays.next(index, corners.size)] }
+  spec polygon = around_place(line, place, corners)
+  spec left = edges_passed(corners, line, place, 1, edges)
+  spec right = edges_passed(corners, line, place, -1, edges)
+  claim if line.from == line.to { left == 0 and right == 0 }
+  claim right == rays.first_crossings(polygon, line.heading().times(-1), edges)
+  claim (left % 2 == rays.first_crossings(polygon, line.heading(), edges) % 2)
+    == (edges == corners.size
+      or line.has_to_hand(corners[0], 1) == line.has_to_hand(corners[edges], 1))
+
+  if edges > 0 {
+    counts_both_ways(corners, line, place, edges - 1)
+    prove not rays.is_on_edge(polygon[edges - 1], polygon[rays.next(edges - 1, polygon.size)])
+    plane.passed_or_ahead(line, place, edge_at(corners, edges - 1))
+  }
 }

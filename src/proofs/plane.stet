@@ -106,3 +106,51 @@ proof fn mean_is_between(weights: (Int, Int), ends: (Int, Int)) {
     <= weights.0 * ends.0 + weights.1 * ends.1
     <= (weights.0 + weights.1) * max(ends.0, ends.1)
 }
+
+pub proof fn passed_or_ahead(line: Line, place: Fraction, edge: Line) {
+  require not rays.is_on_edge(line.sight(place, edge.from), line.sight(place, edge.to))
+
+  spec (a, b) = (line.sight(place, edge.from), line.sight(place, edge.to))
+  spec (left, right) = (line.has_passed(place, edge, 1), line.has_passed(place, edge, -1))
+  claim if line.from == line.to { not left and not right }
+  claim right == rays.crosses(line.heading().times(-1), a, b)
+  claim (left == rays.crosses(line.heading(), a, b))
+    == (line.has_to_hand(edge.from, 1) == line.has_to_hand(edge.to, 1))
+
+  (ahead, astern) = (line.heading(), line.heading().times(-1))
+  sides_seen_from(line, place, edge)
+  prove rays.turn(astern, a) == -rays.turn(ahead, a)
+    and rays.turn(astern, b) == -rays.turn(ahead, b)
+  if rays.turn(a, b) == 0 { rays.ends_are_alike(ahead, a, b) }
+}
+
+pub proof fn passes_at_crossing(
+  line: Line,
+  place: Fraction,
+  edge: Line,
+  hand: Int,
+  crossing: Fraction,
+) {
+  require line.has_to_hand(edge.from, hand) != line.has_to_hand(edge.to, hand)
+  require is_ratio(crossing, edge.offset(line.from), edge.offset(line.from) - edge.offset(line.to))
+  claim line.has_passed(place, edge, hand) == not spans.precedes(place, crossing)
+
+  compares_as_ratio(
+    place,
+    crossing,
+    edge.offset(line.from),
+    edge.offset(line.from) - edge.offset(line.to),
+  )
+}
+
+pub spec fn is_ratio(fraction: Fraction, top: Int, bottom: Int) -> Bool {
+  (fraction.numerator == top and fraction.denominator == bottom)
+    or (fraction.numerator == -top and fraction.denominator == -bottom)
+}
+
+proof fn compares_as_ratio(place: Fraction, fraction: Fraction, top: Int, bottom: Int) {
+  require is_ratio(fraction, top, bottom)
+
+  spec lead = top * place.denominator - place.numerator * bottom
+  claim spans.precedes(place, fraction) == if bottom > 0 { lead > 0 } else { lead < 0 }
+}
