@@ -34,6 +34,7 @@ pub fn Field.moved(self, offset: Point) -> Field {
 
 // No two corners in a row are the same.
 pub type Channel { pub readonly corners: List<Point> }
+  claim @corners.size >= 2
 
 // Returns none if the points are all the same, or there aren't any.
 pub fn Channel.of(points: [Point]) -> Channel? {
@@ -42,7 +43,12 @@ pub fn Channel.of(points: [Point]) -> Channel? {
   if corners.size < 2 { none } else { Channel { corners } }
 }
 
-pub fn Channel.legs(self) -> List<Line> { plane.lines_through(@corners) }
+pub fn Channel.legs(self) -> List<Line> {
+  claim result.size == @corners.size - 1
+  claim every i, leg in result { leg.from == @corners[i] and leg.to == @corners[i + 1] }
+
+  plane.lines_through(@corners)
+}
 
 pub data Chart {
   fields: List<Field> = [],
@@ -57,9 +63,29 @@ pub fn Chart.corners(self) -> List<Point> {
     + @channels.flat_map(channel => channel.corners)
 }
 
-// Returns the fields' indexes from the top down, for where they overlap. Shore-fixed ice is above
-// drifting ice, and otherwise a later field is above an earlier one.
+// Shore-fixed ice is above drifting ice, and otherwise a later field is above an earlier one.
+pub spec fn is_above(fields: [Field], upper: Int, lower: Int) -> Bool {
+  require 0 <= upper < fields.size, 0 <= lower < fields.size
+
+  is_fixed = fields[upper].drift is none
+  if is_fixed == (fields[lower].drift is none) { upper > lower } else { is_fixed }
+}
+
+// Whether the list has every field's index once, from the top down.
+pub spec fn is_stacked(order: [Size], fields: [Field]) -> Bool {
+  order.all(index => index < fields.size)
+    and (every index in 0..fields.size {
+      any rank in 0..order.size { order[rank] == index }
+    })
+    and every lower in 0..order.size {
+      every upper in 0..lower { is_above(fields, order[upper], order[lower]) }
+    }
+}
+
+// Returns the fields' indexes from the top down, for where they overlap.
 pub fn stacking_order(fields: [Field]) -> List<Size> {
+  claim is_stacked(result, fields)
+
   List.filled_by(fields.size, i => Size(i)).sorted_by(i => (fields[i].drift is not none, -i))
 }
 

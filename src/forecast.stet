@@ -23,7 +23,9 @@ pub fn Forecast.of(drawn: Chart, hour: Hour) -> Forecast {
 
   // The starting hour is the original chart.
   claim if hour == 0 {
-    result.fields == drawn.fields and result.channels == attached(drawn)
+    result.fields == drawn.fields
+      and result.channels == attached(drawn)
+      and are_attached(result.channels, drawn)
   }
 
   // Every stretch is carried along with its field.
@@ -69,7 +71,16 @@ spec fn is_shifted(before: Point, after: Point, east: Int, north: Int) -> Bool {
   after.x == before.x + east and after.y == before.y + north
 }
 
+// Whether these are all of each channel, split where the ice beneath it changes.
+spec fn are_attached(channels: [List<Segment>], drawn: Chart) -> Bool {
+  channels.size == drawn.channels.size and every c, segments in channels {
+    stretch.is_attached(segments, drawn.channels[c].corners, drawn.fields)
+  }
+}
+
 fn attached(drawn: Chart) -> List<List<Segment>> {
+  claim are_attached(result, drawn)
+
   drawn.channels.map(channel => stretch.attach(channel, drawn.fields))
 }
 

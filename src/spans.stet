@@ -28,8 +28,24 @@ pub data Span { from: Fraction, to: Fraction }
 
 pub const whole = Span { from: zero, to: one }
 
+pub spec fn Span.is_on_line(self) -> Bool { @from.is_on_line() and @to.is_on_line() }
+
 pub spec fn holds(span: Span, place: Fraction) -> Bool {
   not precedes(place, span.from) and precedes(place, span.to)
+}
+
+pub proof fn held_places_are_on_line(span: Span, place: Fraction) {
+  about holds(span, place)
+  claim if span.is_on_line() and holds(span, place) { place.is_on_line() }
+}
+
+// Whether the parts run end to end, from the span's start to its end, and none is empty.
+pub spec fn fills(parts: [Span], span: Span) -> Bool {
+  not parts.is_empty()
+    and parts[0].from == span.from
+    and parts[parts.size - 1].to == span.to
+    and parts.all(part => precedes(part.from, part.to))
+    and every i in 1..parts.size { parts[i - 1].to == parts[i].from }
 }
 
 // The spans of a line that something covers, such as a field of ice. They may overlap.
@@ -101,6 +117,9 @@ pub fn divide(span: Span, layers: [Layer]) -> List<Piece> {
 
   claim every i in 1..result.size { result[i - 1].span.to == result[i].span.from }
   claim every piece in result { precedes(piece.span.from, piece.span.to) }
+  claim if span.is_on_line() {
+    every piece in result { piece.span.is_on_line() }
+  }
 
   // No cut is missed or misplaced, and there are no others.
   claim every piece in result { is_uniform(layers, piece) }
@@ -119,6 +138,8 @@ pub fn divide(span: Span, layers: [Layer]) -> List<Piece> {
 
     var piece = first_piece(Span { from: at, to: span.to }, layers)
     at = piece.span.to
+    proof order_laws()
+    proof held_places_are_on_line(Span { from: piece.span.from, to: span.to }, at)
     if pieces.last() is some(before) and before.layer == piece.layer {
       proof joins_up(layers, before, piece)
       piece.span.from = before.span.from

@@ -1,7 +1,7 @@
 // Splits a channel into stretches, and attaches each to the ice beneath it.
 import ./chart { Channel, Field }
 import ./plane { Line, Point }
-import ./spans { Span }
+import ./spans { Fraction, Span }
 
 // A straight piece of a stretch. It keeps its whole leg, and the span of it, because the point
 // where a leg crosses an edge seldom has whole coordinates. `field` is none in open water.
@@ -9,16 +9,97 @@ pub data Segment { leg: Line, span: Span, field: Size? }
 
 pub fn Segment.line(self) -> Line { Line { from: @leg.at(@span.from), to: @leg.at(@span.to) } }
 
+// Whether a field is the top one beneath a place on a leg, or is none and no field is there.
+pub spec fn is_top_field(fields: [Field], leg: Line, place: Fraction, top: Size?) -> Bool {
+  match top {
+    some(index) => index < fields.size
+      and fields[index].outline.is_beneath(leg, place)
+      and every other, field in fields {
+        if field.outline.is_beneath(leg, place) { not chart.is_above(fields, other, index) }
+      }
+    none => every field in fields { not field.outline.is_beneath(leg, place) }
+  }
+}
+
+// Whether the segments are all of a leg, cut just where the top field beneath it changes.
+pub spec fn is_split(segments: [Segment], leg: Line, fields: [Field]) -> Bool {
+  opaque
+  spans.fills(segments.map(segment => segment.span), spans.whole)
+    and (every i in 1..segments.size { segments[i - 1].field != segments[i].field })
+    and every segment in segments {
+      segment.leg == leg and every place: Fraction {
+        if spans.holds(segment.span, place) { is_top_field(fields, leg, place, segment.field) }
+      }
+    }
+}
+
+// Whether the segments are those of each leg between the corners in turn, and no others.
+pub spec fn is_attached(segments: [Segment], corners: [Point], fields: [Field]) -> Bool {
+  decreases corners.size
+
+  if corners.size < 2 { return segments.is_empty() }
+  last_leg = Line { from: corners[corners.size - 2], to: corners[corners.size - 1] }
+  any count in 0..=segments.size {
+    is_attached(segments[..count], corners[..corners.size - 1], fields)
+      and is_split(segments[count..], last_leg, fields)
+  }
+}
+
 // Returns the channel's segments in order.
 pub fn attach(channel: Channel, fields: [Field]) -> List<Segment> {
+  claim is_attached(result, channel.corners, fields)
+
   order = chart.stacking_order(fields)
   var segments = List<Segment>()
-  for leg in channel.legs() {
-    layers = order.map(index => fields[index].outline.cover(leg))
-    for piece in spans.divide(spans.whole, layers) {
-      segments.push(Segment { leg, span: piece.span, field: piece.layer.map(rank => order[rank]) })
-    }
+  for index, leg in channel.legs() {
+    invariant is_attached(segments, channel.corners[..index + 1], fields)
+
+    spec earlier = segments
+    segments.append(split(leg, fields, order))
+    prove segments[..earlier.size] == earlier and is_split(segments[earlier.size..], leg, fields)
+    prove channel.corners[..index + 2][..index + 1] == channel.corners[..index + 1]
   }
 
   segments
+}
+
+fn split(leg: Line, fields: [Field], order: [Size]) -> List<Segment> {
+  proved require chart.is_stacked(order, fields)
+  claim is_split(result, leg, fields)
+
+  layers = order.map(index => fields[index].outline.cover(leg))
+  pieces = spans.divide(spans.whole, layers)
+  prove every piece in pieces {
+    every place: Fraction {
+      if spans.holds(piece.span, place) {
+        is_top_field(fields, leg, place, piece.layer.map(rank => order[rank]))
+      }
+    }
+  } by {
+    top_layer_is_top_field(fields, order, layers, leg, place, piece.layer)
+  }
+
+  pieces.map(piece => Segment {
+    leg,
+    span: piece.span,
+    field: piece.layer.map(rank => order[rank]),
+  })
+}
+
+proof fn top_layer_is_top_field(
+  fields: [Field],
+  order: [Size],
+  layers: [spans.Layer],
+  leg: Line,
+  place: Fraction,
+  top: Size?,
+) {
+  require chart.is_stacked(order, fields),
+    layers.size == order.size,
+    spans.is_top(layers, place, top)
+  require every rank, index in order {
+    spans.covers(layers[rank], place) == fields[index].outline.is_beneath(leg, place)
+  }
+
+  claim is_top_field(fields, leg, place, top.map(rank => order[rank]))
 }
