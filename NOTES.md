@@ -37,7 +37,8 @@
 - The chart is a Mercator projection of a sphere. It reaches 85° north and south, and a shape can't
   be drawn across the 180th meridian. Positions are kept to a thousandth of a minute of longitude.
 - Fields that have the same drift move as one. Their miles are measured at the latitude halfway
-  between their northern and southern ends.
+  between their northern and southern ends, at the starting hour. An hour's drift is rounded to the
+  chart's unit, so at 65°N a field can be 0.6 m off for each hour.
 - The cursor lands on any corner that's in its cell, so that fields can share an edge exactly.
 - A chart opens at the starting hour, with nothing to undo. Its file isn't made until something is
   drawn, and one that isn't a valid chart is refused and left alone.

@@ -1,6 +1,6 @@
 // Where the ice and its channels are at a given hour. It's always worked out from the chart as it
 // was drawn, and never from the hour before, so no error builds up.
-import ./chart { Chart, Field }
+import ./chart { Chart, Drift, Field }
 import ./earth
 import ./outline { Outline }
 import ./plane { Bounds, Point }
@@ -19,6 +19,15 @@ pub fn Forecast.of(drawn: Chart, hour: Hour) -> Forecast {
   claim result.fields.size == drawn.fields.size
   claim every i, field in drawn.fields {
     if field.drift is none { result.fields[i] == field }
+  }
+
+  // Drifting ice keeps its shape and its drift, and goes an hour's way in every hour.
+  claim every i, field in drawn.fields {
+    if field.drift is some(drift) {
+      step = hourly_step(drift, drawn.fields)
+      result.fields[i].drift == field.drift
+        and has_slid(field.outline, result.fields[i].outline, hour * step.x, hour * step.y)
+    }
   }
 
   // The starting hour is the original chart.
@@ -60,11 +69,13 @@ spec fn is_carried(
       none => east == 0 and north == 0
       some(f) => f < fields_before.size
         and f < fields_after.size
-        and fields_after[f].outline.corners.size == fields_before[f].outline.corners.size
-        and every i, corner in fields_before[f].outline.corners {
-          is_shifted(corner, fields_after[f].outline.corners[i], east, north)
-        }
+        and has_slid(fields_before[f].outline, fields_after[f].outline, east, north)
     }
+}
+
+spec fn has_slid(before: Outline, after: Outline, east: Int, north: Int) -> Bool {
+  after.corners.size == before.corners.size
+    and every i, corner in before.corners { is_shifted(corner, after.corners[i], east, north) }
 }
 
 spec fn is_shifted(before: Point, after: Point, east: Int, north: Int) -> Bool {
@@ -92,11 +103,15 @@ fn carried(segment: Segment, offsets: [Point]) -> Segment {
 // How far one of the fields has drifted.
 fn offset(field: Field, fields: [Field], hour: Hour) -> Point {
   drift = field.drift else return Point { x: 0, y: 0 }
+  step = hourly_step(drift, fields)
+  Point { x: step.x * hour, y: step.y * hour }
+}
 
+// How far the fields that have a drift go in an hour.
+fn hourly_step(drift: Drift, fields: [Field]) -> Point {
   // The chart's scale changes with latitude. Fields that have the same drift share one scale, or
   // they would slowly shear a channel that runs between them.
   alike = fields.filter(other => other.drift == drift).flat_map(other => other.outline.corners)
-  bounds = Bounds.around(alike) else panic("the field itself has that drift")
-  hourly = earth.offset_by(F64(drift.speed) / 100.0, F64(drift.toward), bounds.middle())
-  Point { x: hourly.x * hour, y: hourly.y * hour }
+  bounds = Bounds.around(alike) else panic("one of the fields has that drift")
+  earth.offset_by(F64(drift.speed) / 100.0, F64(drift.toward), bounds.middle())
 }

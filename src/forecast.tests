@@ -40,3 +40,27 @@ test "fields that have the same drift keep their distance, whatever their latitu
   expect later.fields[1].outline.bounds.low.y - later.fields[0].outline.bounds.low.y
     == off_oulu(40.0).y - off_oulu(0.0).y
 }
+
+type Latitude = Int where -84 <= it <= 84
+
+test "a field goes its speed times the hours, at any latitude and whatever other ice does" (
+  drift: Drift,
+  hour: Hour,
+  latitude: Latitude,
+) {
+  start = earth.point_at(Position { latitude: F64(latitude), longitude: 24.0 })
+    else panic("it's on the chart")
+  other = square_at(off_oulu(0.0), Drift { ..drift, toward: (drift.toward + 1) % 360 })
+  end = Forecast.of(
+    Chart { fields: [other, square_at(start, drift)] },
+    hour,
+  ).fields[1].outline.bounds.middle()
+
+  // A mile is 1,000 units on the equator. Each hour's step is rounded by up to half a unit, and
+  // the start is up to half a unit from that latitude.
+  miles = F64(drift.speed * hour) / 100.0
+  units = miles * 1000.0 / F64(latitude).to_radians().cos()
+  slack = 0.5 * F64(hour) + 2e-7 * units
+  expect (F64(end.x - start.x) - units * F64(drift.toward).to_radians().sin()).abs() <= slack
+  expect (F64(end.y - start.y) - units * F64(drift.toward).to_radians().cos()).abs() <= slack
+}
