@@ -39,6 +39,7 @@ pub fn Forecast.of(drawn: Chart, hour: Hour) -> Forecast {
 
   // Every stretch is carried along with its field.
   claim result.channels.size == drawn.channels.size
+  claim every segments in result.channels { stretch.are_on_legs(segments) }
   claim every c, segments in attached(drawn) {
     result.channels[c].size == segments.size and every i, before in segments {
       is_carried(before, result.channels[c][i], drawn.fields, result.fields)
@@ -91,6 +92,7 @@ spec fn are_attached(channels: [List<Segment>], drawn: Chart) -> Bool {
 
 fn attached(drawn: Chart) -> List<List<Segment>> {
   claim are_attached(result, drawn)
+  claim every segments in result { stretch.are_on_legs(segments) }
 
   drawn.channels.map(channel => stretch.attach(channel, drawn.fields))
 }

@@ -180,7 +180,6 @@ pub fn Outline.cover(self, line: Line) -> Layer {
     if place.is_on_line() and not @bounds.overlaps(line.bounds()) { not @is_beneath(line, place) }
   } by {
     is_outside_bounds(self, line, place)
-    beneath_is_inside(self, line, place)
   }
 
   if not @bounds.overlaps(line.bounds()) { return [] }
@@ -189,12 +188,25 @@ pub fn Outline.cover(self, line: Line) -> Layer {
 
 // Like `cover`, but with all that's within `margin` of the outline, both east to west and north to
 // south.
-pub fn Outline.cover_with_margin(self, line: Line, margin: Int) -> Layer {
+pub fn Outline.cover_with_margin(self, line: Line, margin: Size) -> Layer {
+  claim every place: Fraction {
+    if place.is_on_line() and @is_beneath(line, place) { spans.covers(result, place) }
+  }
+
+  prove every place: Fraction {
+    if place.is_on_line() and not @bounds.overlaps(line.bounds()) { not @is_beneath(line, place) }
+  } by {
+    is_outside_bounds(self, line, place)
+  }
+
   reach = line.bounds().widened(margin)
   if not @bounds.overlaps(reach) { return [] }
 
   var layer = @cover(line)
+  spec inside = layer
   for edge in @edges() {
+    invariant inside.size <= layer.size and every i, span in inside { layer[i] == span }
+
     if edge.bounds().overlaps(reach) { layer.append(cover_of(thickened(edge, margin), line)) }
   }
 

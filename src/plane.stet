@@ -42,12 +42,22 @@ pub fn lines_through(points: [Point]) -> List<Line> {
 
 // Returns the point that's nearest to a place on the line.
 pub fn Line.at(self, place: Fraction) -> Point {
+  claim @rounds_to(place, result)
+
   Point { x: between(@from.x, @to.x, place), y: between(@from.y, @to.y, place) }
+}
+
+// A place rounds to just one point, which is within half a unit of it each way.
+pub spec fn Line.rounds_to(self, place: Fraction, point: Point) -> Bool {
+  error = @sight(place, point)
+  -place.denominator < 2 * error.x <= place.denominator
+    and -place.denominator < 2 * error.y <= place.denominator
 }
 
 // Halves are always rounded up, so moving a line moves all of its points by the same amount.
 fn between(from: Int, to: Int, place: Fraction) -> Int {
-  claim 2 * ((result - from) * place.denominator - (to - from) * place.numerator).abs()
+  claim -place.denominator
+    < 2 * ((result - from) * place.denominator - (to - from) * place.numerator)
     <= place.denominator
 
   twice = 2 * i128(to - from) * place.numerator

@@ -30,6 +30,8 @@ pub const whole = Span { from: zero, to: one }
 
 pub spec fn Span.is_on_line(self) -> Bool { @from.is_on_line() and @to.is_on_line() }
 
+pub spec fn Span.is_part_of_line(self) -> Bool { @is_on_line() and precedes(@from, @to) }
+
 pub spec fn holds(span: Span, place: Fraction) -> Bool {
   not precedes(place, span.from) and precedes(place, span.to)
 }
@@ -117,6 +119,10 @@ pub fn divide(span: Span, layers: [Layer]) -> List<Piece> {
 
   claim every i in 1..result.size { result[i - 1].span.to == result[i].span.from }
   claim every piece in result { precedes(piece.span.from, piece.span.to) }
+  claim every piece in result {
+    not precedes(piece.span.from, span.from) and not precedes(span.to, piece.span.to)
+  }
+
   claim if span.is_on_line() {
     every piece in result { piece.span.is_on_line() }
   }
@@ -136,6 +142,8 @@ pub fn divide(span: Span, layers: [Layer]) -> List<Piece> {
         and (at == span.to or precedes(at, span.to))
     }
 
+    invariant not precedes(at, span.from)
+
     var piece = first_piece(Span { from: at, to: span.to }, layers)
     at = piece.span.to
     proof order_laws()
@@ -150,6 +158,59 @@ pub fn divide(span: Span, layers: [Layer]) -> List<Piece> {
   }
 
   pieces
+}
+
+// Adds the places of a span that `wanted` covers and `unwanted` doesn't.
+pub fn add_difference(edit layer: Layer, span: Span, take wanted: Layer, take unwanted: Layer) {
+  claim every place: Fraction {
+    if holds(span, place) {
+      covers(layer, place)
+        == (covers(old layer, place)
+          or (covers(old wanted, place) and not covers(old unwanted, place)))
+    }
+  }
+
+  layers = [unwanted, wanted]
+  pieces = divide(span, layers)
+  prove every place: Fraction {
+    if holds(span, place) {
+      any piece in pieces { holds(piece.span, place) }
+    }
+  } by {
+    order_laws()
+    some_piece_holds(pieces, place)
+  }
+
+  for index, piece in pieces {
+    invariant every place: Fraction {
+      covers(layer, place)
+        == (covers(old layer, place) or any done in 0..index {
+          pieces[done].layer == some(1) and holds(pieces[done].span, place)
+        })
+    }
+
+    if piece.layer == some(1) { layer.push(piece.span) }
+  }
+}
+
+pub proof fn under_two_layers(layers: [Layer], piece: Piece) {
+  require layers.size == 2, is_uniform(layers, piece)
+  claim every place: Fraction {
+    if holds(piece.span, place) and piece.layer != some(0) {
+      not covers(layers[0], place) and covers(layers[1], place) == (piece.layer is not none)
+    }
+  }
+}
+
+proof fn some_piece_holds(pieces: [Piece], place: Fraction) {
+  require not pieces.is_empty(),
+    every i in 1..pieces.size { pieces[i - 1].span.to == pieces[i].span.from }
+  require not precedes(place, pieces[0].span.from), precedes(place, pieces[pieces.size - 1].span.to)
+  claim any piece in pieces { holds(piece.span, place) }
+
+  if precedes(place, pieces[pieces.size - 1].span.from) {
+    some_piece_holds(pieces[..pieces.size - 1], place)
+  }
 }
 
 // Whether the piece's layer is the top one at every place in it.

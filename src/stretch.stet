@@ -9,6 +9,10 @@ pub data Segment { leg: Line, span: Span, field: Size? }
 
 pub fn Segment.line(self) -> Line { Line { from: @leg.at(@span.from), to: @leg.at(@span.to) } }
 
+pub spec fn are_on_legs(segments: [Segment]) -> Bool {
+  segments.all(segment => segment.span.is_part_of_line())
+}
+
 // Whether a field is the top one beneath a place on a leg, or is none and no field is there.
 pub spec fn is_top_field(fields: [Field], leg: Line, place: Fraction, top: Size?) -> Bool {
   match top {
@@ -47,12 +51,12 @@ pub spec fn is_attached(segments: [Segment], corners: [Point], fields: [Field]) 
 
 // Returns the channel's segments in order.
 pub fn attach(channel: Channel, fields: [Field]) -> List<Segment> {
-  claim is_attached(result, channel.corners, fields)
+  claim is_attached(result, channel.corners, fields) and are_on_legs(result)
 
   order = chart.stacking_order(fields)
   var segments = List<Segment>()
   for index, leg in channel.legs() {
-    invariant is_attached(segments, channel.corners[..index + 1], fields)
+    invariant is_attached(segments, channel.corners[..index + 1], fields) and are_on_legs(segments)
 
     spec earlier = segments
     segments.append(split(leg, fields, order))
@@ -65,7 +69,7 @@ pub fn attach(channel: Channel, fields: [Field]) -> List<Segment> {
 
 fn split(leg: Line, fields: [Field], order: [Size]) -> List<Segment> {
   proved require chart.is_stacked(order, fields)
-  claim is_split(result, leg, fields)
+  claim is_split(result, leg, fields) and are_on_legs(result)
 
   layers = order.map(index => fields[index].outline.cover(leg))
   pieces = spans.divide(spans.whole, layers)

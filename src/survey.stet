@@ -1,7 +1,7 @@
 // Finds which parts of a channel can still be used once the ice has moved.
 import ./forecast { Forecast }
 import ./plane { Line }
-import ./spans { Layer }
+import ./spans { Fraction, Layer, Span }
 import ./stretch { Segment }
 
 // A channel this many units from a shoal counts as over it. That's a few metres, so that rounding
@@ -14,52 +14,186 @@ pub type Condition = usable | closed | over_shoal
 // A straight piece of a channel that's all in one condition. `field` is none in open water.
 pub data Reach { line: Line, field: Size?, condition: Condition }
 
+// A reach, and the exact span of its segment's leg that it was rounded from.
+data Finding { span: Span, reach: Reach }
+
+// A segment at the starting hour and at a later one, with the forecast for each.
+data Track { before: Segment, after: Segment, start: read Forecast, now: read Forecast }
+
 // Returns each channel's reaches in order. Both forecasts have to be of the same chart.
 pub fn survey(start: Forecast, now: Forecast) -> List<List<Reach>> {
-  List.filled_by(now.channels.size, channel => {
-    var reaches = List<Reach>()
-    for index, segment in now.channels[channel] {
-      closed = closed_spans(start.channels[channel][index], segment, start, now)
-      reaches.append(reaches_of(segment, closed, now))
-    }
+  proved require start.channels.size == now.channels.size
+  proved require every c, segments in now.channels {
+    start.channels[c].size == segments.size and stretch.are_on_legs(segments)
+  }
 
-    reaches
-  })
+  claim result.size == now.channels.size
+  claim every c, reaches in result {
+    is_surveyed(reaches, start.channels[c], now.channels[c], start, now)
+  }
+
+  List.filled_by(
+    now.channels.size,
+    c => survey_channel(start.channels[c], now.channels[c], start, now),
+  )
 }
 
-fn reaches_of(segment: Segment, closed: Layer, now: Forecast) -> List<Reach> {
-  shoals = now.shoals.flat_map(shoal => shoal.cover_with_margin(segment.leg, shoal_margin))
-  var reaches = List<Reach>()
-  for piece in spans.divide(segment.span, [shoals, closed]) {
-    line = Segment { ..segment, span: piece.span }.line()
-    condition: Condition = match piece.layer {
-      some(0) => :over_shoal
-      some(_) => :closed
-      none => :usable
-    }
+// Whether the reaches are those of each segment in turn, and no others.
+pub spec fn is_surveyed(
+  reaches: [Reach],
+  before: [Segment],
+  after: [Segment],
+  start: Forecast,
+  now: Forecast,
+) -> Bool {
+  decreases after.size
 
-    // A piece can be so short that both of its ends round to the same point. There's then nothing
-    // to sail along, but it can still block the way.
-    if line.from != line.to or condition is not :usable {
-      reaches.push(Reach { line, field: segment.field, condition })
+  if before.size != after.size { return false }
+  if after.is_empty() { return reaches.is_empty() }
+  last = after.size - 1
+  track = Track { before: before[last], after: after[last], start, now }
+  any count in 0..=reaches.size {
+    is_surveyed(reaches[..count], before[..last], after[..last], start, now)
+      and track.is_made_up_of(reaches[count..])
+  }
+}
+
+// Whether the reaches are all of a segment, in order, but for usable ones that have no length.
+spec fn Track.is_made_up_of(self, reaches: [Reach]) -> Bool {
+  opaque
+  any findings: List<Finding> {
+    spans.fills(findings.map(found => found.span), @after.span)
+      and findings.all(found => @bears_out(found))
+      and reaches == findings
+        .map(found => found.reach)
+        .filter(reach => not (reach.condition is :usable and reach.line.from == reach.line.to))
+  }
+}
+
+spec fn Track.bears_out(self, found: Finding) -> Bool {
+  reach = found.reach
+  reach.field == @after.field
+    and @after.leg.rounds_to(found.span.from, reach.line.from)
+    and @after.leg.rounds_to(found.span.to, reach.line.to)
+    and @is_all(reach.condition, found.span)
+}
+
+// Any span may be called over a shoal, since how far a shoal's margin goes is only tested.
+spec fn Track.is_all(self, condition: Condition, span: Span) -> Bool {
+  opaque
+  condition is :over_shoal or every place: Fraction {
+    if spans.holds(span, place) {
+      @now.shoals.all(shoal => not shoal.is_beneath(@after.leg, place))
+        and (condition is :closed) == @is_closed(place)
     }
+  }
+}
+
+spec fn Track.is_closed(self, place: Fraction) -> Bool {
+  opaque
+  is_fixed = @after.field is some(own) and own < @now.fields.size and @now.fields[own].drift is none
+  not is_fixed and any index in 0..@now.fields.size { @has_entered(index, place) }
+}
+
+spec fn Track.has_entered(self, field: Int, place: Fraction) -> Bool {
+  0 <= field < min(@start.fields.size, @now.fields.size)
+    and @now.fields[field].outline.is_beneath(@after.leg, place)
+    and not @start.fields[field].outline.is_beneath(@before.leg, place)
+}
+
+fn survey_channel(
+  before: [Segment],
+  after: [Segment],
+  start: Forecast,
+  now: Forecast,
+) -> List<Reach> {
+  proved require before.size == after.size, stretch.are_on_legs(after)
+  claim is_surveyed(result, before, after, start, now)
+
+  var reaches = List<Reach>()
+  for index, segment in after {
+    invariant is_surveyed(reaches, before[..index], after[..index], start, now)
+
+    track = Track { before: before[index], after: segment, start, now }
+    spec earlier = reaches
+    reaches.append(track.reaches())
+    prove reaches[..earlier.size] == earlier and track.is_made_up_of(reaches[earlier.size..])
+    prove before[..index + 1][..index] == before[..index]
+      and after[..index + 1][..index] == after[..index]
   }
 
   reaches
 }
 
-fn closed_spans(before: Segment, after: Segment, start: Forecast, now: Forecast) -> Layer {
+fn Track.reaches(self) -> List<Reach> {
+  proved require @after.span.is_part_of_line()
+  claim @is_made_up_of(result)
+
+  // A piece can be so short that both of its ends round to the same point. There's then nothing to
+  // sail along, but it can still block the way.
+  @findings()
+    .map(found => found.reach)
+    .filter(reach => reach.line.from != reach.line.to or reach.condition is not :usable)
+}
+
+fn Track.findings(self) -> List<Finding> {
+  proved require @after.span.is_part_of_line()
+  claim spans.fills(result.map(found => found.span), @after.span)
+  claim result.all(found => @bears_out(found))
+
+  layers = [shoal_spans(@after.leg, @now), @closed_spans()]
+  pieces = spans.divide(@after.span, layers)
+  prove every piece in pieces { @is_all(condition_under(piece.layer), piece.span) } by {
+    spans.under_two_layers(layers, piece)
+    prove every place: Fraction {
+      if spans.holds(piece.span, place) { place.is_on_line() and spans.holds(@after.span, place) }
+    }
+  }
+
+  pieces.map(piece => {
+    line = Segment { ..@after, span: piece.span }.line()
+    reach = Reach { line, field: @after.field, condition: condition_under(piece.layer) }
+    Finding { span: piece.span, reach }
+  })
+}
+
+table condition_under(layer: Size?) -> Condition {
+  some(0) => :over_shoal
+  some(_) => :closed
+  none    => :usable
+}
+
+fn shoal_spans(leg: Line, now: Forecast) -> Layer {
+  claim every place: Fraction {
+    if place.is_on_line() and now.shoals.any(shoal => shoal.is_beneath(leg, place)) {
+      spans.covers(result, place)
+    }
+  }
+
+  now.shoals.flat_map(shoal => shoal.cover_with_margin(leg, shoal_margin))
+}
+
+fn Track.closed_spans(self) -> Layer {
+  proved require @after.span.is_part_of_line()
+  claim every place: Fraction {
+    if spans.holds(@after.span, place) { spans.covers(result, place) == @is_closed(place) }
+  }
+
   // Drifting ice piles up against shore-fixed ice, and doesn't get into it.
-  if after.field is some(own) and now.fields[own].drift is none { return [] }
+  if @after.field is some(own) and @now.fields[own].drift is none { return [] }
 
   var closed = Layer()
-  for index, field in now.fields {
-    is_in = field.outline.cover(after.leg)
-    if is_in.is_empty() { continue }
-    was_in = start.fields[index].outline.cover(before.leg)
-    for piece in spans.divide(after.span, [was_in, is_in]) {
-      if piece.layer == some(1) { closed.push(piece.span) }
+  for index, field in @now.fields {
+    invariant every place: Fraction {
+      if spans.holds(@after.span, place) {
+        spans.covers(closed, place) == any done in 0..index { @has_entered(done, place) }
+      }
     }
+
+    is_in = field.outline.cover(@after.leg)
+    if is_in.is_empty() { continue }
+    was_in = @start.fields[index].outline.cover(@before.leg)
+    spans.add_difference(edit closed, @after.span, is_in, was_in)
   }
 
   closed

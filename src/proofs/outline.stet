@@ -3,7 +3,7 @@ part of outline
 
 proof fn is_outside_bounds(outline: Outline, line: Line, place: Fraction) {
   require place.is_on_line(), not outline.bounds.overlaps(line.bounds())
-  claim not outline.has(line, place)
+  claim not outline.has(line, place) and not outline.is_beneath(line, place)
 
   (own, reach) = (outline.bounds, line.bounds())
   prove every corner in outline.corners {
@@ -16,6 +16,7 @@ proof fn is_outside_bounds(outline: Outline, line: Line, place: Fraction) {
   }
 
   rays.all_to_one_side(around_place(line, place, outline.corners))
+  beneath_is_inside(outline, line, place)
 }
 
 // A line that starts outside, and reaches no edge, has the same edges ahead of it all the way.
