@@ -37,31 +37,70 @@ spec fn usable_reaches(reaches: [Reach]) -> [Leg] {
     .map(reach => Leg { line: reach.line, passage: :usable(reach.field) })
 }
 
-// Whether no place on any usable leg is inside a shoal, or on its edge.
+// Whether the channel is blocked, or has come apart, just before a reach or its own end.
+spec fn is_broken_before(reaches: [Reach], index: Int) -> Bool {
+  0 < index <= reaches.size
+    and (reaches[index - 1].condition is not :usable
+      or (index < reaches.size and reaches[index - 1].line.to != reaches[index].line.from))
+}
+
+// Has true for each gap, and false for each usable leg.
+spec fn gap_pattern(legs: [Leg]) -> [Bool] { legs.map(leg => leg.passage is :gap(_)) }
+
+// The pattern that leads to the last usable reach among the first `count`.
+spec fn break_pattern(reaches: [Reach], count: Int) -> [Bool] {
+  if not (0 < count <= reaches.size) { return [] }
+  earlier = break_pattern(reaches, count - 1)
+  if reaches[count - 1].condition is not :usable { return earlier }
+  if is_broken_before(reaches, count - 1) { earlier + [true, false] } else { earlier + [false] }
+}
+
+// Whether there's one gap wherever the channel is broken, and none anywhere else.
+spec fn has_gaps_at_breaks(legs: [Leg], reaches: [Reach]) -> Bool {
+  pattern = break_pattern(reaches, reaches.size)
+  gap_pattern(legs)
+    == if is_broken_before(reaches, reaches.size) { pattern + [true] } else { pattern }
+}
+
+// Whether the route runs from one end of the channel to the other, by all of its usable reaches in
+// order, and calls nothing else usable.
+pub spec fn Route.follows(self, reaches: [Reach]) -> Bool {
+  opaque
+  if reaches.is_empty() { return @legs.is_empty() }
+  not @legs.is_empty()
+    and @legs[0].line.from == reaches[0].line.from
+    and @legs[@legs.size - 1].line.to == reaches[reaches.size - 1].line.to
+    and usable_legs(@legs) == usable_reaches(reaches)
+    and has_gaps_at_breaks(@legs, reaches)
+}
+
+// Whether no place on a leg is inside a shoal or on its edge, unless it's a gap that says so.
 pub spec fn keeps_off(legs: [Leg], shoals: [Outline]) -> Bool {
   every leg in legs {
-    if leg.passage is :usable(_) {
-      every shoal in shoals { shoal.is_clear_of(leg.line) }
-    }
+    (leg.passage is :gap(found) and found.crosses_shoal)
+      or every shoal in shoals { shoal.is_clear_of(leg.line) }
   }
 }
 
 pub fn Route.of(reaches: [Reach], now: Forecast) -> Route {
-  // It runs from one end of the channel to the other.
-  claim result.legs.is_empty() == reaches.is_empty()
-  claim if not reaches.is_empty() {
-    result.legs[0].line.from == reaches[0].line.from
-      and result.legs[result.legs.size - 1].line.to == reaches[reaches.size - 1].line.to
-  }
-
-  // It has all the usable reaches, in order, and calls nothing else usable.
-  claim usable_legs(result.legs) == usable_reaches(reaches)
+  claim result.follows(reaches)
   claim keeps_off(result.legs, now.shoals)
+
+  // A channel that's blocked anywhere is never shown as whole.
+  claim if reaches.any(reach => reach.condition is not :usable) {
+    result.legs.any(leg => leg.passage is :gap(_))
+  }
 
   first = reaches.first() else return Route { legs: [] }
   var legs = List<Leg>(), at = first.line.from, cause: Cause? = none
   for index, reach in reaches {
     invariant is_unbroken(legs) and usable_legs(legs) == usable_reaches(reaches[..index])
+    invariant gap_pattern(legs) == break_pattern(reaches, index)
+    invariant (cause is not none) == (index > 0 and reaches[index - 1].condition is not :usable)
+    invariant if reaches[..index].any(done => done.condition is not :usable) {
+      cause is not none or legs.any(leg => leg.passage is :gap(_))
+    }
+
     invariant keeps_off(legs, now.shoals)
     invariant if legs.is_empty() {
       at == first.line.from
@@ -104,6 +143,7 @@ fn touches_any(shoals: [Outline], line: Line) -> Bool { shoals.any(shoal => shoa
 
 fn gap(line: Line, cause: Cause, now: Forecast) -> Leg {
   claim result.line == line and result.passage is :gap(_)
+  claim keeps_off([result], now.shoals)
 
   // Ice that's pushed straight along a channel leaves its ends together.
   is_head_on = cause is :sheared and line.from == line.to

@@ -89,3 +89,31 @@ test "a gap has as much ice to break as the model finds" (seed: u64, hour: u8) {
     expect (F64(found.ice_metres) - share * metres).abs() <= 3.2 * F64(entries)
   }
 }
+
+test "a gap is blamed on a shoal if any of it is over one, and else on shear if it has parted" (
+  seed: u64,
+  hour: u8,
+) {
+  drawn = samples.random_chart(seed, each(1000, samples.fine_spacing))
+  now = Forecast.of(drawn, Int(hour) % 6)
+  reaches = survey.survey(Forecast.of(drawn, 0), now)[0]
+  var next = 0
+  for leg in Route.of(reaches, now).legs {
+    :gap(found) = leg.passage else {
+      next += 1
+      continue
+    }
+
+    first = next
+    while next < reaches.size and reaches[next].condition is not :usable { next += 1 }
+    var has_parted = false
+    for i in max(first, 1)..min(next + 1, reaches.size) {
+      if reaches[i - 1].line.to != reaches[i].line.from { has_parted = true }
+    }
+
+    is_aground = reaches[first..next].any(reach => reach.condition is :over_shoal)
+    expect (found.cause is :shoal) == is_aground
+    expect (found.cause is :sheared)
+      == (not is_aground and has_parted and leg.line.from != leg.line.to)
+  }
+}

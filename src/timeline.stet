@@ -9,9 +9,23 @@ import ./survey { Reach }
 pub data Outlook { forecast: Forecast, reaches: List<List<Reach>>, routes: List<Route> }
 
 fn Outlook.of(drawn: Chart, hour: Hour) -> Outlook {
+  // Each stage is given the whole of the one before it, so their claims join up.
+  claim result.forecast == Forecast.of(drawn, hour)
+  claim result.reaches.size == drawn.channels.size and result.routes.size == drawn.channels.size
+  claim result.has_surveyed(Forecast.of(drawn, 0))
+  claim every c, way in result.routes { way.follows(result.reaches[c]) }
+  claim every way in result.routes { route.keeps_off(way.legs, drawn.shoals) }
+
   now = Forecast.of(drawn, hour)
   reaches = survey.survey(Forecast.of(drawn, 0), now)
   Outlook { forecast: now, reaches, routes: reaches.map(channel => Route.of(channel, now)) }
+}
+
+spec fn Outlook.has_surveyed(self, start: Forecast) -> Bool {
+  every c, reaches in @reaches {
+    c < min(start.channels.size, @forecast.channels.size)
+      and survey.is_surveyed(reaches, start.channels[c], @forecast.channels[c], start, @forecast)
+  }
 }
 
 // A gap with the line across it. Its name, such as C2-G1, is the same on the screen and in an
@@ -42,6 +56,7 @@ pub type Timeline {
 }
   // What's shown depends on the chart and the hour alone, and not on the hours seen before.
   claim @outlook.value == Outlook.of(@chart.value, @hour)
+  claim every way in @outlook.routes { route.keeps_off(way.legs, @chart.shoals) }
 
 pub fn Timeline.new(take drawn: Chart) -> Timeline {
   Timeline { outlook: Frozen.of(Outlook.of(drawn, 0)), hour: 0, chart: Frozen.of(drawn) }
