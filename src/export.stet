@@ -1,7 +1,10 @@
 // The waypoints at one hour, as CSV for people and as GPX for a chart plotter.
 import csv
+import ./chart { Field }
 import ./earth
+import ./outline { Outline }
 import ./plane { Line, Point }
+import ./route { Leg, Route }
 import ./timeline { Timeline }
 import ./words
 
@@ -11,35 +14,111 @@ const degree_places = 6
 // A usable stretch, or a gap. `note` says what ice it's in, or what has happened.
 data Section { name: Text, is_usable: Bool, note: Text, waypoints: List<Point> }
 
+// The line from each waypoint to the next, and whether it's given as usable.
+spec fn Section.steps(self) -> [(Line, Bool)] {
+  range_list(1, @waypoints.size)
+    .map(i => (Line { from: @waypoints[i - 1], to: @waypoints[i] }, @is_usable))
+}
+
+spec fn steps_of(legs: [Leg]) -> [(Line, Bool)] {
+  legs.map(leg => (leg.line, leg.passage is :usable(_)))
+}
+
+// Whether a ship that steers from each waypoint to the next is never on a shoal.
+spec fn Section.is_clear_of(self, shoals: [Outline]) -> Bool {
+  every i in 1..@waypoints.size {
+    every shoal in shoals {
+      shoal.is_clear_of(Line { from: @waypoints[i - 1], to: @waypoints[i] })
+    }
+  }
+}
+
 // Returns the sections of every channel, each from its start to its end.
 fn sections(shown: Timeline) -> List<Section> {
-  fields = shown.outlook.forecast.fields
+  // Every leg of every route is there, in order, and every gap is given as one.
+  claim result.flat_map(section => section.steps())
+    == shown.outlook.routes.flat_map(way => steps_of(way.legs))
+
+  // No stretch over a shoal is exported as usable.
+  claim every section in result {
+    if section.is_usable { section.is_clear_of(shown.chart.shoals) }
+  }
+
   var found = List<Section>()
   for channel, way in shown.outlook.routes {
-    var stretches = 0, gaps: Size = 0
-    for legs in way.legs.chunks_by(leg => leg.passage) {
-      waypoints = [legs[0].line.from] + legs.map(leg => leg.line.to)
-      match legs[0].passage {
-        :usable(field) => {
-          stretches += 1
-          note = field.map(index => words.ice(fields[index])) else "open water"
-          found.push(Section {
-            name: "C{channel + 1}-S{stretches}",
-            is_usable: true,
-            note,
-            waypoints,
-          })
-        }
-        :gap(gap) => {
-          name = timeline.gap_name(channel, gaps)
-          gaps += 1
-          found.push(Section { name, is_usable: false, note: words.advice(gap), waypoints })
-        }
+    invariant found.flat_map(section => section.steps())
+      == shown.outlook.routes[..channel].flat_map(done => steps_of(done.legs))
+
+    added = sections_of(channel, way, shown.outlook.forecast.fields)
+    proof stay_clear(added, way.legs, shown.chart.shoals)
+    found.append(added)
+  }
+
+  found
+}
+
+fn sections_of(channel: Size, way: Route, fields: [Field]) -> List<Section> {
+  claim result.flat_map(section => section.steps()) == steps_of(way.legs)
+
+  runs = way.legs.chunks_by(leg => leg.passage)
+  prove runs.flat_map(run => run) == way.legs
+  var found = List<Section>(), stretches = 0, gaps: Size = 0
+  for index, legs in runs {
+    invariant found.flat_map(section => section.steps())
+      == steps_of(runs[..index].flat_map(run => run))
+
+    proof route.part_is_unbroken(runs, index)
+    match legs[0].passage {
+      :usable(field) => {
+        stretches += 1
+        note = field.map(own => words.ice(fields[own])) else "open water"
+        found.push(Section.along(legs, "C{channel + 1}-S{stretches}", note))
+      }
+      :gap(gap) => {
+        found.push(Section.along(legs, timeline.gap_name(channel, gaps), words.advice(gap)))
+        gaps += 1
       }
     }
   }
 
   found
+}
+
+fn Section.along(legs: [Leg], take name: Text, take note: Text) -> Section {
+  proved require route.is_unbroken(legs), every leg in legs { leg.passage == legs[0].passage }
+  claim result.steps() == steps_of(legs)
+
+  waypoints = [legs[0].line.from] + legs.map(leg => leg.line.to)
+  Section { name, is_usable: legs[0].passage is :usable(_), note, waypoints }
+}
+
+proof fn stay_clear(found: [Section], legs: [Leg], shoals: [Outline]) {
+  require found.flat_map(section => section.steps()) == steps_of(legs),
+    route.keeps_off(legs, shoals)
+  claim every section in found {
+    if section.is_usable { section.is_clear_of(shoals) }
+  }
+
+  prove every step in steps_of(legs) {
+    if step.1 {
+      every shoal in shoals { shoal.is_clear_of(step.0) }
+    }
+  }
+
+  prove every section in found {
+    every step in section.steps() {
+      if step.1 {
+        every shoal in shoals { shoal.is_clear_of(step.0) }
+      }
+    }
+  }
+
+  prove every section in found {
+    every i in 1..section.waypoints.size {
+      section.steps()[i - 1]
+        == (Line { from: section.waypoints[i - 1], to: section.waypoints[i] }, section.is_usable)
+    }
+  }
 }
 
 // Returns such words as "2 usable stretches and 1 gap".

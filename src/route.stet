@@ -25,8 +25,19 @@ pub type Route { pub readonly legs: List<Leg> }
   // The route never jumps, so a break in the channel can only be crossed by a gap.
   claim is_unbroken(@legs)
 
-spec fn is_unbroken(legs: [Leg]) -> Bool {
+pub spec fn is_unbroken(legs: [Leg]) -> Bool {
   every i in 1..legs.size { legs[i - 1].line.to == legs[i].line.from }
+}
+
+pub proof fn part_is_unbroken(parts: [[Leg]], index: Int) {
+  require 0 <= index < parts.size, is_unbroken(parts.flat_map(run => run))
+  claim is_unbroken(parts[index])
+
+  whole = parts.flat_map(run => run)
+  earlier = parts[..index].flat_map(run => run)
+  prove parts == parts[..index] + [parts[index]] + parts[index + 1..]
+  prove whole == earlier + parts[index] + parts[index + 1..].flat_map(run => run)
+  prove every i, leg in parts[index] { whole[earlier.size + i] == leg }
 }
 
 spec fn usable_legs(legs: [Leg]) -> [Leg] { legs.filter(leg => leg.passage is :usable(_)) }
