@@ -78,3 +78,49 @@ test "read back, no usable leg is on a shoal, and no channel jumps without a gap
     }
   }
 }
+
+// The same chart, with its origin at a latitude.
+fn moved_to(drawn: Chart, latitude: F64) -> Chart {
+  origin = earth.point_at(Position { latitude, longitude: -24.0 }) else panic("it's on the chart")
+  Chart {
+    fields: drawn.fields.map(field => field.moved(origin)),
+    shoals: drawn.shoals.map(shoal => shoal.moved(origin)),
+    channels: drawn.channels.map(
+      way => channel(way.corners.map(corner => (corner.x + origin.x, corner.y + origin.y)))
+    ),
+  }
+}
+
+test "the CSV reads back as each channel's route, and the GPX has the same waypoints" (
+  seed: u64,
+  hour: u8,
+) {
+  drawn = samples.random_chart(seed, each(1000, samples.fine_spacing))
+  shown = at_hour(moved_to(drawn, each(65.0, -84.9)), Int(hour) % 6)
+  rows = csv.rows(to_csv(shown), ',')
+  for index, way in shown.outlook.routes {
+    own = rows.filter(row => row[1].starts_with("C{index + 1}-"))
+    var steps = List<(Line, Str)>()
+    for i in 1..own.size {
+      if own[i][1] == own[i - 1][1] {
+        steps.push((Line { from: point_in(own[i - 1]), to: point_in(own[i]) }, own[i][2]))
+      }
+    }
+
+    expect steps
+      == way.legs.map(leg => (leg.line, if leg.passage is :gap(_) { "gap" } else { "usable" }))
+  }
+
+  gpx = to_gpx(shown)
+  expect gpx.count(" lat=") == rows.size - 1
+  marks_and_routes = gpx.split_text("<rte>").list()
+  for row in rows[1..] {
+    place = "lat=\"{row[4]}\" lon=\"{row[5]}\"><name>{row[1]}-{row[3]}</name>"
+    if row[2] == "usable" {
+      plotted = marks_and_routes[1..].filter(text => text.contains("<name>{row[1]}</name>"))
+      expect plotted.size == 1 and plotted[0].contains("<rtept {place}")
+    } else {
+      expect marks_and_routes[0].contains("<wpt {place}")
+    }
+  }
+}
