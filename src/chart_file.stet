@@ -30,6 +30,10 @@ pub fn ChartFile.holds(self, drawn: Frozen<Chart>) -> Bool {
 
 // This never writes over what someone else has saved.
 pub fn ChartFile.save(edit self, drawn: Frozen<Chart>) {
+  // A chart only counts as saved once it has been written.
+  claim if succeeds { io.update returned _ }
+  claim if succeeds { @holds(drawn) } else { @saved is none }
+
   contents = chart_json.encode(drawn.value).into_bytes()
   @saved = none
   @own_contents.push_unique(contents)

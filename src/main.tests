@@ -81,6 +81,28 @@ test "a full disk is reported until there's room again" with scenarios {
   })
 }
 
+test "whatever the disk does, a finished shape is saved or the mate is told" with scenarios {
+  scenarios.run(main, autostart: false, () => {
+    program = launch()
+    program.type_text(ice)
+    expect becomes_true(1s, () => saved_counts() == (1, 0))
+
+    var exit_code: Int? = none
+    simulate(() => {
+      program.type_text("{channel}q")
+      exit_code = program.wait_for_exit(10m)
+    })
+
+    // If it's killed, it can't say anything, but the file still has one chart or the other.
+    expect saved_counts() == (1, 1) or (saved_counts() == (1, 0) and exit_code != 0)
+    if exit_code == 1 {
+      expect program.terminal_output().contains("so it's printed above")
+    }
+
+    expect exit_code is some(0 | 1 | 137)
+  })
+}
+
 test "when two copies change a chart at once, one is saved and the other is printed"
     with scenarios {
   scenarios.run(main, autostart: false, () => {
