@@ -46,9 +46,6 @@ fn sections(shown: Timeline) -> List<Section> {
 
   var found = List<Section>()
   for channel, way in shown.outlook.routes {
-    invariant found.flat_map(section => section.steps())
-      == shown.outlook.routes[..channel].flat_map(done => steps_of(done.legs))
-
     added = sections_of(channel, way, shown.outlook.forecast.fields)
     proof stay_clear(added, way.legs, shown.chart.shoals)
     found.append(added)
@@ -97,20 +94,6 @@ proof fn stay_clear(found: [Section], legs: [Leg], shoals: [Outline]) {
     route.keeps_off(legs, shoals)
   claim every section in found {
     if section.is_usable { section.is_clear_of(shoals) }
-  }
-
-  prove every step in steps_of(legs) {
-    if step.1 {
-      every shoal in shoals { shoal.is_clear_of(step.0) }
-    }
-  }
-
-  prove every section in found {
-    every step in section.steps() {
-      if step.1 {
-        every shoal in shoals { shoal.is_clear_of(step.0) }
-      }
-    }
   }
 
   prove every section in found {

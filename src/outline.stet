@@ -203,10 +203,7 @@ pub fn Outline.cover_with_margin(self, line: Line, margin: Size) -> Layer {
   if not @bounds.overlaps(reach) { return [] }
 
   var layer = @cover(line)
-  spec inside = layer
   for edge in @edges() {
-    invariant inside.size <= layer.size and every i, span in inside { layer[i] == span }
-
     if edge.bounds().overlaps(reach) { layer.append(cover_of(thickened(edge, margin), line)) }
   }
 

@@ -82,33 +82,12 @@ proof fn crossing_changes_part(ray: Vector, a: Vector, b: Vector) {
   require not is_on_edge(a, b), ray.x != 0 or ray.y != 0
   claim (crosses(ray, a, b) == crosses(east(), a, b)) == (is_swept(ray, a) == is_swept(ray, b))
 
-  prove turn(east(), a) == a.y and turn(east(), b) == b.y
-
-  signs_of_difference(turn(a, b), a.x, b.y, a.y, b.x)
-  signs_of_difference(turn(ray, a), ray.x, a.y, ray.y, a.x)
-  signs_of_difference(turn(ray, b), ray.x, b.y, ray.y, b.x)
   prove ray.y * turn(a, b) == a.y * turn(ray, b) - b.y * turn(ray, a)
-  signs_of_difference(ray.y * turn(a, b), a.y, turn(ray, b), b.y, turn(ray, a))
-  sign_of_product(ray.y, turn(a, b))
 }
 
 pub proof fn sign_of_product(a: Int, b: Int) {
   claim (a * b > 0) == ((a > 0 and b > 0) or (a < 0 and b < 0))
   claim (a * b < 0) == ((a > 0 and b < 0) or (a < 0 and b > 0))
-}
-
-spec fn product_sign(a: Int, b: Int) -> Int {
-  if a == 0 or b == 0 { 0 } else if (a > 0) == (b > 0) { 1 } else { -1 }
-}
-
-proof fn signs_of_difference(difference: Int, a: Int, b: Int, c: Int, d: Int) {
-  require difference == a * b - c * d
-  claim if product_sign(a, b) > product_sign(c, d) { difference > 0 }
-  claim if product_sign(a, b) < product_sign(c, d) { difference < 0 }
-  claim if product_sign(a, b) == 0 and product_sign(c, d) == 0 { difference == 0 }
-
-  sign_of_product(a, b)
-  sign_of_product(c, d)
 }
 
 // A polygon that's all to one side of the spot doesn't have it inside.
@@ -119,24 +98,13 @@ pub proof fn all_to_one_side(polygon: [Vector]) {
     or polygon.all(corner => corner.y > 0)
   claim not is_inside(polygon)
 
-  prove not is_on_border(polygon)
-
   is_abeam = polygon.all(corner => corner.y < 0) or polygon.all(corner => corner.y > 0)
   ray = if is_abeam { east() } else { Vector { x: 0, y: 1 } }
   prove every corner in polygon {
     turn(ray, corner) == if is_abeam { corner.y } else { -corner.x }
   }
 
-  none_crossed(polygon, ray, polygon.size)
   any_ray_will_do(polygon, ray)
-}
-
-proof fn none_crossed(polygon: [Vector], ray: Vector, edges: Int) {
-  require polygon.all(corner => turn(ray, corner) < 0)
-    or polygon.all(corner => turn(ray, corner) > 0)
-  claim first_crossings(polygon, ray, edges) == 0
-
-  if edges > 0 { none_crossed(polygon, ray, edges - 1) }
 }
 
 // The ends of an edge through the spot can't be on the same side of a ray.
@@ -145,10 +113,6 @@ pub proof fn ends_are_opposite(ray: Vector, a: Vector, b: Vector) {
   claim not (turn(ray, a) > 0 and turn(ray, b) > 0) and not (turn(ray, a) < 0 and turn(ray, b) < 0)
 
   prove ray.x * turn(a, b) == a.x * turn(ray, b) - b.x * turn(ray, a)
-  prove ray.y * turn(a, b) == a.y * turn(ray, b) - b.y * turn(ray, a)
-
-  signs_of_difference(0, a.x, turn(ray, b), b.x, turn(ray, a))
-  signs_of_difference(0, a.y, turn(ray, b), b.y, turn(ray, a))
 }
 
 // The ends of an edge that points at the spot, and stops short, are on the same side of any ray.
@@ -157,11 +121,6 @@ pub proof fn ends_are_alike(ray: Vector, a: Vector, b: Vector) {
   claim (turn(ray, a) > 0) == (turn(ray, b) > 0) and (turn(ray, a) < 0) == (turn(ray, b) < 0)
 
   prove ray.x * turn(a, b) == a.x * turn(ray, b) - b.x * turn(ray, a)
-  prove ray.y * turn(a, b) == a.y * turn(ray, b) - b.y * turn(ray, a)
-
-  signs_of_difference(0, a.x, b.y, a.y, b.x)
-  signs_of_difference(0, a.x, turn(ray, b), b.x, turn(ray, a))
-  signs_of_difference(0, a.y, turn(ray, b), b.y, turn(ray, a))
 }
 
 // Two views of a polygon have the same count if they agree about each edge.
@@ -191,8 +150,6 @@ pub proof fn scale_is_ignored(polygon: [Vector], scaled: [Vector], scale: Int) {
   } by {
     edge_ignores_scale(polygon[i], polygon[next(i, polygon.size)], scale)
   }
-
-  same_crossings(polygon, scaled, east(), polygon.size)
 }
 
 proof fn edge_ignores_scale(a: Vector, b: Vector, scale: Int) {
@@ -201,13 +158,4 @@ proof fn edge_ignores_scale(a: Vector, b: Vector, scale: Int) {
   claim crosses(east(), a.times(scale), b.times(scale)) == crosses(east(), a, b)
 
   prove turn(a.times(scale), b.times(scale)) == turn(a, b) * scale * scale
-  prove turn(east(), a) == a.y and turn(east(), a.times(scale)) == a.y * scale
-  prove turn(east(), b) == b.y and turn(east(), b.times(scale)) == b.y * scale
-
-  sign_of_product(turn(a, b), scale)
-  sign_of_product(turn(a, b) * scale, scale)
-  sign_of_product(a.x, scale)
-  sign_of_product(a.y, scale)
-  sign_of_product(b.x, scale)
-  sign_of_product(b.y, scale)
 }

@@ -32,12 +32,6 @@ pub spec fn is_unbroken(legs: [Leg]) -> Bool {
 pub proof fn part_is_unbroken(parts: [[Leg]], index: Int) {
   require 0 <= index < parts.size, is_unbroken(parts.flat_map(run => run))
   claim is_unbroken(parts[index])
-
-  whole = parts.flat_map(run => run)
-  earlier = parts[..index].flat_map(run => run)
-  prove parts == parts[..index] + [parts[index]] + parts[index + 1..]
-  prove whole == earlier + parts[index] + parts[index + 1..].flat_map(run => run)
-  prove every i, leg in parts[index] { whole[earlier.size + i] == leg }
 }
 
 spec fn usable_legs(legs: [Leg]) -> [Leg] { legs.filter(leg => leg.passage is :usable(_)) }

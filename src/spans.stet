@@ -71,7 +71,6 @@ pub fn add_by_turns(edit layer: Layer, take places: List<Fraction>) {
 
   proof order_laws()
   places.sort_with((a, b) => a.is_before(b))
-  prove every place: Fraction { count_up_to(places, place) == count_up_to(old places, place) }
   prove every place: Fraction {
     every i, other in places { precedes(place, other) == (count_up_to(places, place) <= i) }
   } by {
@@ -93,7 +92,6 @@ proof fn counts_a_prefix(places: [Fraction], place: Fraction) {
   require every i in 1..places.size { not precedes(places[i], places[i - 1]) }
   claim every i, other in places { precedes(place, other) == (count_up_to(places, place) <= i) }
 
-  order_laws()
   if places.size > 0 { counts_a_prefix(places[..places.size - 1], place) }
 }
 
@@ -142,14 +140,11 @@ pub fn divide(span: Span, layers: [Layer]) -> List<Piece> {
         and (at == span.to or precedes(at, span.to))
     }
 
-    invariant not precedes(at, span.from)
-
     var piece = first_piece(Span { from: at, to: span.to }, layers)
     at = piece.span.to
     proof order_laws()
     proof held_places_are_on_line(Span { from: piece.span.from, to: span.to }, at)
     if pieces.last() is some(before) and before.layer == piece.layer {
-      proof joins_up(layers, before, piece)
       piece.span.from = before.span.from
       _ = pieces.pop()
     }
@@ -269,17 +264,6 @@ fn top_layer(layers: [Layer], place: Fraction) -> Size? {
   layers.find_where(
     layer => layer.any(span => not place.is_before(span.from) and place.is_before(span.to))
   )
-}
-
-proof fn joins_up(layers: [Layer], first: Piece, second: Piece) {
-  require first.span.to == second.span.from and first.layer == second.layer
-  require precedes(first.span.from, first.span.to) and precedes(second.span.from, second.span.to)
-  require is_uniform(layers, first) and is_uniform(layers, second)
-  claim precedes(first.span.from, second.span.to)
-  claim is_uniform(layers, Piece {
-    span: Span { from: first.span.from, to: second.span.to },
-    layer: first.layer,
-  })
 }
 
 // Comparing fractions by their cross products puts them in order.

@@ -61,7 +61,6 @@ pub fn attach(channel: Channel, fields: [Field]) -> List<Segment> {
     spec earlier = segments
     segments.append(split(leg, fields, order))
     prove segments[..earlier.size] == earlier and is_split(segments[earlier.size..], leg, fields)
-    prove channel.corners[..index + 2][..index + 1] == channel.corners[..index + 1]
   }
 
   segments

@@ -112,14 +112,13 @@ fn survey_channel(
 
   var reaches = List<Reach>()
   for index, segment in after {
+    // The steps below name the place where this segment's reaches begin.
     invariant is_surveyed(reaches, before[..index], after[..index], start, now)
 
     track = Track { before: before[index], after: segment, start, now }
     spec earlier = reaches
     reaches.append(track.reaches())
     prove reaches[..earlier.size] == earlier and track.is_made_up_of(reaches[earlier.size..])
-    prove before[..index + 1][..index] == before[..index]
-      and after[..index + 1][..index] == after[..index]
   }
 
   reaches

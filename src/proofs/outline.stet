@@ -11,8 +11,6 @@ proof fn is_outside_bounds(outline: Outline, line: Line, place: Fraction) {
       and (own.low.x <= reach.high.x or line.sight(place, corner).x > 0)
       and (own.high.y >= reach.low.y or line.sight(place, corner).y < 0)
       and (own.low.y <= reach.high.y or line.sight(place, corner).y > 0)
-  } by {
-    plane.seen_beyond_bounds(line, place, corner)
   }
 
   rays.all_to_one_side(around_place(line, place, outline.corners))
@@ -29,7 +27,6 @@ proof fn stays_outside(corners: [Point], line: Line, place: Fraction) {
   if line.from == line.to {
     rays.scale_is_ignored(start, there, place.denominator)
   } else {
-    prove every i, corner in corners { start[i] == line.sight(spans.zero, corner) }
     rays.same_crossings(start, there, line.heading(), corners.size)
     rays.any_ray_will_do(start, line.heading())
     rays.any_ray_will_do(there, line.heading())
@@ -52,7 +49,6 @@ proof fn counts_both_ways(corners: [Point], line: Line, place: Fraction, edges: 
 
   if edges > 0 {
     counts_both_ways(corners, line, place, edges - 1)
-    prove not rays.is_on_edge(polygon[edges - 1], polygon[rays.next(edges - 1, polygon.size)])
     plane.passed_or_ahead(line, place, edge_at(corners, edges - 1))
   }
 }

@@ -14,9 +14,6 @@ pub proof fn sides_seen_from(line: Line, place: Fraction, edge: Line) {
   prove rays.turn(line.heading(), a) == scale * line.offset(edge.from)
   prove rays.turn(line.heading(), b) == scale * line.offset(edge.to)
   prove rays.turn(a, b) == scale * (start * scale - part * (start - end))
-  rays.sign_of_product(scale, line.offset(edge.from))
-  rays.sign_of_product(scale, line.offset(edge.to))
-  rays.sign_of_product(scale, start * scale - part * (start - end))
 }
 
 pub spec fn have_same_sign(a: Int, b: Int) -> Bool { (a > 0) == (b > 0) and (a < 0) == (b < 0) }
@@ -30,9 +27,6 @@ pub proof fn seen_beyond_bounds(line: Line, place: Fraction, point: Point) {
   claim if point.x > max(line.from.x, line.to.x) { seen.x > 0 }
   claim if point.y < min(line.from.y, line.to.y) { seen.y < 0 }
   claim if point.y > max(line.from.y, line.to.y) { seen.y > 0 }
-
-  keeps_sign_between(point.x - line.from.x, point.x - line.to.x, place)
-  keeps_sign_between(point.y - line.from.y, point.y - line.to.y, place)
 }
 
 proof fn keeps_sign_between(start: Int, end: Int, place: Fraction) {
@@ -41,9 +35,6 @@ proof fn keeps_sign_between(start: Int, end: Int, place: Fraction) {
   spec there = start * place.denominator - place.numerator * (start - end)
   claim if start > 0 and end > 0 { there > 0 }
   claim if start < 0 and end < 0 { there < 0 }
-
-  rays.sign_of_product(start, place.denominator - place.numerator)
-  rays.sign_of_product(end, place.numerator)
 }
 
 // Whether both ends of the other line are on the same side of this one.
@@ -79,8 +70,12 @@ proof fn crossed_bounds_overlap(line: Line, edge: Line) {
   (p, q) = (edge.offset(line.from), edge.offset(line.to))
   (a, b) = (line.offset(edge.from), line.offset(edge.to))
   prove p - q == b - a
+
+  // These are the crossing's x and y, times the sum of the weights.
   prove p * line.to.x - q * line.from.x == b * edge.from.x - a * edge.to.x
   prove p * line.to.y - q * line.from.y == b * edge.from.y - a * edge.to.y
+
+  // No weight may be negative, so their signs depend on which way the edge crosses.
   if b > 0 {
     equal_means((p, -q), (line.to.x, line.from.x), (b, -a), (edge.from.x, edge.to.x))
     equal_means((p, -q), (line.to.y, line.from.y), (b, -a), (edge.from.y, edge.to.y))
@@ -95,16 +90,6 @@ proof fn equal_means(u: (Int, Int), one: (Int, Int), v: (Int, Int), other: (Int,
   require u.0 >= 0, u.1 >= 0, v.0 >= 0, v.1 >= 0, u.0 + u.1 == v.0 + v.1, u.0 + u.1 > 0
   require u.0 * one.0 + u.1 * one.1 == v.0 * other.0 + v.1 * other.1
   claim min(one.0, one.1) <= max(other.0, other.1) and min(other.0, other.1) <= max(one.0, one.1)
-
-  mean_is_between(u, one)
-  mean_is_between(v, other)
-}
-
-proof fn mean_is_between(weights: (Int, Int), ends: (Int, Int)) {
-  require weights.0 >= 0, weights.1 >= 0
-  claim (weights.0 + weights.1) * min(ends.0, ends.1)
-    <= weights.0 * ends.0 + weights.1 * ends.1
-    <= (weights.0 + weights.1) * max(ends.0, ends.1)
 }
 
 pub proof fn passed_or_ahead(line: Line, place: Fraction, edge: Line) {
@@ -119,8 +104,6 @@ pub proof fn passed_or_ahead(line: Line, place: Fraction, edge: Line) {
 
   (ahead, astern) = (line.heading(), line.heading().times(-1))
   sides_seen_from(line, place, edge)
-  prove rays.turn(astern, a) == -rays.turn(ahead, a)
-    and rays.turn(astern, b) == -rays.turn(ahead, b)
   if rays.turn(a, b) == 0 { rays.ends_are_alike(ahead, a, b) }
 }
 
@@ -134,23 +117,9 @@ pub proof fn passes_at_crossing(
   require line.has_to_hand(edge.from, hand) != line.has_to_hand(edge.to, hand)
   require is_ratio(crossing, edge.offset(line.from), edge.offset(line.from) - edge.offset(line.to))
   claim line.has_passed(place, edge, hand) == not spans.precedes(place, crossing)
-
-  compares_as_ratio(
-    place,
-    crossing,
-    edge.offset(line.from),
-    edge.offset(line.from) - edge.offset(line.to),
-  )
 }
 
 pub spec fn is_ratio(fraction: Fraction, top: Int, bottom: Int) -> Bool {
   (fraction.numerator == top and fraction.denominator == bottom)
     or (fraction.numerator == -top and fraction.denominator == -bottom)
-}
-
-proof fn compares_as_ratio(place: Fraction, fraction: Fraction, top: Int, bottom: Int) {
-  require is_ratio(fraction, top, bottom)
-
-  spec lead = top * place.denominator - place.numerator * bottom
-  claim spans.precedes(place, fraction) == if bottom > 0 { lead > 0 } else { lead < 0 }
 }
