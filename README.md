@@ -46,30 +46,49 @@ first gap.
   steer across it.
 
 ## What's proved, and what isn't
-**Proved:**
-- The place where a leg crosses an edge is exact, with no rounding. Given the spans of a leg that
-  each field covers, the leg is cut just where the field on top changes, and none of it is lost.
-  Finding those spans, and which field is on top, is only tested.
-- Shore-fixed ice and shoals never move. A stretch moves by just as much as its field does, and one
-  in open water stays still. How far a field drifts is only tested.
+**Proved,** for every chart and hour that the program works out without stopping:
+- A channel is cut exactly where the field on top changes, with no rounding. Every leg is there
+  whole and in order, and each stretch belongs to the top field beneath it. Off a field's edge,
+  "beneath" is proved to mean inside its outline. That a channel running along the edge counts as
+  inside is only tested.
+- Shore-fixed ice and shoals never move. A drifting field keeps its shape, and goes one hour's step
+  for every hour. A stretch moves by just as much as its field does, and one in open water stays
+  still. That the step matches the speed and direction is only tested.
 - At the starting hour, the fields and stretches are where they were drawn. Sliding the hour never
   changes the chart, and an hour's outlook doesn't depend on the hours seen before it.
-- A channel's route runs from end to end with no jump. It has every piece that was found usable,
-  in order, and all the rest of it is gaps. Finding which pieces are usable is only tested.
+- At each hour, all of a channel is found to be usable, closed or over a shoal. The pieces' ends are
+  rounded to the nearest position, and only a usable piece that then has no length is left out. A
+  piece that wasn't found over a shoal is closed just if it's in a field that it wasn't in at the
+  start, and doesn't belong to shore-fixed ice. The margin round a shoal, and that nothing beyond it
+  counts as over the shoal, are only tested.
+- A channel's route has no jump. It has every piece that was found usable, in order. It has a gap
+  wherever the channel is blocked or has come apart, and nowhere else. If the line across a gap
+  touches a shoal, the gap records that.
+- The list of stretches and gaps that an export is written from has every leg of every route, in
+  order, and calls just the usable ones usable. Naming them, and writing them in degrees as CSV and
+  GPX, is only tested.
+- A save only counts as done once its write has succeeded. Starting a save, what it writes, and
+  telling the mate of a failure are only tested.
 
-**Checked whenever a route is worked out:** no usable leg touches a shoal. The check is separate from
-the code that finds the usable pieces, and is itself only tested.
+**Checked whenever a route is worked out:** no usable leg touches a shoal. The check is proved to miss
+no place on a leg that's inside a shoal or on its edge, and every usable leg in an export's list is
+proved to have passed it. If one failed, the program would panic rather than offer that route. That
+none ever does is only tested.
 
-**Only tested:** latitudes and distances, the cause that's given for a gap, writing the CSV and the
-GPX, saving, undo, the keys and the screen. The geometry is compared with a plain model on random
-charts. Saving is tested with a failing disk, and with two copies running at once. One script checks
-the built program's exports for a chart of 300 fields, 200 shoals and 50 channels, where a step of
-the hour takes about 0.15 s.
+**Also only tested:** that nothing else panics, which outlines are refused, latitudes and distances, a
+gap's cause and its ice to break, undo, the keys and the screen.
+- Each piece's field and condition, and each gap's ice, are compared with a plain model on random
+  charts. Some charts are so small that many pieces round to a point.
+- Both exports are read back and compared with the routes, at 65°N and near 85°S.
+- Saving is tested with a failing disk, a program that's killed, and two copies running at once.
+- One script checks the built program's exports for a chart of 300 fields, 200 shoals and 50
+  channels, where a step of the hour takes about 0.15 s.
 
 ## The code
 | In src/ | What it has |
 |-|-|
 | spans, plane, outline, earth | Exact geometry, and the projection |
+| rays, proofs/ | What the claims mean by "inside", and the lemmas about geometry |
 | chart, stretch, forecast | What's drawn, how channels attach to it, and where it drifts |
 | survey, route, timeline | What's usable at an hour, the gaps, and undo |
 | export, chart_json, chart_file | The files |
