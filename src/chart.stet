@@ -35,6 +35,7 @@ pub fn Field.moved(self, offset: Point) -> Field {
 // No two corners in a row are the same.
 pub type Channel { pub readonly corners: List<Point> }
   claim @corners.size >= 2
+  claim every i in 1..@corners.size { @corners[i - 1] != @corners[i] }
 
 // Returns none if the points are all the same, or there aren't any.
 pub fn Channel.of(points: [Point]) -> Channel? {
