@@ -3,7 +3,7 @@ import ./earth { Position }
 import ./forecast { Hour }
 import ./model
 import ./outline { Outline }
-import ./samples { channel, north_1kn, rectangle, two_fields }
+import ./samples { channel, east_1kn, north_1kn, rectangle, two_fields }
 import ./spans
 
 fn at_hour(drawn: Chart, hour: Hour) -> Timeline {
@@ -123,4 +123,15 @@ test "the CSV reads back as each channel's route, and the GPX has the same waypo
       expect marks_and_routes[0].contains("<wpt {place}")
     }
   }
+}
+
+test "a stretch that drifts across the 180th meridian onto a shoal isn't exported as usable" {
+  meridian = 180 * 60_000
+  drawn = Chart {
+    fields: [Field { outline: rectangle(meridian - 3000, -900, meridian, 900), drift: east_1kn }],
+    shoals: [rectangle(-meridian + 100, -900, -meridian + 3000, 900)],
+    channels: [channel([(meridian - 2000, 0), (meridian - 1000, 0)])],
+  }
+
+  expect tally(at_hour(drawn, 3)) == "0 usable stretches and 1 gap"
 }
