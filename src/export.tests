@@ -79,9 +79,9 @@ test "read back, no usable leg is on a shoal, and no channel jumps without a gap
   }
 }
 
-// The same chart, with its origin at a latitude.
-fn moved_to(drawn: Chart, latitude: F64) -> Chart {
-  origin = earth.point_at(Position { latitude, longitude: -24.0 }) else panic("it's on the chart")
+// The same chart, with its origin at a position.
+fn moved_to(drawn: Chart, latitude: F64, longitude: F64 = -24.0) -> Chart {
+  origin = earth.point_at(Position { latitude, longitude }) else panic("it's on the chart")
   Chart {
     fields: drawn.fields.map(field => field.moved(origin)),
     shoals: drawn.shoals.map(shoal => shoal.moved(origin)),
@@ -134,4 +134,25 @@ test "a stretch that drifts across the 180th meridian onto a shoal isn't exporte
   }
 
   expect tally(at_hour(drawn, 3)) == "0 usable stretches and 1 gap"
+}
+
+test "read back, no usable leg is on a shoal, even one at the far side of the chart" (
+  seed: u64,
+  hour: u8,
+) {
+  // A random chart is a tenth of a degree wide, so these two meet at the 180th meridian.
+  (ice_side, shoal_side) = each((179.9, -180.0), (-180.0, 179.9))
+  latitude = each(0.0, 65.0)
+  shoals = moved_to(Chart { shoals: [rectangle(0, 0, 6000, 6000)] }, latitude, shoal_side).shoals
+  drawn = Chart { ..moved_to(samples.random_chart(seed), latitude, ice_side), shoals }
+  rows = csv.rows(to_csv(at_hour(drawn, Int(hour) % 6)), ',')
+  for index in 2..rows.size {
+    (before, row) = (rows[index - 1], rows[index])
+    if row[1] != before[1] or row[2] != "usable" { continue }
+
+    leg = Line { from: point_in(before), to: point_in(row) }
+    for place in model.sample_places() + [spans.zero, spans.one] {
+      expect not model.is_in(shoals[0].corners, leg, place)
+    }
+  }
 }
