@@ -36,6 +36,8 @@
   degrees.
 - The chart is a Mercator projection of a sphere. It reaches 85° north and south, and a shape can't
   be drawn across the 180th meridian. Positions are kept to a thousandth of a minute of longitude.
+- Any of a channel that's past the chart's edge, or within a shoal's margin of it, is an `uncharted`
+  gap, since there's no telling what it's over.
 - Fields that have the same drift move as one. Their miles are measured at the latitude halfway
   between their northern and southern ends, at the starting hour. An hour's drift is rounded to the
   chart's unit, so at 65°N a field can be 0.6 m off for each hour.

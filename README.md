@@ -56,11 +56,12 @@ first gap.
   still. That the step matches the speed and direction is only tested.
 - At the starting hour, the fields and stretches are where they were drawn. Sliding the hour never
   changes the chart, and an hour's outlook doesn't depend on the hours seen before it.
-- At each hour, all of a channel is found to be usable, closed or over a shoal. The pieces' ends are
-  rounded to the nearest position, and only a usable piece that then has no length is left out. A
-  piece that wasn't found over a shoal is closed just if it's in a field that it wasn't in at the
-  start, and doesn't belong to shore-fixed ice. The margin round a shoal, and that nothing beyond it
-  counts as over the shoal, are only tested.
+- At each hour, all of a channel is found to be usable, closed, uncharted or over a shoal. The pieces'
+  ends are rounded to the nearest position, and only a usable piece that then has no length is left
+  out. A piece that wasn't found over a shoal is uncharted just if it's at or past the chart's edge.
+  Any other is closed just if it's in a field that it wasn't in at the start, and doesn't belong to
+  shore-fixed ice. The margin round a shoal, and that nothing beyond it counts as over the shoal, are
+  only tested.
 - A channel's route has no jump. It has every piece that was found usable, in order. It has a gap
   wherever the channel is blocked or has come apart, and nowhere else. If the line across a gap
   touches a shoal, the gap records that.

@@ -2,7 +2,7 @@
 //
 // The chart is a Mercator projection, as sea charts are, so a straight line is a steady course. Its
 // unit is a thousandth of a minute of longitude, which is about 0.8 m in the Bay of Bothnia.
-import ./plane { Line, Point }
+import ./plane { Bounds, Line, Point }
 
 pub const metres_per_mile = 1852
 
@@ -13,6 +13,11 @@ const units_per_degree = 60 * units_per_minute
 const max_latitude = 85.0
 const max_x = 180 * units_per_degree
 const max_y = to_units(northing(max_latitude))
+
+pub const chart_bounds = Bounds {
+  low: Point { x: -max_x, y: -max_y },
+  high: Point { x: max_x, y: max_y },
+}
 
 // In degrees north and east.
 pub data Position { latitude: F64, longitude: F64 }

@@ -44,6 +44,7 @@ const arrows = ['↑', '↗', '→', '↘', '↓', '↙', '←', '↖']
 
 table pen(condition: Condition) -> (Stroke, Color) {
   :usable     => (:thick, usable_color)
+  :uncharted  => (:marks('×'), gap_color)
   :closed     => (:marks('#'), closed_color)
   :over_shoal => (:band('!'), danger_color)
 }

@@ -181,6 +181,10 @@ pub fn Bounds.overlaps(self, other: Bounds) -> Bool {
     and other.low.y <= @high.y
 }
 
+pub fn Bounds.corners(self) -> [Point; 4] {
+  [@low, Point { x: @high.x, y: @low.y }, @high, Point { x: @low.x, y: @high.y }]
+}
+
 pub fn Bounds.middle(self) -> Point {
   Point { x: (@low.x + @high.x).floor_div(2), y: (@low.y + @high.y).floor_div(2) }
 }

@@ -7,7 +7,7 @@ import ./spans
 import ./survey { Reach }
 
 // Why there's a gap. If there are several causes, the last of these is given.
-pub type Cause = closed | sheared | shoal
+pub type Cause = closed | sheared | uncharted | shoal
 
 // `crosses_shoal` and `ice_metres` are about the straight line across the gap, which may not be
 // where the channel lay.
@@ -119,10 +119,11 @@ pub fn Route.of(reaches: [Reach], now: Forecast) -> Route {
     }
 
     has_parted = index > 0 and reaches[index - 1].line.to != reach.line.from
-    if has_parted and cause != some(:shoal) { cause = :sheared }
+    if has_parted and cause is none | some(:closed) { cause = :sheared }
 
     match reach.condition {
       :over_shoal => cause = :shoal
+      :uncharted => if cause != some(:shoal) { cause = :uncharted }
       :closed => cause = cause else :closed
       :usable => {
         // This asks again by other means, since a slip in the survey could put a ship aground.

@@ -117,3 +117,18 @@ test "a gap is blamed on a shoal if any of it is over one, and else on shear if 
       == (not is_aground and has_parted and leg.line.from != leg.line.to)
   }
 }
+
+test "a channel is usable up to the chart's edge, and has a gap beyond it" {
+  meridian = 180 * 60_000
+  drawn = Chart {
+    fields: [Field { outline: rectangle(0, -900, meridian, 900), drift: east_1kn }],
+    channels: [channel([(meridian - 3000, 0), (meridian - 1000, 0)])],
+  }
+
+  legs = route_at(drawn, 2).legs
+  expect legs.map(leg => leg.line) == [
+    line((meridian - 1000, 0), (meridian - 4, 0)),
+    line((meridian - 4, 0), (meridian + 1000, 0)),
+  ]
+  expect legs[0].passage == :usable(0) and legs[1].passage is :gap(Gap { cause: :uncharted, .. })
+}

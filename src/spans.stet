@@ -188,11 +188,13 @@ pub fn add_difference(edit layer: Layer, span: Span, take wanted: Layer, take un
   }
 }
 
-pub proof fn under_two_layers(layers: [Layer], piece: Piece) {
-  require layers.size == 2, is_uniform(layers, piece)
+pub proof fn under_three_layers(layers: [Layer], piece: Piece) {
+  require layers.size == 3, is_uniform(layers, piece)
   claim every place: Fraction {
     if holds(piece.span, place) and piece.layer != some(0) {
-      not covers(layers[0], place) and covers(layers[1], place) == (piece.layer is not none)
+      not covers(layers[0], place)
+        and covers(layers[1], place) == (piece.layer == some(1))
+        and (piece.layer == some(1) or covers(layers[2], place) == (piece.layer is not none))
     }
   }
 }

@@ -1,5 +1,7 @@
 // Finds which parts of a channel can still be used once the ice has moved.
+import ./earth
 import ./forecast { Forecast }
+import ./outline { Outline }
 import ./plane { Line }
 import ./spans { Fraction, Layer, Span }
 import ./stretch { Segment }
@@ -8,8 +10,14 @@ import ./stretch { Segment }
 // a waypoint can't put it on the shoal.
 const shoal_margin = 4
 
+// Where a channel can be judged. Past the 180th meridian it could be on any shoal at the far side
+// of the chart, so this stops a margin short of the edge.
+const charted = Outline.new(earth.chart_bounds.widened(-shoal_margin).corners()) catch _ {
+  panic("the chart is a rectangle")
+}
+
 // A reach is closed if it's inside a field that it wasn't in at the start.
-pub type Condition = usable | closed | over_shoal
+pub type Condition = usable | uncharted | closed | over_shoal
 
 // A straight piece of a channel that's all in one condition. `field` is none in open water.
 pub data Reach { line: Line, field: Size?, condition: Condition }
@@ -84,7 +92,8 @@ spec fn Track.is_all(self, condition: Condition, span: Span) -> Bool {
   condition is :over_shoal or every place: Fraction {
     if spans.holds(span, place) {
       @now.shoals.all(shoal => not shoal.is_beneath(@after.leg, place))
-        and (condition is :closed) == @is_closed(place)
+        and (condition is :uncharted) == not charted.is_beneath(@after.leg, place)
+        and (condition is :uncharted or (condition is :closed) == @is_closed(place))
     }
   }
 }
@@ -140,10 +149,10 @@ fn Track.findings(self) -> List<Finding> {
   claim spans.fills(result.map(found => found.span), @after.span)
   claim result.all(found => @bears_out(found))
 
-  layers = [shoal_spans(@after.leg, @now), @closed_spans()]
+  layers = [shoal_spans(@after.leg, @now), @uncharted_spans(), @closed_spans()]
   pieces = spans.divide(@after.span, layers)
   prove every piece in pieces { @is_all(condition_under(piece.layer), piece.span) } by {
-    spans.under_two_layers(layers, piece)
+    spans.under_three_layers(layers, piece)
     prove every place: Fraction {
       if spans.holds(piece.span, place) { place.is_on_line() and spans.holds(@after.span, place) }
     }
@@ -158,6 +167,7 @@ fn Track.findings(self) -> List<Finding> {
 
 table condition_under(layer: Size?) -> Condition {
   some(0) => :over_shoal
+  some(1) => :uncharted
   some(_) => :closed
   none    => :usable
 }
@@ -170,6 +180,19 @@ fn shoal_spans(leg: Line, now: Forecast) -> Layer {
   }
 
   now.shoals.flat_map(shoal => shoal.cover_with_margin(leg, shoal_margin))
+}
+
+fn Track.uncharted_spans(self) -> Layer {
+  proved require @after.span.is_part_of_line()
+  claim every place: Fraction {
+    if spans.holds(@after.span, place) {
+      spans.covers(result, place) == not charted.is_beneath(@after.leg, place)
+    }
+  }
+
+  var beyond = Layer()
+  spans.add_difference(edit beyond, @after.span, [@after.span], charted.cover(@after.leg))
+  beyond
 }
 
 fn Track.closed_spans(self) -> Layer {

@@ -19,6 +19,7 @@ pub fn advice(gap: Gap) -> Text {
   cause = match gap.cause {
     :sheared => "sheared apart"
     :closed => "closed by ice"
+    :uncharted => return "the channel is off the edge of the chart"
     :shoal => return "the channel is over a SHOAL, so find a way round"
   }
 
