@@ -64,3 +64,10 @@ test "a field goes its speed times the hours, at any latitude and whatever other
   expect (F64(end.x - start.x) - units * F64(drift.toward).to_radians().sin()).abs() <= slack
   expect (F64(end.y - start.y) - units * F64(drift.toward).to_radians().cos()).abs() <= slack
 }
+
+test "ice off Helsinki doesn't slow ice off Oulu that has the same drift" {
+  drift = Drift { speed: 40, toward: 180 }
+  drawn = Chart { fields: [square_at(off_oulu(0.0), drift), square_at(off_oulu(-300.0), drift)] }
+  moved = earth.position_of(Forecast.of(drawn, 24).fields[0].outline.bounds.middle())
+  expect ((65.0 - moved.latitude) * 60.0).to_fixed(1) == "9.6"
+}
