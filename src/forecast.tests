@@ -1,3 +1,4 @@
+import random
 import ./chart { Drift }
 import ./earth { Position }
 import ./model { line }
@@ -47,10 +48,13 @@ test "a field goes its speed times the hours, at any latitude and whatever other
   drift: Drift,
   hour: Hour,
   latitude: Latitude,
+  other_latitude: Latitude,
 ) {
   start = earth.point_at(Position { latitude: F64(latitude), longitude: 24.0 })
     else panic("it's on the chart")
-  other = square_at(off_oulu(0.0), Drift { ..drift, toward: (drift.toward + 1) % 360 })
+  elsewhere = earth.point_at(Position { latitude: F64(other_latitude), longitude: 25.0 })
+    else panic("it's on the chart")
+  other = square_at(elsewhere, Drift { ..drift, toward: (drift.toward + each(0, 1)) % 360 })
   end = Forecast.of(
     Chart { fields: [other, square_at(start, drift)] },
     hour,
@@ -70,4 +74,21 @@ test "ice off Helsinki doesn't slow ice off Oulu that has the same drift" {
   drawn = Chart { fields: [square_at(off_oulu(0.0), drift), square_at(off_oulu(-300.0), drift)] }
   moved = earth.position_of(Forecast.of(drawn, 24).fields[0].outline.bounds.middle())
   expect ((65.0 - moved.latitude) * 60.0).to_fixed(1) == "9.6"
+}
+
+test "a chain of fields that meet and drift alike moves as one, in whatever order it's drawn" (
+  drift: Drift,
+  seed: u64,
+) {
+  var rng = random.new(seed)
+  var fields = List.filled_by(6, i => Field {
+    outline: rectangle(0, 30_000 * i, 9000, 30_000 * (i + 1)).moved(off_oulu(0.0)),
+    drift,
+  })
+
+  rng.shuffle(edit fields)
+  later = Forecast.of(Chart { fields }, last_hour).fields
+  (before, after) = (fields[0].outline.corners[0], later[0].outline.corners[0])
+  shift = Point { x: after.x - before.x, y: after.y - before.y }
+  expect later == fields.map(field => field.moved(shift))
 }
