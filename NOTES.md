@@ -38,9 +38,9 @@
   be drawn across the 180th meridian. Positions are kept to a thousandth of a minute of longitude.
 - Any of a channel that's past the chart's edge, or within a shoal's margin of it, is an `uncharted`
   gap, since there's no telling what it's over.
-- Fields that have the same drift move as one. Their miles are measured at the latitude halfway
-  between their northern and southern ends, at the starting hour. An hour's drift is rounded to the
-  chart's unit, so at 65°N a field can be 0.6 m off for each hour.
+- Fields that have the same drift move as one if the rectangles round them meet. Their miles are
+  measured at the latitude halfway between their northern and southern ends, at the starting hour. An
+  hour's drift is rounded to the chart's unit, which at 65°N adds up to 0.6 m of error for each hour.
 - The cursor lands on any corner that's in its cell, so that fields can share an edge exactly.
 - A chart opens at the starting hour, with nothing to undo. Its file isn't made until something is
   drawn, and one that isn't a valid chart is refused and left alone.

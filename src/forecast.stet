@@ -24,7 +24,7 @@ pub fn Forecast.of(drawn: Chart, hour: Hour) -> Forecast {
   // Drifting ice keeps its shape and its drift, and goes an hour's way in every hour.
   claim every i, field in drawn.fields {
     if field.drift is some(drift) {
-      step = hourly_step(drift, drawn.fields)
+      step = hourly_step(drift, field.outline, drawn.fields)
       result.fields[i].drift == field.drift
         and has_slid(field.outline, result.fields[i].outline, hour * step.x, hour * step.y)
     }
@@ -105,15 +105,15 @@ fn carried(segment: Segment, offsets: [Point]) -> Segment {
 // How far one of the fields has drifted.
 fn offset(field: Field, fields: [Field], hour: Hour) -> Point {
   drift = field.drift else return Point { x: 0, y: 0 }
-  step = hourly_step(drift, fields)
+  step = hourly_step(drift, field.outline, fields)
   Point { x: step.x * hour, y: step.y * hour }
 }
 
-// How far the fields that have a drift go in an hour.
-fn hourly_step(drift: Drift, fields: [Field]) -> Point {
-  // The chart's scale changes with latitude. Fields that have the same drift share one scale, or
+// How far a field goes in an hour.
+fn hourly_step(drift: Drift, outline: Outline, fields: [Field]) -> Point {
+  // The chart's scale changes with latitude. Neighbors that have the same drift share one scale, or
   // they would slowly shear a channel that runs between them.
-  alike = fields.filter(other => other.drift == drift).flat_map(other => other.outline.corners)
-  bounds = Bounds.around(alike) else panic("one of the fields has that drift")
-  earth.offset_by(F64(drift.speed) / 100.0, F64(drift.toward), bounds.middle())
+  alike = fields.filter_map(other => if other.drift == drift { other.outline.bounds } else { none })
+  pack = outline.bounds.spread_over(alike)
+  earth.offset_by(F64(drift.speed) / 100.0, F64(drift.toward), pack.middle())
 }

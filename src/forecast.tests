@@ -32,16 +32,6 @@ test "half a knot for four hours is two miles, in any direction" (toward: chart.
     < 0.005
 }
 
-test "fields that have the same drift keep their distance, whatever their latitudes" {
-  drawn = Chart {
-    fields: [square_at(off_oulu(0.0), north_1kn), square_at(off_oulu(40.0), north_1kn)],
-  }
-
-  later = Forecast.of(drawn, last_hour)
-  expect later.fields[1].outline.bounds.low.y - later.fields[0].outline.bounds.low.y
-    == off_oulu(40.0).y - off_oulu(0.0).y
-}
-
 type Latitude = Int where -84 <= it <= 84
 
 test "a field goes its speed times the hours, at any latitude and whatever other ice does" (

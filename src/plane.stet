@@ -181,6 +181,19 @@ pub fn Bounds.overlaps(self, other: Bounds) -> Bool {
     and other.low.y <= @high.y
 }
 
+// Grows to take in each of the others that it meets, until it meets no more.
+pub fn Bounds.spread_over(self, others: [Bounds]) -> Bounds {
+  var grown = self
+  loop {
+    before = grown
+    for other in others {
+      if grown.overlaps(other) { grown = grown.including(other.low).including(other.high) }
+    }
+
+    if grown == before { return grown }
+  }
+}
+
 pub fn Bounds.corners(self) -> [Point; 4] {
   [@low, Point { x: @high.x, y: @low.y }, @high, Point { x: @low.x, y: @high.y }]
 }
