@@ -1,0 +1,33 @@
+import extra/tui { Frame }
+import ./chart { Chart }
+import ./forecast { Hour }
+import ./samples { channel, east_1kn, rectangle, two_fields }
+import ./timeline { Timeline }
+
+// A column is about a mile wide.
+const overview = Viewport { center: Point { x: 0, y: 0 }, zoom: 17, columns: 40, rows: 12 }
+
+fn outlook_at(drawn: Chart, hour: Hour) -> Outlook {
+  var shown = Timeline.new(drawn)
+  shown.go_to(hour)
+  shown.outlook.value
+}
+
+fn painted(outlook: Outlook, viewport: Viewport) -> Text {
+  var frame = Frame.new((viewport.columns, viewport.rows))
+  paint(outlook, viewport).copy_to(edit frame)
+  frame.text()
+}
+
+test "a gap of a mile shows, though it's only a column wide" {
+  expect painted(outlook_at(two_fields(east_1kn), 1), overview).contains("×")
+}
+
+test "one channel's name doesn't hide that another is over a shoal" {
+  drawn = Chart {
+    shoals: [rectangle(-2100, -100, -1900, 100)],
+    channels: [channel([(-9000, 0), (9000, 0)]), channel([(0, 0), (5000, 5000)])],
+  }
+
+  expect painted(outlook_at(drawn, 0), overview).contains("!")
+}
