@@ -31,3 +31,25 @@ test "one channel's name doesn't hide that another is over a shoal" {
 
   expect painted(outlook_at(drawn, 0), overview).contains("!")
 }
+
+test "at any zoom, every gap and every blocked piece that's in view has a mark" (
+  seed: u64,
+  hour: u8,
+  zoom: u8,
+) {
+  outlook = outlook_at(samples.random_chart(seed), Int(hour) % 6)
+  viewport = Viewport { ..overview, center: Point { x: 3000, y: 3000 }, zoom: 9 + Int(zoom) % 14 }
+  rows = painted(outlook, viewport).lines().map(row => row.char_list())
+  var wanted = outlook.gaps().map(gap => (gap.line.bounds().middle(), "×#!"))
+  for reach in outlook.reaches.flat_map(reaches => reaches) {
+    for end in [reach.line.from, reach.line.to] {
+      if reach.condition is :closed { wanted.push((end, "#!")) }
+      if reach.condition is :over_shoal { wanted.push((end, "!")) }
+    }
+  }
+
+  for (point, marks) in wanted {
+    cell = viewport.cell_of(point)
+    if viewport.shows(point) { expect marks.char_list().has(rows[cell.row][cell.column]) }
+  }
+}
