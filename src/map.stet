@@ -59,6 +59,7 @@ pub fn paint(outlook: Outlook, viewport: Viewport) -> Picture {
   for shoal in outlook.forecast.shoals { paint_area(edit picture, shoal, shoal_paint, '+', 1) }
   paint_channels(edit picture, outlook)
   paint_scale(edit picture)
+  paint_warnings(edit picture, outlook)
   picture
 }
 
@@ -84,21 +85,32 @@ fn paint_area(edit picture: Picture, outline: Outline, paint: Paint, mark: Char,
   for edge in outline.edges() { picture.draw(edge, :thin, paint.edge) }
 }
 
-// What matters more is drawn later, so that it isn't hidden.
 fn paint_channels(edit picture: Picture, outlook: Outlook) {
   for gap in outlook.gaps() { picture.draw(gap.line, :marks('×'), gap_color) }
-
-  for condition in Condition.all {
-    (stroke, color) = pen(condition)
-    for reaches in outlook.reaches {
-      for reach in reaches {
-        if reach.condition == condition { picture.draw(reach.line, stroke, color) }
-      }
-    }
-  }
-
+  paint_reaches(edit picture, outlook, :usable)
   for index, reaches in outlook.reaches {
     label_start(edit picture, reaches[0].line, "C{index + 1}")
+  }
+}
+
+// These are drawn last, and the gravest last of all, so that even one that's smaller than a cell
+// isn't hidden.
+fn paint_warnings(edit picture: Picture, outlook: Outlook) {
+  for gap in outlook.gaps() {
+    picture.write(picture.viewport.cell_of(gap.line.bounds().middle()), "×", gap_color)
+  }
+
+  for condition in Condition.all {
+    if condition is not :usable { paint_reaches(edit picture, outlook, condition) }
+  }
+}
+
+fn paint_reaches(edit picture: Picture, outlook: Outlook, condition: Condition) {
+  (stroke, color) = pen(condition)
+  for reaches in outlook.reaches {
+    for reach in reaches {
+      if reach.condition == condition { picture.draw(reach.line, stroke, color) }
+    }
   }
 }
 
