@@ -174,6 +174,11 @@ test "u undoes each change and r redoes it, until something else is changed" {
   expect bridge.press("ucH\rr").contains("nothing to redo")
 }
 
+test "at a later hour, u doesn't erase a channel and r doesn't draw one" {
+  expect chart_after("cHH\r}u0").channels.size == 1
+  expect chart_after("cHH\ru}r0").channels.is_empty()
+}
+
 test "g puts a corner at an exact position" {
   drawn = chart_after("g60 10N 25 00E\rcg59 55.25N 24 58E\r\r")
   expect drawn.channels[0].corners.map(earth.describe)
