@@ -236,6 +236,18 @@ test "whatever is pressed, the cursor stays in view and the chart can be saved" 
   expect chart_json.decode(chart_json.encode(drawn)) == drawn
 }
 
+test "whatever is pressed at a later hour, the shapes stay as they were drawn" (choices: List<u8>) {
+  // This leaves shapes both to undo and to redo.
+  var bridge = open(with_shoal())
+  _ = bridge.press("xcHH\rsL K\ru}")
+  original = bridge.app.timeline.chart.corners()
+  for choice in choices.first_items(25) {
+    if bridge.app.timeline.hour == 0 { break }
+    _ = bridge.press(some_keys[choice % some_keys.size])
+    expect bridge.app.timeline.chart.corners() == original
+  }
+}
+
 test "a chart of the whole world, at the top speed and the last hour, is drawn at every zoom" {
   var bridge = open()
   _ = bridge.press("g85 -180\rdg85 180\r g84 0\r\r10 NE\r")
