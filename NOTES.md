@@ -10,7 +10,8 @@
 - **Is a stretch spoiled once it has crossed a shoal, or been inside other ice?** Each hour is judged
   by itself, so it's usable again when it has drifted clear.
 - **Can the mate draw or erase at a later hour?** No, since going back has to restore the original chart.
-  He can change a field's drift at any hour.
+  Nor can he undo or redo a shape. He can change a field's drift at any hour, or fix it to the shore or
+  set it adrift, and that holds from the starting hour on. The alternative is to refuse that too.
 
 ## Rules that must always hold
 1. A channel is split exactly where it crosses from one field into another, and none of it is lost.

@@ -184,15 +184,21 @@ pub fn App.erase(edit self) {
 }
 
 pub fn App.undo(edit self) {
-  if @timeline.undo() {
-    @tell("Undone. Press r to redo.")
-  } else {
-    @warn("There's nothing to undo.")
+  match @timeline.undo() {
+    :done => @tell("Undone. Press r to redo.")
+    :nothing_left => @warn("There's nothing to undo.")
+    :needs_starting_hour =>
+      @warn("Shapes are undone at the starting hour. Press 0 to go back to it.")
   }
 }
 
 pub fn App.redo(edit self) {
-  if @timeline.redo() { @tell("Redone.") } else { @warn("There's nothing to redo.") }
+  match @timeline.redo() {
+    :done => @tell("Redone.")
+    :nothing_left => @warn("There's nothing to redo.")
+    :needs_starting_hour =>
+      @warn("Shapes are redone at the starting hour. Press 0 to go back to it.")
+  }
 }
 
 pub fn App.ask_for_drift(edit self) {

@@ -64,6 +64,13 @@ pub fn Chart.corners(self) -> List<Point> {
     + @channels.flat_map(channel => channel.corners)
 }
 
+// Whether the two differ in nothing but how their fields move.
+pub fn Chart.has_shapes_of(self, other: Chart) -> Bool {
+  @fields.map(field => field.outline) == other.fields.map(field => field.outline)
+    and @shoals == other.shoals
+    and @channels == other.channels
+}
+
 // Shore-fixed ice is above drifting ice, and otherwise a later field is above an earlier one.
 pub spec fn is_above(fields: [Field], upper: Int, lower: Int) -> Bool {
   require 0 <= upper < fields.size, 0 <= lower < fields.size

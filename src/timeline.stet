@@ -79,20 +79,32 @@ pub fn Timeline.change(edit self, f: fn(edit Chart)) {
   @show(Frozen.of(changed))
 }
 
-// Returns false if there's nothing to undo.
-pub fn Timeline.undo(edit self) -> Bool {
-  earlier = @undo_stack.pop() else return false
+// How an undo or a redo went.
+pub type Outcome = done | nothing_left | needs_starting_hour
+
+pub fn Timeline.undo(edit self) -> Outcome {
+  earlier = @undo_stack.last() else return :nothing_left
+  if not @may_become(earlier) { return :needs_starting_hour }
+
+  _ = @undo_stack.pop()
   @redo_stack.push(@chart)
   @show(earlier)
-  true
+  :done
 }
 
-// Returns false if there's nothing to redo.
-pub fn Timeline.redo(edit self) -> Bool {
-  later = @redo_stack.pop() else return false
+pub fn Timeline.redo(edit self) -> Outcome {
+  later = @redo_stack.last() else return :nothing_left
+  if not @may_become(later) { return :needs_starting_hour }
+
+  _ = @redo_stack.pop()
   @undo_stack.push(@chart)
   @show(later)
-  true
+  :done
+}
+
+// Only a drift can change at a later hour, so that going back restores what was drawn.
+fn Timeline.may_become(self, drawn: Frozen<Chart>) -> Bool {
+  @hour == 0 or @chart.has_shapes_of(drawn.value)
 }
 
 fn Timeline.show(edit self, take drawn: Frozen<Chart>) {

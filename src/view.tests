@@ -151,6 +151,8 @@ test "at a later hour nothing can be drawn, but a field's drift can be changed" 
   var bridge = open(with_shoal())
   expect bridge.press("]c").contains("drawn at the starting hour") and bridge.app.sketch is none
   expect bridge.press("llm2 0\r").contains("G1 2.0 nm sheared")
+  expect bridge.press("u").contains("G1 1.0 nm sheared")
+  expect bridge.press("r").contains("G1 2.0 nm sheared")
 }
 
 test "x erases the channel, then the shoal, then the ice, one at a time" {
@@ -177,6 +179,8 @@ test "u undoes each change and r redoes it, until something else is changed" {
 test "at a later hour, u doesn't erase a channel and r doesn't draw one" {
   expect chart_after("cHH\r}u0").channels.size == 1
   expect chart_after("cHH\ru}r0").channels.is_empty()
+  expect open().press("cHH\r}u").contains("undone at the starting hour")
+  expect chart_after("cHH\r}u0u").channels.is_empty()
 }
 
 test "g puts a corner at an exact position" {
