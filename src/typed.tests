@@ -40,6 +40,11 @@ test "a position that's incomplete, ambiguous or off the chart is refused" {
   }
 }
 
+test "a comma or a minute mark doesn't turn a position into another" {
+  expect position("65N,24E").map(earth.describe) == "65°00.00'N 024°00.00'E"
+  expect position("65°30'") is none
+}
+
 test "any text can be typed at a prompt" (text: Text, north: F64, east: F64) {
   for answer in [text, "{north} {east}", "{north}N {east}E", "{north} {text}"] {
     _ = drift(answer)
