@@ -45,6 +45,22 @@ test "a comma or a minute mark doesn't turn a position into another" {
   expect position("65°30'") is none
 }
 
+test "however a position is punctuated, it's read as it was meant or it's refused" (
+  north: u8,
+  east: u8,
+) {
+  (latitude, longitude) = (north % 85, east % 180)
+  (half, part) = each(("", 0.0), ("°", 0.0), (".5", 0.5), (",5", 0.5), ("°30'", 0.5), (" 30", 0.5))
+  (n, e) = each(("N", "E"), (" N", " E"), ("", ""))
+  between = each(" ", ", ", ",", " ,", " , ", ".", ". ", ";", "/")
+  meant =
+    earth.point_at(Position { latitude: F64(latitude) + part, longitude: F64(longitude) + part })
+  found = position("{latitude}{half}{n}{between}{longitude}{half}{e}")
+  expect found is none or found == meant
+  if n != "" and between is " " | ", " | "," { expect found == meant }
+  if half != " 30" { expect position("{latitude}{half}{n}") is none }
+}
+
 test "any text can be typed at a prompt" (text: Text, north: F64, east: F64) {
   for answer in [text, "{north} {east}", "{north}N {east}E", "{north} {text}"] {
     _ = drift(answer)
