@@ -42,6 +42,7 @@
 - Fields that have the same drift move as one if the rectangles round them meet. Their miles are
   measured at the latitude halfway between their northern and southern ends, at the starting hour. An
   hour's drift is rounded to the chart's unit, which at 65°N adds up to 0.6 m of error for each hour.
+- A typed position that has minutes needs its N or S and E or W. No number in it can begin with a point.
 - The cursor lands on any corner that's in its cell, so that fields can share an edge exactly.
 - A chart opens at the starting hour, with nothing to undo. Its file isn't made until something is
   drawn, and one that isn't a valid chart is refused and left alone.

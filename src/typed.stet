@@ -22,16 +22,17 @@ fn bearing(word: Str) -> Int? {
 pub fn position(text: Str) -> Point? {
   plain = text.lower_ascii()
     .replace(", ", " ")
+    .replace("n,", "n ")
+    .replace("s,", "s ")
     .replace(",", ".")
     .replace("°", " ")
     .replace("'", " ")
     .trim()
   split = plain.find_in(north_or_south) else {
+    // Minutes need N or S after them, or 65°30' would be 65°N 30°E.
+    if text.has('\'') { return none }
     [north, east] = plain.words().list() else return none
-    return earth.point_at(Position {
-      latitude: try north.to_float(),
-      longitude: try east.to_float(),
-    })
+    return earth.point_at(Position { latitude: try number(north), longitude: try number(east) })
   }
 
   (before, after) = (plain[..split], plain[split + 1..])
@@ -49,11 +50,16 @@ pub fn position(text: Str) -> Point? {
 fn angle(text: Str) -> F64? {
   if text.has('-') { return none }
   match text.words().list() {
-    [degrees] => degrees.to_float()
+    [degrees] => number(degrees)
     [degrees, minutes] => {
-      part = try minutes.to_float()
+      part = try number(minutes)
       if part < 60.0 { F64(try degrees.to_int()) + part / 60.0 } else { none }
     }
     else => none
   }
+}
+
+// A point or a comma at the start may have been meant to part this number from the one before.
+fn number(word: Str) -> F64? {
+  if word.starts_with(".") { none } else { word.to_float() }
 }

@@ -26,7 +26,7 @@ test "a position can be typed in minutes or in degrees, or as the screen shows i
     expect position(text).map(earth.describe) == "65°01.50'N 024°30.00'E"
   }
 
-  for text in ["60 30S 0 15W", "-60.5 -0.25"] {
+  for text in ["60 30S 0 15W", "60 30S,0 15W", "-60.5 -0.25"] {
     expect position(text).map(earth.describe) == "60°30.00'S 000°15.00'W"
   }
 }
