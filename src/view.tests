@@ -147,6 +147,14 @@ test "p plays the hours until it's pressed again" {
   expect bridge.press("").contains("+3 h")
 }
 
+test "\"no gap at this hour\" isn't left on the screen while the channel shears" {
+  var bridge = open(with_shoal())
+  _ = bridge.press("pn")
+  bridge.session.advance(250ms)
+  screen = bridge.press("")
+  expect not (screen.contains("No channel has a gap") and screen.contains("sheared"))
+}
+
 test "at a later hour nothing can be drawn, but a field's drift can be changed" {
   var bridge = open(with_shoal())
   expect bridge.press("]c").contains("drawn at the starting hour") and bridge.app.sketch is none
