@@ -260,6 +260,15 @@ test "whatever is pressed at a later hour, the shapes stay as they were drawn" (
   }
 }
 
+test "whatever is pressed during play, the hour goes on only if there's no notice" {
+  var bridge = open(with_shoal())
+  _ = bridge.press("{each("", "]")}p{each(some_keys)}")
+  hour = bridge.app.timeline.hour
+  bridge.session.advance(250ms)
+  _ = bridge.press("")
+  expect bridge.app.notice is none or bridge.app.timeline.hour == hour
+}
+
 test "a chart of the whole world, at the top speed and the last hour, is drawn at every zoom" {
   var bridge = open()
   _ = bridge.press("g85 -180\rdg85 180\r g84 0\r\r10 NE\r")
