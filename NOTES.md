@@ -49,5 +49,6 @@
 - Changes are saved within a quarter of a second, and at exit. A file that another program has
   changed isn't written over. If the chart can't be saved, the screen says so, and at exit it's
   printed and the exit code is 1.
+- Any message on the bottom line pauses the play.
 - `q` waits for an unfinished shape to be finished or dropped. Ctrl-C drops it.
 - An export replaces an earlier one of the same chart and hour.

@@ -55,6 +55,9 @@ fn time_keys(edit app: App) {
   }
 
   if is_typed("p") { app.is_playing = not app.is_playing }
+
+  // A notice is about the hour that's shown, so it pauses the play.
+  if app.notice is not none { app.is_playing = false }
   if app.is_playing and ui.every("play", time_per_played_hour) { app.slide(1) }
   if is_typed("n") { app.visit_next_gap() }
 }
