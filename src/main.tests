@@ -156,3 +156,15 @@ test "exports can go to another folder, and one that fails says so" with scenari
     press(program, "]e", "NOT EXPORTED")
   })
 }
+
+test "an export that fails says so, even if q follows at once" with scenarios {
+  scenarios.run(main, autostart: false, () => {
+    program = launch()
+    press(program, "{channel}e", "Exported")
+    expect becomes_true(1s, () => saved_counts() == (0, 1))
+    main_host().edit_disk(disk => disk.free_bytes = 0)
+    program.type_text("eq")
+    expect program.wait_for_exit(1s) == 1
+    expect program.terminal_output().contains("hour 0 wasn't exported")
+  })
+}
