@@ -168,3 +168,26 @@ test "an export that fails says so, even if q follows at once" with scenarios {
     expect program.terminal_output().contains("hour 0 wasn't exported")
   })
 }
+
+test "whatever the disk does, every export is written or the mate is told" with scenarios {
+  scenarios.run(main, autostart: false, () => {
+    program = launch()
+    press(program, "{channel}e{channel}", "C2")
+    expect becomes_true(1s, () => saved_counts() == (0, 2))
+
+    var exit_code: Int? = none
+    simulate(() => {
+      program.type_text("e]eq")
+      exit_code = program.wait_for_exit(10m)
+    })
+
+    // If it's killed, it can't say anything.
+    expect exit_code is some(0 | 1 | 137)
+    for hour in 0..2 {
+      is_current =
+        ["csv", "gpx"].all(kind => (read_file("bay-h00{hour}.{kind}") else "").contains("C2-S1"))
+      is_told = exit_code == 1 and program.terminal_output().contains("hour {hour} wasn't exported")
+      expect is_current or is_told or exit_code == 137
+    }
+  })
+}
