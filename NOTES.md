@@ -51,4 +51,6 @@
   printed and the exit code is 1.
 - Any message on the bottom line pauses the play.
 - `q` waits for an unfinished shape to be finished or dropped. Ctrl-C drops it.
-- An export replaces an earlier one of the same chart and hour.
+- An export replaces an earlier one of the same hour and chart name, whatever folder that chart was in.
+  If it fails, the screen says so until that hour is exported. If it never is, that's said again at
+  exit, and the exit code is 1.

@@ -1,7 +1,7 @@
 // The state of the interface, and what the mate can do to it.
 import ./chart { Channel, Chart, Field }
 import ./earth { Position }
-import ./forecast { last_hour }
+import ./forecast { Hour, last_hour }
 import ./outline { Outline }
 import ./plane { Bounds, Point }
 import ./sketch { Sketch, Tool }
@@ -29,6 +29,8 @@ pub data App {
   notice: Notice? = none,
   // Why the latest change isn't in the chart's file.
   save_problem: Text? = none,
+  // Why each hour's latest export failed. Its files may be missing, or be an earlier export's.
+  export_problems: Map<Hour, Text> = Map(),
   // The keys can't reach the disk, so main does the export and clears this.
   wants_export: Bool = false,
   is_showing_help: Bool = false,

@@ -5,6 +5,7 @@ import cli
 import io
 import screen_io { ScreenIo }
 import system { unquoted_line }
+import tasks
 import terminal
 import extra/term_ui as ui
 import ./app { App }
@@ -44,14 +45,18 @@ fn write_export(edit app: App, options: Options) {
   folder: Path = if options.export_to is some(given) { given.path() } else { "." }
   file_name = options.file.text().cut_last('/').1 else options.file.text()
   name = "{file_name.trim_suffix(".json")}-h{app.timeline.hour.zero_pad(3)}"
-  {
+
+  // A panic would otherwise undo the whole key press, and leave no record of the failure.
+  tasks.isolated(() => {
     io.make_folders(folder)
     io.save("{folder}/{name}.csv", export.to_csv(app.timeline))
     io.save("{folder}/{name}.gpx", export.to_gpx(app.timeline))
-  } catch e {
-    return app.warn("NOT EXPORTED: {e}")
+  }) catch e {
+    app.export_problems[app.timeline.hour] = "{e}"
+    return
   }
 
+  _ = app.export_problems.swap_remove(app.timeline.hour)
   app.tell("Exported {export.tally(app.timeline)} to {name}.csv and .gpx")
 }
 
@@ -78,11 +83,15 @@ fn main() -> u8 {
   }
 
   var state = State { app: App.new(drawn), file }
-  exit_code: u8 = match run_on_screen(edit state, options) {
+  var exit_code: u8 = match run_on_screen(edit state, options) {
     :quit => 0
     :interrupted => 130  // as a shell reports Ctrl-C
   } catch e {
     io.report(1, "icechart: can't use the terminal: {e}")
+  }
+
+  for hour, reason in state.app.export_problems {
+    exit_code = io.report(1, "icechart: hour {hour} wasn't exported: {unquoted_line(reason)}")
   }
 
   if not state.is_saved() {

@@ -154,6 +154,13 @@ test "exports can go to another folder, and one that fails says so" with scenari
     expect read_file("plotter/bay-h000.gpx") is not none
     main_host().edit_disk(disk => disk.free_bytes = 0)
     press(program, "]e", "NOT EXPORTED")
+
+    // The warning stays until that hour has been exported.
+    main_host().edit_disk(disk => disk.free_bytes = 1 << 20)
+    press(program, "]e", "bay-h002.csv and .gpx")
+    expect screen(program).contains("NOT EXPORTED at +1 h")
+    program.type_text("[eq")
+    expect program.wait_for_exit(1s) == 0
   })
 }
 
@@ -181,12 +188,13 @@ test "whatever the disk does, every export is written or the mate is told" with 
       exit_code = program.wait_for_exit(10m)
     })
 
-    // If it's killed, it can't say anything.
-    expect exit_code is some(0 | 1 | 137)
+    // After SIGTERM it ends by that signal, with 143. If it's killed, it can't say anything.
+    expect exit_code is some(0 | 1 | 137 | 143)
     for hour in 0..2 {
       is_current =
         ["csv", "gpx"].all(kind => (read_file("bay-h00{hour}.{kind}") else "").contains("C2-S1"))
-      is_told = exit_code == 1 and program.terminal_output().contains("hour {hour} wasn't exported")
+      is_told = exit_code is some(1 | 143)
+        and program.terminal_output().contains("hour {hour} wasn't exported")
       expect is_current or is_told or exit_code == 137
     }
   })

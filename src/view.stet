@@ -15,7 +15,7 @@ const warning = Style { color: :red, bold: true }
 const muted = Style { dim: true }
 
 pub fn show(edit app: App) {
-  if app.save_problem is some(problem) { ui.label("NOT SAVED: {problem}", style: warning) }
+  problem_lines(app)
   ui.with_size((columns, rows) => ui.row(() => {
     has_sidebar = columns >= 3 * sidebar.width
     app.resize(if has_sidebar { columns - sidebar.width } else { columns }, rows)
@@ -29,6 +29,14 @@ pub fn show(edit app: App) {
   keys.handle(edit app)
   prompt_dialog(edit app)
   if app.is_showing_help and help.show() { app.is_showing_help = false }
+}
+
+fn problem_lines(app: App) {
+  if app.save_problem is some(problem) { ui.label("NOT SAVED: {problem}", style: warning) }
+  if app.export_problems.values().last() is some(problem) {
+    hours = app.export_problems.map((hour, _) => "+{hour} h").join(", ")
+    ui.label("NOT EXPORTED at {hours}: {problem}", style: warning)
+  }
 }
 
 // The track shows two days at first, and grows by two when the hour passes its end.
