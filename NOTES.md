@@ -4,6 +4,17 @@
 - **What happens where fields run into each other?** The spec doesn't say. Fields slide as rigid
   sheets, and neither stop nor turn. A stretch that ends up inside a field that it wasn't in at the
   start counts as closed, and needs breaking again. A stretch in shore-fixed ice is never closed.
+- **Can a field close a stretch that it overlapped at the start?** It can't, and its edge counts as
+  overlap. So a channel along the edge between two drifting fields stays usable with 3 miles of ice
+  pushed over it, while one 5 m away is closed. The alternative is to close it once the two fields
+  move differently, which would also close it where roughly outlined fields are drifting apart.
+- **Is 3 m enough room round a shoal?** It only allows for rounding. Legs are steady courses, and a
+  plotter that steers great circles is 14 m off one halfway along 10 miles due east at 65°N. The
+  drift's error is larger still. The alternative is a margin that the mate sets.
+- **How exact must a long drift be?** A field keeps the scale of its middle at the starting hour. At
+  65°N and 0.4 knots south, it's 60 m too far after a day, and 3 miles after ten. The end of a field
+  that's 90 miles long is 0.2 miles off after a day. Rescaling each hour would mend the first, and
+  only a field that changes shape on the chart would mend the second.
 - **Which ice is beneath a channel where outlines overlap?** Shore-fixed ice comes before drifting
   ice, and otherwise the field that was outlined last. So a drifting field can be outlined roughly,
   over the edge of the fixed ice. The hidden part is still ice, and shows if it drifts out.
@@ -33,6 +44,7 @@
 - Ice or a shoal that blocks a channel makes a gap, however little of the channel it covers. A usable
   piece whose two ends round to the same position is left out.
 - A gap is marked SHOAL if the channel there is over one, or if that straight line crosses one.
+- The map marks every gap, however short it is. Only a graver mark or the cursor is drawn over that.
 - The slider ends at 240 hours. A speed is 0 to 10 knots in hundredths, and a direction is in whole
   degrees.
 - The chart is a Mercator projection of a sphere. It reaches 85° north and south, and a shape can't
@@ -46,6 +58,8 @@
 - The cursor lands on any corner that's in its cell, so that fields can share an edge exactly.
 - A chart opens at the starting hour, with nothing to undo. Its file isn't made until something is
   drawn, and one that isn't a valid chart is refused and left alone.
+- A link in the working folder that leads out of it is refused, as a chart or as an export's folder.
+  Name the real path.
 - Changes are saved within a quarter of a second, and at exit. A file that another program has
   changed isn't written over. If the chart can't be saved, the screen says so, and at exit it's
   printed and the exit code is 1.

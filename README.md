@@ -41,7 +41,8 @@ first gap.
 
 - The CSV has a row for each waypoint, in the order that a ship meets them. It says whether the
   waypoint belongs to a `usable` stretch or a `gap`, and gives the course and nautical miles to the
-  next. A gap's note says how much ice there is to break, or that a shoal is in the way.
+  next. A gap's note says how much ice there is to break, that a shoal is in the way, or that the
+  channel is off the chart.
 - The GPX has a route for each usable stretch. A gap is only a pair of marks, so a plotter won't
   steer across it.
 
@@ -76,11 +77,15 @@ no place on a leg that's inside a shoal or on its edge, and every usable leg in 
 proved to have passed it. If one failed, the program would panic rather than offer that route. That
 none ever does is only tested.
 
-**Also only tested:** that nothing else panics, which outlines are refused, latitudes and distances, a
-gap's cause and its ice to break, undo, the keys and the screen.
+**Also only tested:** that nothing else panics, that the chart holds what was drawn or read from its
+file, which outlines are refused, latitudes and distances, a gap's cause and its ice to break, undo,
+the keys and the screen. That includes that no key changes a shape at a later hour.
 - Each piece's field and condition, and each gap's ice, are compared with a plain model on random
   charts. Some charts are so small that many pieces round to a point.
-- Both exports are read back and compared with the routes, at 65°N and near 85°S.
+- Both exports are read back and compared with the routes, at 65°N and near 85°S. At the 180th
+  meridian, the CSV is checked against a shoal on the other side.
+- Random maps are searched for each gap's mark, at many zooms.
+- Exporting is tested with a failing disk.
 - Saving is tested with a failing disk, a program that's killed, and two copies running at once.
 - One script checks the built program's exports for a chart of 300 fields, 200 shoals and 50
   channels, where a step of the hour takes about 0.15 s.
