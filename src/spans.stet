@@ -143,7 +143,6 @@ pub fn divide(span: Span, layers: [Layer]) -> List<Piece> {
     var piece = first_piece(Span { from: at, to: span.to }, layers)
     at = piece.span.to
     proof order_laws()
-    proof held_places_are_on_line(Span { from: piece.span.from, to: span.to }, at)
     if pieces.last() is some(before) and before.layer == piece.layer {
       piece.span.from = before.span.from
       _ = pieces.pop()
@@ -185,17 +184,6 @@ pub fn add_difference(edit layer: Layer, span: Span, take wanted: Layer, take un
     }
 
     if piece.layer == some(1) { layer.push(piece.span) }
-  }
-}
-
-pub proof fn under_three_layers(layers: [Layer], piece: Piece) {
-  require layers.size == 3, is_uniform(layers, piece)
-  claim every place: Fraction {
-    if holds(piece.span, place) and piece.layer != some(0) {
-      not covers(layers[0], place)
-        and covers(layers[1], place) == (piece.layer == some(1))
-        and (piece.layer == some(1) or covers(layers[2], place) == (piece.layer is not none))
-    }
   }
 }
 

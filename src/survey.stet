@@ -152,7 +152,6 @@ fn Track.findings(self) -> List<Finding> {
   layers = [shoal_spans(@after.leg, @now), @uncharted_spans(), @closed_spans()]
   pieces = spans.divide(@after.span, layers)
   prove every piece in pieces { @is_all(condition_under(piece.layer), piece.span) } by {
-    spans.under_three_layers(layers, piece)
     prove every place: Fraction {
       if spans.holds(piece.span, place) { place.is_on_line() and spans.holds(@after.span, place) }
     }

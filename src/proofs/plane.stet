@@ -71,8 +71,10 @@ proof fn crossed_bounds_overlap(line: Line, edge: Line) {
   (a, b) = (line.offset(edge.from), line.offset(edge.to))
   prove p - q == b - a
 
-  // These are the crossing's x and y, times the sum of the weights.
+  // This is the crossing's x, times the sum of the weights.
   prove p * line.to.x - q * line.from.x == b * edge.from.x - a * edge.to.x
+
+  // And this is its y.
   prove p * line.to.y - q * line.from.y == b * edge.from.y - a * edge.to.y
 
   // No weight may be negative, so their signs depend on which way the edge crosses.
