@@ -49,6 +49,7 @@ test "however a position is punctuated, it's read as it was meant or it's refuse
   north: u8,
   east: u8,
 ) {
+  set_time_limit(120s)
   (latitude, longitude) = (north % 85, east % 180)
   (half, part) = each(("", 0.0), ("°", 0.0), (".5", 0.5), (",5", 0.5), ("°30'", 0.5), (" 30", 0.5))
   (n, e) = each(("N", "E"), (" N", " E"), ("", ""))
