@@ -191,11 +191,27 @@ test "whatever the disk does, every export is written or the mate is told" with 
     // After SIGTERM it ends by that signal, with 143. If it's killed, it can't say anything.
     expect exit_code is some(0 | 1 | 137 | 143)
     for hour in 0..2 {
-      is_current =
-        ["csv", "gpx"].all(kind => (read_file("bay-h00{hour}.{kind}") else "").contains("C2-S1"))
+      written =
+        ["csv", "gpx"].count(kind => (read_file("bay-h00{hour}.{kind}") else "").contains("C2-S1"))
       is_told = exit_code is some(1 | 143)
         and program.terminal_output().contains("hour {hour} wasn't exported")
-      expect is_current or is_told or exit_code == 137
+
+      // SIGTERM can come before the key has been read.
+      expect written == 2 or is_told or exit_code == 137 or (exit_code == 143 and written == 0)
     }
+  })
+}
+
+test "an export that SIGTERM cuts short says so" with scenarios {
+  scenarios.run(main, autostart: false, () => {
+    program = launch()
+    press(program, channel, "C1")
+    expect becomes_true(1s, () => saved_counts() == (0, 1))
+    simulate(replay: "sigterm(write, 1)", () => {
+      program.type_text("e")
+      expect program.wait_for_exit(10m) == 143
+    })
+
+    expect program.terminal_output().contains("hour 0 wasn't exported")
   })
 }
