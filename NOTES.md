@@ -1,28 +1,10 @@
 # Notes
 
 ## Open questions
-- **What happens where fields run into each other?** The spec doesn't say. Fields slide as rigid
-  sheets, and neither stop nor turn. A stretch that ends up inside a field that it wasn't in at the
-  start counts as closed, and needs breaking again. A stretch in shore-fixed ice is never closed.
 - **Can a field close a stretch that it overlapped at the start?** It can't, and its edge counts as
   overlap. So a channel along the edge between two drifting fields stays usable with 3 miles of ice
   pushed over it, while one 5 m away is closed. The alternative is to close it once the two fields
   move differently, which would also close it where roughly outlined fields are drifting apart.
-- **Is 3 m enough room round a shoal?** It only allows for rounding. Legs are steady courses, and a
-  plotter that steers great circles is 14 m off one halfway along 10 miles due east at 65°N. The
-  drift's error is larger still. The alternative is a margin that the mate sets.
-- **How exact must a long drift be?** A field keeps the scale of its middle at the starting hour. At
-  65°N and 0.4 knots south, it's 60 m too far after a day, and 3 miles after ten. The end of a field
-  that's 90 miles long is 0.2 miles off after a day. Rescaling each hour would mend the first, and
-  only a field that changes shape on the chart would mend the second.
-- **Which ice is beneath a channel where outlines overlap?** Shore-fixed ice comes before drifting
-  ice, and otherwise the field that was outlined last. So a drifting field can be outlined roughly,
-  over the edge of the fixed ice. The hidden part is still ice, and shows if it drifts out.
-- **Is a stretch spoiled once it has crossed a shoal, or been inside other ice?** Each hour is judged
-  by itself, so it's usable again when it has drifted clear.
-- **Can the mate draw or erase at a later hour?** No, since going back has to restore the original chart.
-  Nor can he undo or redo a shape. He can change a field's drift at any hour, or fix it to the shore or
-  set it adrift, and that holds from the starting hour on. The alternative is to refuse that too.
 
 ## Rules that must always hold
 1. A channel is split exactly where it crosses from one field into another, and none of it is lost.
@@ -34,11 +16,19 @@
 7. A shape that I've finished is saved, or I'm told that it isn't.
 
 ## Other rules
+- Fields slide through each other as rigid sheets, and neither stop nor turn.
+- Where outlines overlap, shore-fixed ice is on top, and otherwise the field that was outlined last.
+  The hidden part is still ice, and shows if it drifts out.
+- A place on a channel is closed while it's inside a field that it wasn't in at the start. A stretch
+  in shore-fixed ice is never closed.
+- Each hour is judged by itself, so a stretch is usable again once it's clear of a shoal or other ice.
+- Shapes are drawn and erased only at the starting hour, and that includes undoing or redoing one.
+- A drift that's changed at any hour, even to or from `fixed`, is a correction, and holds from the start.
 - A channel attaches to the ice that's on the chart now, whichever of them was drawn first.
 - An outline's edge is part of it. An outline that touches itself or has no area is refused.
 - A channel in open water stays where it is, and is usable until ice drifts over it.
 - A channel within about 3 m of a shoal (at 65°N) counts as over it, so that rounding a waypoint
-  can't put it on the shoal.
+  can't put it on the shoal. The margin allows for nothing else, and legs are steady courses.
 - A gap is the straight line from the end of one usable stretch to the start of the next, or to the
   channel's end. It's listed even if it's all open water, or if ice has closed it to no length.
 - Ice or a shoal that blocks a channel makes a gap, however little of the channel it covers. A usable
@@ -52,8 +42,9 @@
 - Any of a channel that's past the chart's edge, or within a shoal's margin of it, is an `uncharted`
   gap, since there's no telling what it's over.
 - Fields that have the same drift move as one if the rectangles round them meet. Their miles are
-  measured at the latitude halfway between their northern and southern ends, at the starting hour. An
-  hour's drift is rounded to the chart's unit, which at 65°N adds up to 0.6 m of error for each hour.
+  measured at the latitude halfway between their northern and southern ends, at the starting hour, and
+  they keep that scale however far they drift. An hour's drift is rounded to the chart's unit, which at
+  65°N adds up to 0.6 m of error for each hour.
 - A typed position that has minutes needs its N or S and E or W. No number in it can begin with a point.
 - The cursor lands on any corner that's in its cell, so that fields can share an edge exactly.
 - A chart opens at the starting hour, with nothing to undo. Its file isn't made until something is

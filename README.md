@@ -4,7 +4,13 @@ channels that you've opened, and slide the hour forward to see where drift shear
 carries it over a shoal. Then export what's still usable as waypoints, with the gaps to break again.
 
 It's a planning aid. Fields slide as rigid sheets at a steady drift, and the chart knows no land or
-depths but the shoals that you mark.
+depths but the shoals that you mark. Know these two limits:
+- **A usable leg may be only 3 m from a shoal** (at 65°N). That allows for rounding and nothing else, so
+  outline each shoal with the berth that you want to give it. **Steer each leg as a steady course.** A
+  plotter that steers great circles is 14 m off halfway along 10 miles due east.
+- **A long drift is only rough.** A field keeps the chart's scale at its middle, as that was at the
+  starting hour. At 65°N and 0.4 knots south, it's up to 60 m too far after a day, and 3 miles after ten.
+  The end of a field that's 90 miles long is 0.2 miles off after a day.
 
 ## Running it
     stet build
@@ -38,6 +44,9 @@ or `0.4 SE`. Type `fixed` to fix a field to the shore.
 At hour 12, `e` writes bay-h012.csv and bay-h012.gpx in the working folder, or in the one that
 `--export-to FOLDER` names. `C1-S2` is the first channel's second usable stretch, and `C1-G1` is its
 first gap.
+
+Charts with the same name share their exports' names, even if they're in different folders, so one's
+export replaces the other's. Give each its own folder with `--export-to`.
 
 - The CSV has a row for each waypoint, in the order that a ship meets them. It says whether the
   waypoint belongs to a `usable` stretch or a `gap`, and gives the course and nautical miles to the
