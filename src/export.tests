@@ -1,4 +1,4 @@
-import ./chart { Chart, Field }
+import ./chart { Channel, Chart, Drift, Field }
 import ./earth { Position }
 import ./forecast { Hour }
 import ./model
@@ -155,4 +155,64 @@ test "read back, no usable leg is on a shoal, even one at the far side of the ch
       expect not model.is_in(shoals[0].corners, leg, place)
     }
   }
+}
+
+fn points_at(positions: [(F64, F64)]) -> List<Point> {
+  positions.map(((latitude, longitude)) => {
+    earth.point_at(Position { latitude, longitude }) else panic("it's on the chart")
+  })
+}
+
+fn channel_through(positions: [(F64, F64)]) -> Channel {
+  Channel.of(points_at(positions)) else panic("it has no length")
+}
+
+// A rectangle of ice from 65.0 to 65.1°N.
+fn field_between(west: F64, east: F64, drift: Drift?) -> Field {
+  corners = points_at([(65.0, west), (65.0, east), (65.1, east), (65.1, west)])
+  Field { outline: Outline.new(corners) catch _ { panic("it isn't a rectangle") }, drift }
+}
+
+// Reads each section back from the CSV, as its status, its waypoints to four places and its note.
+fn exported(drawn: Chart, hour: Hour) -> List<Text> {
+  rows = csv.rows(to_csv(at_hour(drawn, hour)), ',') catch _ { panic("it isn't CSV") }
+  rows[1..].chunks_by(row => row[1]).map(section => {
+    waypoints = section.map(row => {
+      position = earth.position_of(point_in(row))
+      "{position.latitude.to_fixed(4)} {position.longitude.to_fixed(4)}"
+    })
+
+    "{section[0][2]} {waypoints.join(" to ")}: {section[0][8]}"
+  })
+}
+
+// The channel runs north along a meridian. It's in the western field, which is outlined last.
+fn under_two_fields(eastern: Field, meridian: F64) -> Chart {
+  Chart {
+    fields: [eastern, field_between(23.5, 24.0, Drift { speed: 10, toward: 270 })],
+    channels: [channel_through([(65.02, meridian), (65.08, meridian)])],
+  }
+}
+
+test "a channel along the edge of two drifting fields is closed when one is pushed over it" {
+  drawn = under_two_fields(field_between(24.0, 24.5, Drift { speed: 35, toward: 270 }), 24.0)
+  expect exported(drawn, 0)
+    == ["usable 65.0200 24.0000 to 65.0800 24.0000: ice drifting 0.10 kn toward 270°"]
+  expect exported(drawn, 1)
+    == ["gap 65.0200 23.9961 to 65.0800 23.9961: closed by ice, with 3.6 nm of ice to break"]
+  expect exported(drawn, 12)
+    == ["gap 65.0200 23.9526 to 65.0800 23.9526: closed by ice, with 3.6 nm of ice to break"]
+}
+
+test "ice that was hidden under a channel's field doesn't close it, but the ice behind that does" {
+  drawn = under_two_fields(field_between(23.9, 24.5, Drift { speed: 35, toward: 270 }), 23.95)
+  expect exported(drawn, 5)
+    == ["usable 65.0200 23.9303 to 65.0800 23.9303: ice drifting 0.10 kn toward 270°"]
+  expect exported(drawn, 6)
+    == ["gap 65.0200 23.9263 to 65.0800 23.9263: closed by ice, with 3.6 nm of ice to break"]
+}
+
+test "a channel stays usable where rough outlines drift apart" {
+  drawn = under_two_fields(field_between(23.9, 24.5, Drift { speed: 35, toward: 90 }), 23.95)
+  expect tally(at_hour(drawn, each(1, 2, 3, 12))) == "1 usable stretch and 0 gaps"
 }
