@@ -216,3 +216,27 @@ test "a channel stays usable where rough outlines drift apart" {
   drawn = under_two_fields(field_between(23.9, 24.5, Drift { speed: 35, toward: 90 }), 23.95)
   expect tally(at_hour(drawn, each(1, 2, 3, 12))) == "1 usable stretch and 0 gaps"
 }
+
+test "no usable leg is under ice from outside its own field, unless it's in fixed ice" (
+  seed: u64,
+  hour: u8,
+) {
+  drawn = samples.random_chart(seed)
+  outlook = at_hour(drawn, 1 + Int(hour) % 5).outlook
+  for leg in outlook.routes.flat_map(way => way.legs) {
+    :usable(field) = leg.passage else continue
+    own = field.map(index => drawn.fields[index])
+    if own is some(ice) and ice.drift is none { continue }
+
+    for index, other in drawn.fields {
+      began = model.carry(leg.line, index, outlook.forecast.fields, drawn.fields)
+      for place in model.sample_places() {
+        // A leg's ends are rounded, so a spot within a unit of an edge could be on either side.
+        is_ice = model.is_in(other.outline.corners, began, place)
+          and not model.is_near_edge(other.outline.corners, began, place, 1)
+        was_hidden = own is some(ice) and model.is_near(ice.outline.corners, began, place, 1)
+        expect was_hidden or not is_ice
+      }
+    }
+  }
+}

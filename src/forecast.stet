@@ -10,8 +10,13 @@ import ./stretch { Segment }
 pub const last_hour = 240
 pub type Hour = Int where 0 <= it <= last_hour
 
-// Each list is in the chart's order.
-pub data Forecast { fields: List<Field>, shoals: List<Outline>, channels: List<List<Segment>> }
+// Each list is in the chart's order. `offsets` has how far each field is from where it began.
+pub data Forecast {
+  fields: List<Field>,
+  offsets: List<Point>,
+  shoals: List<Outline>,
+  channels: List<List<Segment>>,
+}
 
 pub fn Forecast.of(drawn: Chart, hour: Hour) -> Forecast {
   // Shoals and shore-fixed ice never move.
@@ -28,6 +33,11 @@ pub fn Forecast.of(drawn: Chart, hour: Hour) -> Forecast {
       result.fields[i].drift == field.drift
         and has_slid(field.outline, result.fields[i].outline, hour * step.x, hour * step.y)
     }
+  }
+
+  claim result.offsets.size == drawn.fields.size
+  claim every i, moved in result.offsets {
+    has_slid(drawn.fields[i].outline, result.fields[i].outline, moved.x, moved.y)
   }
 
   // The starting hour is the original chart.
@@ -49,6 +59,7 @@ pub fn Forecast.of(drawn: Chart, hour: Hour) -> Forecast {
   offsets = drawn.fields.map(field => offset(field, drawn.fields, hour))
   Forecast {
     fields: List.filled_by(drawn.fields.size, i => drawn.fields[i].moved(offsets[i])),
+    offsets,
     shoals: drawn.shoals,
     channels: attached(drawn).map(segments => segments.map(segment => carried(segment, offsets))),
   }

@@ -43,8 +43,20 @@ pub fn field_beneath(fields: [Field], leg: Line, place: Fraction) -> Size? {
   none
 }
 
+// Moves a line by as much as a field has moved from one list to the other.
+pub fn carry(along: Line, field: Size?, from: [Field], to: [Field]) -> Line {
+  index = field else return along
+  (before, after) = (from[index].outline.corners[0], to[index].outline.corners[0])
+  (east, north) = (after.x - before.x, after.y - before.y)
+  line((along.from.x + east, along.from.y + north), (along.to.x + east, along.to.y + north))
+}
+
 // Whether a square that reaches `margin` each way from a place on a line meets a polygon.
 pub fn is_near(corners: [Point], along: Line, place: Fraction, margin: Int) -> Bool {
+  is_near_edge(corners, along, place, margin) or is_in(corners, along, place)
+}
+
+pub fn is_near_edge(corners: [Point], along: Line, place: Fraction, margin: Int) -> Bool {
   reach = i128(place.denominator) * margin
   for i, corner in corners {
     (ax, ay) = seen_from(along, place, corner)
@@ -57,7 +69,7 @@ pub fn is_near(corners: [Point], along: Line, place: Fraction, margin: Int) -> B
     if not is_apart { return true }
   }
 
-  is_in(corners, along, place)
+  false
 }
 
 // How far east and north a corner is from a place on a line, times the place's denominator.

@@ -10,6 +10,8 @@ pub data Point { x: Int, y: Int }
 
 pub fn Point.plus(self, offset: Point) -> Point { Point { x: @x + offset.x, y: @y + offset.y } }
 
+pub fn Point.negated(self) -> Point { Point { x: -@x, y: -@y } }
+
 pub spec fn Point.toward(self, other: Point) -> Vector {
   Vector { x: other.x - @x, y: other.y - @y }
 }

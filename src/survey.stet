@@ -101,13 +101,27 @@ spec fn Track.is_all(self, condition: Condition, span: Span) -> Bool {
 spec fn Track.is_closed(self, place: Fraction) -> Bool {
   opaque
   is_fixed = @after.field is some(own) and own < @now.fields.size and @now.fields[own].drift is none
-  not is_fixed and any index in 0..@now.fields.size { @has_entered(index, place) }
+  not is_fixed and any index in 0..@now.fields.size {
+    @has_entered(index, place) or @is_overrun_by(index, place)
+  }
 }
 
 spec fn Track.has_entered(self, field: Int, place: Fraction) -> Bool {
   0 <= field < min(@start.fields.size, @now.fields.size)
     and @now.fields[field].outline.is_beneath(@after.leg, place)
     and not @start.fields[field].outline.is_beneath(@before.leg, place)
+}
+
+// Whether a spot of a field's ice is over a place, having begun outside the segment's own field.
+spec fn Track.is_overrun_by(self, field: Int, place: Fraction) -> Bool {
+  0 <= field < min(@now.fields.size, @now.offsets.size)
+    and @now.fields[field].outline.is_beneath(@after.leg, place)
+    and not (@after.field is some(own)
+      and own < @start.fields.size
+      and @start.fields[own].outline.is_beneath(
+        @after.leg.moved(@now.offsets[field].negated()),
+        place,
+      ))
 }
 
 fn survey_channel(

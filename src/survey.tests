@@ -1,6 +1,6 @@
 import ./chart { Chart, Drift, Field }
 import ./forecast { Hour }
-import ./model { line }
+import ./model { carry, line }
 import ./outline { Outline }
 import ./plane { Point }
 import ./spans { Fraction }
@@ -72,13 +72,6 @@ test "the model finds no usable reach on a shoal" (seed: u64, hour: u8) {
   }
 }
 
-// Moves a line by as much as a field has moved from one list to the other.
-fn carry(along: Line, field: Size?, from: [Field], to: [Field]) -> Line {
-  index = field else return along
-  (before, after) = (from[index].outline.corners[0], to[index].outline.corners[0])
-  along.moved(Point { x: after.x - before.x, y: after.y - before.y })
-}
-
 // The field and the condition that NOTES.md gives a place on a leg, once the fields have drifted.
 fn modeled(drawn: Chart, drifted: [Field], leg: Line, place: Fraction) -> (Size?, Condition) {
   own = model.field_beneath(drawn.fields, leg, place)
@@ -89,10 +82,12 @@ fn modeled(drawn: Chart, drifted: [Field], leg: Line, place: Fraction) -> (Size?
 
   if own is some(index) and drawn.fields[index].drift is none { return (own, :usable) }
   for index, field in drawn.fields {
-    was_in = model.is_in(field.outline.corners, leg, place)
-    if model.is_in(drifted[index].outline.corners, carried, place) and not was_in {
-      return (own, :closed)
-    }
+    if not model.is_in(drifted[index].outline.corners, carried, place) { continue }
+    if not model.is_in(field.outline.corners, leg, place) { return (own, :closed) }
+
+    own_outline = drawn.fields[own else panic("the place began in ice")].outline
+    began = carry(carried, index, drifted, drawn.fields)
+    if not model.is_in(own_outline.corners, began, place) { return (own, :closed) }
   }
 
   (own, :usable)
