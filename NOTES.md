@@ -1,10 +1,7 @@
 # Notes
 
 ## Open questions
-- **Can a field close a stretch that it overlapped at the start?** It can't, and its edge counts as
-  overlap. So a channel along the edge between two drifting fields stays usable with 3 miles of ice
-  pushed over it, while one 5 m away is closed. The alternative is to close it once the two fields
-  move differently, which would also close it where roughly outlined fields are drifting apart.
+None.
 
 ## Rules that must always hold
 1. A channel is split exactly where it crosses from one field into another, and none of it is lost.
@@ -14,13 +11,16 @@
 5. Wherever a channel is broken, the export has a gap.
 6. Returning to the starting hour restores the original chart.
 7. A shape that I've finished is saved, or I'm told that it isn't.
+8. A channel is never exported as usable under drifting ice that has come over it from outside its own
+   field, unless it's in shore-fixed ice.
 
 ## Other rules
 - Fields slide through each other as rigid sheets, and neither stop nor turn.
 - Where outlines overlap, shore-fixed ice is on top, and otherwise the field that was outlined last.
   The hidden part is still ice, and shows if it drifts out.
-- A place on a channel is closed while it's inside a field that it wasn't in at the start. A stretch
-  in shore-fixed ice is never closed.
+- A place on a channel is closed while it's inside a field that it wasn't in at the start. A field
+  that it was in closes it only with a spot of ice that began outside the starting outline of the
+  channel's own field. A stretch in shore-fixed ice is never closed.
 - Each hour is judged by itself, so a stretch is usable again once it's clear of a shoal or other ice.
 - Shapes are drawn and erased only at the starting hour, and that includes undoing or redoing one.
 - A drift that's changed at any hour, even to or from `fixed`, is a correction, and holds from the start.

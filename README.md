@@ -69,9 +69,9 @@ export replaces the other's. Give each its own folder with `--export-to`.
 - At each hour, all of a channel is found to be usable, closed, uncharted or over a shoal. The pieces'
   ends are rounded to the nearest position, and only a usable piece that then has no length is left
   out. A piece that wasn't found over a shoal is uncharted just if it's at or past the chart's edge.
-  Any other is closed just if it's in a field that it wasn't in at the start, and doesn't belong to
-  shore-fixed ice. The margin round a shoal, and that nothing beyond it counts as over the shoal, are
-  only tested.
+  Any other is closed just if it doesn't belong to shore-fixed ice, and is in another field that either
+  wasn't there at the start or has brought ice over it from outside its own field. The margin round a
+  shoal, and that nothing beyond it counts as over the shoal, are only tested.
 - A channel's route has no jump. It has every piece that was found usable, in order. It has a gap
   wherever the channel is blocked or has come apart, and nowhere else. If the line across a gap
   touches a shoal, the gap records that.
@@ -91,6 +91,7 @@ file, which outlines are refused, latitudes and distances, a gap's cause and its
 the keys and the screen. That includes that no key changes a shape at a later hour.
 - Each piece's field and condition, and each gap's ice, are compared with a plain model on random
   charts. Some charts are so small that many pieces round to a point.
+- The usable legs of random charts are searched for ice that came from outside their own fields.
 - Both exports are read back and compared with the routes, at 65°N and near 85°S. At the 180th
   meridian, the CSV is checked against a shoal on the other side.
 - Random maps are searched for each gap's mark, at many zooms.

@@ -22,6 +22,11 @@ pub fn Line.moved(self, offset: Point) -> Line {
   Line { from: @from.plus(offset), to: @to.plus(offset) }
 }
 
+pub spec fn Line.slides_to(self, other: Line, offset: Point) -> Bool {
+  way = Vector { x: offset.x, y: offset.y }
+  @from.toward(other.from) == way and @to.toward(other.to) == way
+}
+
 pub spec fn Line.heading(self) -> Vector { @from.toward(@to) }
 
 // How far to the left of the line a point is, times the line's length.

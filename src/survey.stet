@@ -16,7 +16,8 @@ const charted = Outline.new(earth.chart_bounds.widened(-shoal_margin).corners())
   panic("the chart is a rectangle")
 }
 
-// A reach is closed if it's inside a field that it wasn't in at the start.
+// A reach is closed if it's inside a field that it wasn't in at the start, or under ice that began
+// outside its own field.
 pub type Condition = usable | uncharted | closed | over_shoal
 
 // A straight piece of a channel that's all in one condition. `field` is none in open water.
@@ -101,9 +102,12 @@ spec fn Track.is_all(self, condition: Condition, span: Span) -> Bool {
 spec fn Track.is_closed(self, place: Fraction) -> Bool {
   opaque
   is_fixed = @after.field is some(own) and own < @now.fields.size and @now.fields[own].drift is none
-  not is_fixed and any index in 0..@now.fields.size {
-    @has_entered(index, place) or @is_overrun_by(index, place)
-  }
+  not is_fixed and any index in 0..@now.fields.size { @is_closed_by(index, place) }
+}
+
+spec fn Track.is_closed_by(self, field: Int, place: Fraction) -> Bool {
+  not (@after.field is some(own) and own == field)
+    and (@has_entered(field, place) or @is_overrun_by(field, place))
 }
 
 spec fn Track.has_entered(self, field: Int, place: Fraction) -> Bool {
@@ -114,14 +118,17 @@ spec fn Track.has_entered(self, field: Int, place: Fraction) -> Bool {
 
 // Whether a spot of a field's ice is over a place, having begun outside the segment's own field.
 spec fn Track.is_overrun_by(self, field: Int, place: Fraction) -> Bool {
-  0 <= field < min(@now.fields.size, @now.offsets.size)
+  0 <= field < @now.fields.size
     and @now.fields[field].outline.is_beneath(@after.leg, place)
-    and not (@after.field is some(own)
-      and own < @start.fields.size
-      and @start.fields[own].outline.is_beneath(
-        @after.leg.moved(@now.offsets[field].negated()),
-        place,
-      ))
+    and not @began_in_own_field(field, place)
+}
+
+spec fn Track.began_in_own_field(self, field: Int, place: Fraction) -> Bool {
+  own = @after.field else return false
+  own < @start.fields.size and 0 <= field < @now.offsets.size and any began: Line {
+    began.slides_to(@after.leg, @now.offsets[field])
+      and @start.fields[own].outline.is_beneath(began, place)
+  }
 }
 
 fn survey_channel(
@@ -221,15 +228,30 @@ fn Track.closed_spans(self) -> Layer {
   for index, field in @now.fields {
     invariant every place: Fraction {
       if spans.holds(@after.span, place) {
-        spans.covers(closed, place) == any done in 0..index { @has_entered(done, place) }
+        spans.covers(closed, place) == any done in 0..index { @is_closed_by(done, place) }
       }
     }
 
+    if @after.field == some(index) { continue }
     is_in = field.outline.cover(@after.leg)
     if is_in.is_empty() { continue }
     was_in = @start.fields[index].outline.cover(@before.leg)
     spans.add_difference(edit closed, @after.span, is_in, was_in)
+    if was_in.is_empty() { continue }
+    spans.add_difference(edit closed, @after.span, is_in, @own_spans(index))
   }
 
   closed
+}
+
+// The spans where a field's ice, if it's there, began inside the segment's own field.
+fn Track.own_spans(self, field: Size) -> Layer {
+  claim every place: Fraction {
+    if place.is_on_line() {
+      spans.covers(result, place) == @began_in_own_field(field, place)
+    }
+  }
+
+  own = @after.field else return []
+  @start.fields[own].outline.cover(@after.leg.moved(@now.offsets[field].negated()))
 }
