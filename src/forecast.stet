@@ -47,12 +47,17 @@ pub fn Forecast.of(drawn: Chart, hour: Hour) -> Forecast {
       and are_attached(result.channels, drawn)
   }
 
-  // Every stretch is carried along with its field.
+  // Every stretch is carried along with its field, and open water with the ice beside it.
   claim result.channels.size == drawn.channels.size
   claim every segments in result.channels { stretch.are_on_legs(segments) }
   claim every c, segments in attached(drawn) {
-    result.channels[c].size == segments.size and every i, before in segments {
-      is_carried(before, result.channels[c][i], drawn.fields, result.fields)
+    are_carried(segments, result.channels[c], drawn.fields, result.offsets)
+  }
+
+  // A channel never comes apart where all the ice along it moves as one.
+  claim every c, segments in attached(drawn) {
+    if has_ice_that_moves_as_one(segments, result.offsets) {
+      keeps_its_shape(segments, result.channels[c])
     }
   }
 
@@ -65,24 +70,40 @@ pub fn Forecast.of(drawn: Chart, hour: Hour) -> Forecast {
   }
 }
 
-// Whether a segment has kept its place among its field's corners, or has stayed still if it's in
-// open water.
-spec fn is_carried(
-  before: Segment,
-  after: Segment,
-  fields_before: [Field],
-  fields_after: [Field],
+// Whether each segment has gone just as far as its carrier, or has stayed still if it has none.
+spec fn are_carried(
+  before: [Segment],
+  after: [Segment],
+  fields: [Field],
+  offsets: [Point],
 ) -> Bool {
-  (east, north) = (after.leg.from.x - before.leg.from.x, after.leg.from.y - before.leg.from.y)
-  after.span == before.span
-    and after.field == before.field
-    and is_shifted(before.leg.to, after.leg.to, east, north)
-    and match before.field {
-      none => east == 0 and north == 0
-      some(f) => f < fields_before.size
-        and f < fields_after.size
-        and has_slid(fields_before[f].outline, fields_after[f].outline, east, north)
+  after.size == before.size and every i, segment in before {
+    after[i].span == segment.span and after[i].field == segment.field and any carrier: Size? {
+      stretch.is_carrier(before, i, fields, carrier) and match carrier {
+        none => after[i].leg == segment.leg
+        some(f) => f < offsets.size and segment.leg.slides_to(after[i].leg, offsets[f])
+      }
     }
+  }
+}
+
+spec fn has_ice_that_moves_as_one(segments: [Segment], offsets: [Point]) -> Bool {
+  every one in segments {
+    every other in segments {
+      if one.field is some(f) and other.field is some(g) {
+        f < offsets.size and g < offsets.size and offsets[f] == offsets[g]
+      }
+    }
+  }
+}
+
+// Whether every leg has slid as far as every other.
+spec fn keeps_its_shape(before: [Segment], after: [Segment]) -> Bool {
+  after.size == before.size and every i, segment in before {
+    way = before[0].leg.from.toward(after[0].leg.from)
+    segment.leg.from.toward(after[i].leg.from) == way
+      and segment.leg.to.toward(after[i].leg.to) == way
+  }
 }
 
 spec fn has_slid(before: Outline, after: Outline, east: Int, north: Int) -> Bool {

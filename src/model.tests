@@ -43,6 +43,46 @@ pub fn field_beneath(fields: [Field], leg: Line, place: Fraction) -> Size? {
   none
 }
 
+// A part of a leg that's all in one field or all in open water, and the field that it moves with.
+pub data Part { leg: Size, from: Fraction, to: Fraction, field: Size?, carrier: Size? = none }
+
+fn is_before(a: Fraction, b: Fraction) -> Bool {
+  i128(a.numerator) * b.denominator < i128(b.numerator) * a.denominator
+}
+
+pub fn Part.has(self, leg: Size, place: Fraction) -> Bool {
+  leg == @leg and not is_before(place, @from) and is_before(place, @to)
+}
+
+// Cuts a channel wherever it's in line with any edge.
+pub fn parts(fields: [Field], corners: [Point]) -> List<Part> {
+  var found = List<Part>()
+  for leg in 0..corners.size - 1 {
+    along = Line { from: corners[leg], to: corners[leg + 1] }
+    var cuts = fields.flat_map(field => crossings(field.outline.corners, along))
+    cuts.extend([spans.zero, spans.one])
+    cuts.sort_with(is_before)
+    for i in 1..cuts.size {
+      (from, to) = (cuts[i - 1], cuts[i])
+      if not is_before(from, to) { continue }
+      between = Fraction {
+        numerator: from.numerator + to.numerator,
+        denominator: from.denominator + to.denominator,
+      }
+
+      found.push(Part { leg, from, to, field: field_beneath(fields, along, between) })
+    }
+  }
+
+  List.filled_by(found.size, i => {
+    behind = found[..i + 1].filter_map(part => part.field).last_items(1)
+    ahead = found[i..].filter_map(part => part.field).first_items(1)
+    carrier =
+      [behind, ahead].flat_map(ice => ice).max_by(index => (fields[index].drift is none, index))
+    Part { ..found[i], carrier }
+  })
+}
+
 // Moves a line by as much as a field has moved from one list to the other.
 pub fn carry(along: Line, field: Size?, from: [Field], to: [Field]) -> Line {
   index = field else return along

@@ -1,4 +1,4 @@
-import ./chart { Chart, Drift, Field }
+import ./chart { Channel, Chart, Drift, Field }
 import ./forecast { Hour }
 import ./model { line }
 import ./samples { channel, east_1kn, north_1kn, rectangle, two_fields, west_1kn }
@@ -64,6 +64,37 @@ test "with no shoals, a channel is whole at the start, and stays so if all the i
   }
 
   expect route_at(drawn, 7).legs == legs
+}
+
+test "where all the ice moves as one, so does the channel, whatever open water it crosses" (
+  seed: u64,
+  drift: Drift,
+  hour: u8,
+) {
+  var drawn = Chart { ..samples.random_chart(seed, each(1000, samples.fine_spacing)), shoals: [] }
+  for edit field in drawn.fields { field.drift = drift }
+  offsets = Forecast.of(drawn, Int(hour) % 25).offsets
+
+  // Fields that don't meet have their own scales, though on the equator that seldom shows.
+  if offsets.any(offset => offset != offsets[0]) { return }
+
+  is_in_ice =
+    model.parts(drawn.fields, drawn.channels[0].corners).any(part => part.field is not none)
+  offset = if is_in_ice { offsets[0] } else { Point { x: 0, y: 0 } }
+  expect route_at(drawn, Int(hour) % 25).legs
+    == route_at(drawn, 0).legs.map(leg => Leg { ..leg, line: leg.line.moved(offset) })
+}
+
+test "a channel that's drawn from its other end has the same route in reverse" (
+  seed: u64,
+  hour: u8,
+) {
+  drawn = samples.random_chart(seed, each(1000, samples.fine_spacing))
+  other_way = Channel.of(drawn.channels[0].corners.reversed()) else panic("it has a length")
+  there = route_at(drawn, Int(hour) % 6).legs
+  back = route_at(Chart { ..drawn, channels: [other_way] }, Int(hour) % 6).legs
+  expect there == back.reversed()
+    .map(leg => Leg { ..leg, line: Line { from: leg.line.to, to: leg.line.from } })
 }
 
 test "any chart has a route at any hour" (seed: u64, hour: Hour) {

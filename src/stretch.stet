@@ -49,6 +49,29 @@ pub spec fn is_attached(segments: [Segment], corners: [Point], fields: [Field]) 
   }
 }
 
+// Whether segment `ice` is in a field, with only open water from `index` up to it. So a segment
+// that's in a field reaches no other.
+spec fn reaches_ice(segments: [Segment], index: Int, ice: Int) -> Bool {
+  0 <= ice < segments.size and segments[ice].field is not none and every i, segment in segments {
+    if index <= i < ice or ice < i <= index { segment.field is none }
+  }
+}
+
+// Whether a segment moves with that field. It's the segment's own, or else the upper of the fields
+// at the two ends of its open water. It's none just if the whole channel is in open water.
+pub spec fn is_carrier(segments: [Segment], index: Int, fields: [Field], carrier: Size?) -> Bool {
+  field = carrier else return segments.all(segment => segment.field is none)
+  field < fields.size
+    and (any ice, segment in segments {
+      reaches_ice(segments, index, ice) and segment.field == carrier
+    })
+    and every ice, segment in segments {
+      if reaches_ice(segments, index, ice) and segment.field is some(other) {
+        other < fields.size and not chart.is_above(fields, other, field)
+      }
+    }
+}
+
 // Returns the channel's segments in order.
 pub fn attach(channel: Channel, fields: [Field]) -> List<Segment> {
   claim is_attached(result, channel.corners, fields) and are_on_legs(result)

@@ -72,10 +72,19 @@ test "the model finds no usable reach on a shoal" (seed: u64, hour: u8) {
   }
 }
 
+fn carrier_at(parts: [model.Part], leg: Size, place: Fraction) -> Size? {
+  (parts.first_where(part => part.has(leg, place)) else panic("it's on the channel")).carrier
+}
+
 // The field and the condition that NOTES.md gives a place on a leg, once the fields have drifted.
-fn modeled(drawn: Chart, drifted: [Field], leg: Line, place: Fraction) -> (Size?, Condition) {
+fn modeled(
+  drawn: Chart,
+  drifted: [Field],
+  leg: Line,
+  carried: Line,
+  place: Fraction,
+) -> (Size?, Condition) {
   own = model.field_beneath(drawn.fields, leg, place)
-  carried = carry(leg, own, drawn.fields, drifted)
   if drawn.shoals.any(shoal => model.is_near(shoal.corners, carried, place, 4)) {
     return (own, :over_shoal)
   }
@@ -124,14 +133,22 @@ test "the reaches make up the whole channel, and each is in the condition that t
   now = Forecast.of(drawn, Int(hour) % 6)
   for index, reaches in survey(Forecast.of(drawn, 0), now) {
     corners = drawn.channels[index].corners
+    parts = model.parts(drawn.fields, corners)
     var at = corners[0], next_corner = 1
     for reach in reaches {
       leg = Line { from: corners[next_corner - 1], to: corners[next_corner] }
-      as_drawn = carry(reach.line, reach.field, now.fields, drawn.fields)
+      offset = Point { x: reach.line.from.x - at.x, y: reach.line.from.y - at.y }
+      (as_drawn, carried) = (reach.line.moved(offset.negated()), leg.moved(offset))
       (from, to) = (progress(leg, as_drawn.from), progress(leg, as_drawn.to))
-      expect as_drawn.from == at and from <= to
+      expect from <= to and parts.any(part => {
+        (part.leg, part.field) == (next_corner - 1, reach.field)
+          and carry(leg, part.carrier, drawn.fields, now.fields) == carried
+      })
+
       for place in places_between(from, to, progress(leg, leg.to)) {
-        expect (reach.field, reach.condition) == modeled(drawn, now.fields, leg, place)
+        carrier = carrier_at(parts, next_corner - 1, place)
+        expect carried == carry(leg, carrier, drawn.fields, now.fields)
+        expect (reach.field, reach.condition) == modeled(drawn, now.fields, leg, carried, place)
       }
 
       at = as_drawn.to
@@ -162,9 +179,10 @@ test "a place that the model finds closed or over a shoal is never rounded away"
   now = Forecast.of(drawn, Int(hour) % 6)
   for index, reaches in survey(Forecast.of(drawn, 0), now) {
     leg = legs[index]
+    parts = model.parts(drawn.fields, [leg.from, leg.to])
     for place in model.sample_places() {
-      (field, condition) = modeled(drawn, now.fields, leg, place)
-      carried = carry(leg, field, drawn.fields, now.fields)
+      carried = carry(leg, carrier_at(parts, 0, place), drawn.fields, now.fields)
+      (field, condition) = modeled(drawn, now.fields, leg, carried, place)
       step = progress(leg, leg.at(place))
       expect condition is :usable or reaches.any(reach => {
         (reach.field, reach.condition) == (field, condition)
