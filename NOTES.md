@@ -5,14 +5,15 @@ None.
 
 ## Rules that must always hold
 1. A channel is split exactly where it crosses from one field into another, and none of it is lost.
-2. Each stretch moves with the ice beneath it.
+2. Each stretch in ice moves with the ice beneath it.
 3. Shore-fixed ice and shoals never move.
-4. No stretch over a shoal is exported as usable.
+4. No stretch over a shoal is exported as usable, in ice or in open water.
 5. Wherever a channel is broken, the export has a gap.
 6. Returning to the starting hour restores the original chart.
 7. A shape that I've finished is saved, or I'm told that it isn't.
 8. A channel is never exported as usable under drifting ice that has come over it from outside its own
    field, unless it's in shore-fixed ice.
+9. A channel never comes apart where all the ice along it moves as one, whatever open water it crosses.
 
 ## Other rules
 - Fields slide through each other as rigid sheets, and neither stop nor turn.
@@ -26,7 +27,11 @@ None.
 - A drift that's changed at any hour, even to or from `fixed`, is a correction, and holds from the start.
 - A channel attaches to the ice that's on the chart now, whichever of them was drawn first.
 - An outline's edge is part of it. An outline that touches itself or has no area is refused.
-- A channel in open water stays where it is, and is usable until ice drifts over it.
+- A piece in open water is all of a channel from one field to the next, or to the channel's end. It
+  moves as one with the field before or after it, and if it has both, with the one that would be on
+  top. A channel that's wholly in open water stays where it is.
+- Such a piece is a stretch of its own, noted as "open water", and is judged where it has drifted to.
+  Any field that comes over it closes it, even if it stays with shore-fixed ice.
 - A channel within about 3 m of a shoal (at 65°N) counts as over it, so that rounding a waypoint
   can't put it on the shoal. The margin allows for nothing else, and legs are steady courses.
 - A gap is the straight line from the end of one usable stretch to the start of the next, or to the

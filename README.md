@@ -40,6 +40,9 @@ one. A terminal of 80 by 24 with Unicode is enough.
 A drift is a speed in knots and the true direction that the ice moves **toward**, such as `0.4 135`
 or `0.4 SE`. Type `fixed` to fix a field to the shore.
 
+Where a channel crosses open water, that piece moves with the ice before or after it. Between two
+fields it goes with shore-fixed ice first, and otherwise with the field that you outlined last.
+
 ## Exports
 At hour 12, `e` writes bay-h012.csv and bay-h012.gpx in the working folder, or in the one that
 `--export-to FOLDER` names. `C1-S2` is the first channel's second usable stretch, and `C1-G1` is its
@@ -62,8 +65,11 @@ export replaces the other's. Give each its own folder with `--export-to`.
   "beneath" is proved to mean inside its outline. That a channel running along the edge counts as
   inside is only tested.
 - Shore-fixed ice and shoals never move. A drifting field keeps its shape, and goes one hour's step
-  for every hour. A stretch moves by just as much as its field does, and one in open water stays
-  still. That the step matches the speed and direction is only tested.
+  for every hour. That the step matches the speed and direction is only tested.
+- A stretch moves by just as much as its field does. One in open water moves with the upper of the
+  fields at its ends, or stays still if the channel is in no field. If all the fields that a channel
+  belongs to have moved by the same amount, so has every piece of it. That it then has no gap is only
+  tested, and so is which fields move as one.
 - At the starting hour, the fields and stretches are where they were drawn. Sliding the hour never
   changes the chart, and an hour's outlook doesn't depend on the hours seen before it.
 - At each hour, all of a channel is found to be usable, closed, uncharted or over a shoal. The pieces'
@@ -91,6 +97,7 @@ file, which outlines are refused, latitudes and distances, a gap's cause and its
 the keys and the screen. That includes that no key changes a shape at a later hour.
 - Each piece's field and condition, and each gap's ice, are compared with a plain model on random
   charts. Some charts are so small that many pieces round to a point.
+- Random channels are drawn from their other ends, and moved with ice that all moves as one.
 - The usable legs of random charts are searched for ice that came from outside their own fields.
 - Both exports are read back and compared with the routes, at 65°N and near 85°S. At the 180th
   meridian, the CSV is checked against a shoal on the other side.

@@ -79,6 +79,16 @@ pub spec fn is_above(fields: [Field], upper: Int, lower: Int) -> Bool {
   if is_fixed == (fields[lower].drift is none) { upper > lower } else { is_fixed }
 }
 
+// Returns whichever of two fields would be on top.
+pub fn upper_of(fields: [Field], one: Size, other: Size) -> Size {
+  claim result == one or result == other
+  claim not is_above(fields, one, result) and not is_above(fields, other, result)
+
+  if depth(fields, one) < depth(fields, other) { one } else { other }
+}
+
+fn depth(fields: [Field], index: Size) -> (Bool, Int) { (fields[index].drift is not none, -index) }
+
 // Whether the list has every field's index once, from the top down.
 pub spec fn is_stacked(order: [Size], fields: [Field]) -> Bool {
   order.all(index => index < fields.size)
@@ -94,7 +104,7 @@ pub spec fn is_stacked(order: [Size], fields: [Field]) -> Bool {
 pub fn stacking_order(fields: [Field]) -> List<Size> {
   claim is_stacked(result, fields)
 
-  List.filled_by(fields.size, i => Size(i)).sorted_by(i => (fields[i].drift is not none, -i))
+  List.filled_by(fields.size, i => Size(i)).sorted_by(i => depth(fields, i))
 }
 
 // Returns the index of the field that's on top at a point, or none in open water.

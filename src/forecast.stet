@@ -66,7 +66,7 @@ pub fn Forecast.of(drawn: Chart, hour: Hour) -> Forecast {
     fields: List.filled_by(drawn.fields.size, i => drawn.fields[i].moved(offsets[i])),
     offsets,
     shoals: drawn.shoals,
-    channels: attached(drawn).map(segments => segments.map(segment => carried(segment, offsets))),
+    channels: attached(drawn).map(segments => carried(segments, drawn.fields, offsets)),
   }
 }
 
@@ -129,9 +129,14 @@ fn attached(drawn: Chart) -> List<List<Segment>> {
   drawn.channels.map(channel => stretch.attach(channel, drawn.fields))
 }
 
-fn carried(segment: Segment, offsets: [Point]) -> Segment {
-  field = segment.field else return segment
-  Segment { ..segment, leg: segment.leg.moved(offsets[field]) }
+fn carried(segments: [Segment], fields: [Field], offsets: [Point]) -> List<Segment> {
+  claim are_carried(segments, result, fields, offsets)
+
+  carriers = stretch.carriers(segments, fields)
+  List.filled_by(segments.size, i => {
+    field = carriers[i] else return segments[i]
+    Segment { ..segments[i], leg: segments[i].leg.moved(offsets[field]) }
+  })
 }
 
 // How far one of the fields has drifted.

@@ -89,6 +89,32 @@ pub fn attach(channel: Channel, fields: [Field]) -> List<Segment> {
   segments
 }
 
+// Returns the field that each of a channel's segments moves with.
+pub fn carriers(segments: [Segment], fields: [Field]) -> List<Size?> {
+  claim result.size == segments.size
+  claim every i, carrier in result { is_carrier(segments, i, fields, carrier) }
+
+  // A piece of open water is settled when the ice after it is reached, or the channel's end.
+  var found = List<Size?>(), behind: Size? = none
+  for index, segment in segments {
+    invariant found.size <= index and every i in found.size..index { segments[i].field is none }
+    invariant (behind is none) == found.is_empty()
+    invariant if behind is some(last) {
+      last < fields.size and segments[found.size - 1].field == behind
+    }
+
+    invariant every i, carrier in found { is_carrier(segments, i, fields, carrier) }
+
+    field = segment.field else continue
+    found.grow_to(index, chart.upper_of(fields, behind else field, field))
+    found.push(field)
+    behind = field
+  }
+
+  found.grow_to(segments.size, behind)
+  found
+}
+
 fn split(leg: Line, fields: [Field], order: [Size]) -> List<Segment> {
   proved require chart.is_stacked(order, fields)
   claim is_split(result, leg, fields) and are_on_legs(result)

@@ -42,6 +42,55 @@ test "ice closes a channel in open water as it drifts over it" {
   expect conditions(drawn, 1) == [(0, 1000, :usable), (1000, 2000, :closed), (2000, 4000, :usable)]
 }
 
+test "open water goes as one round its corners, and at both ends of a channel" {
+  drawn = Chart {
+    fields: [Field { outline: rectangle(0, -500, 1000, 500), drift: north_1kn }],
+    channels: [channel([(-3000, 700), (-2000, 0), (2000, 0), (3000, 900), (4000, 0)])],
+  }
+
+  expect reaches_at(drawn, 2).map(reach => (reach.line, reach.field)) == [
+    (line((-3000, 2700), (-2000, 2000)), none),
+    (line((-2000, 2000), (0, 2000)), none),
+    (line((0, 2000), (1000, 2000)), 0),
+    (line((1000, 2000), (2000, 2000)), none),
+    (line((2000, 2000), (3000, 2900)), none),
+    (line((3000, 2900), (4000, 2000)), none),
+  ]
+}
+
+test "ice closes open water that stays with fixed ice, or that's carried into it" {
+  var drawn = Chart {
+    fields: [
+      Field { outline: rectangle(-1000, -500, 0, 500) },
+      Field { outline: rectangle(1000, -3000, 2000, -500), drift: north_1kn },
+    ],
+    channels: [channel([(-1000, 0), (4000, 0)])],
+  }
+
+  blocked: List<(Int, Int, Condition)> = [
+    (-1000, 0, :usable),
+    (0, 1000, :usable),
+    (1000, 2000, :closed),
+    (2000, 4000, :usable),
+  ]
+  expect conditions(drawn, 1) == blocked
+
+  drawn.fields[0].drift = Drift { speed: 100, toward: 180 }
+  drawn.fields[1].drift = none
+  expect conditions(drawn, 1) == blocked
+}
+
+test "open water can be carried off the chart" {
+  meridian = 180 * 60_000
+  drawn = Chart {
+    fields: [Field { outline: rectangle(0, -900, meridian - 3000, 900), drift: east_1kn }],
+    channels: [channel([(meridian - 4000, 0), (meridian - 1000, 0)])],
+  }
+
+  expect conditions(drawn, 2)[1..]
+    == [(meridian - 1000, meridian - 4, :usable), (meridian - 4, meridian + 1000, :uncharted)]
+}
+
 test "where two drifting fields meet, both stretches are closed" {
   var drawn = two_fields(west_1kn)
   drawn.fields[0].drift = east_1kn
