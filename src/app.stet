@@ -54,7 +54,12 @@ pub fn App.resize(edit self, columns: Size, rows: Size) {
 }
 
 pub fn App.view_all(edit self) {
-  drifted = @timeline.outlook.forecast.fields.flat_map(field => field.outline.corners)
+  outlook = @timeline.outlook
+  drifted = outlook.forecast.fields.flat_map(field => field.outline.corners)
+    + outlook.reaches.flat_map(reaches => reaches.flat_map(reach => [
+      reach.line.from,
+      reach.line.to,
+    ]))
   bounds =
     Bounds.around(@timeline.chart.corners() + drifted.map(earth.nearest_on_chart)) else return
   @viewport.fit(bounds)

@@ -1,7 +1,8 @@
 // These tests type at the view, with no terminal.
-import ./chart { Chart, Drift }
+import ./chart { Chart, Drift, Field }
 import ./chart_json
-import ./samples { north_1kn, rectangle, two_fields }
+import ./plane { Point }
+import ./samples { channel, east_1kn, north_1kn, rectangle, two_fields }
 
 const escape = "\x1b"
 const backspace = "\x7f"
@@ -123,6 +124,33 @@ test "advancing the hour shears the channel, and carries a stretch over the shoa
   expect aground.contains("C1 5.0 nm usable") and aground.contains("G2 3.0 nm SHOAL")
   expect aground.contains("!!!!!!")
   expect bridge.press("nn").contains("C1-G2: the channel is over a SHOAL")
+}
+
+// A channel runs 20 miles east from a small field, through open water.
+fn with_open_water() -> Chart {
+  Chart {
+    fields: [Field { outline: rectangle(-2000, -1000, 0, 1000), drift: east_1kn }],
+    shoals: [rectangle(21_000, -500, 22_000, 500)],
+    channels: [channel([(-1000, 0), (20_000, 0)])],
+  }
+}
+
+test "the map and n show open water where it has drifted to" {
+  var bridge = open(with_open_water())
+
+  // The key beside the map has three of these marks.
+  expect bridge.press("").count("!") == 3
+  aground = bridge.press("]]]")
+  expect aground.count("!") > 3 and aground.contains("G1 1.0 nm SHOAL")
+  expect bridge.press("n").contains("C1-G1: the channel is over a SHOAL")
+  expect bridge.app.cursor == Point { x: 21_500, y: 0 }
+  expect bridge.press("]".repeat(21) + "n").contains("No channel has a gap")
+}
+
+test "v shows all of a channel, though its open water has drifted past everything else" {
+  var bridge = open(with_open_water())
+  _ = bridge.press("}}}v")
+  expect bridge.app.viewport.shows(Point { x: 38_000, y: 0 })
 }
 
 test "going back to the starting hour restores the screen" {
