@@ -1,7 +1,15 @@
 # Notes
 
 ## Open questions
-None.
+- **Should fields with the same drift move as one across open water?** They're only sure to if the
+  rectangles round them meet. Otherwise each keeps the scale of its own middle, so two at different
+  latitudes creep apart or together, and the channel between them gets a small gap that isn't real.
+  With middles 6 miles apart at 65°N and 0.3 knots, that's 28 m or a "ridge" after 12 hours. The
+  alternative is one scale for fields that a channel joins, but then drawing a channel would change
+  how fast the ice goes.
+- **Does a field carry a channel that touches it at just one point?** It doesn't, since no stretch is
+  in it. So a channel that's drawn through open water up to a field's corner stays where it is. The
+  alternative is to count that as the field before or after it.
 
 ## Rules that must always hold
 1. A channel is split exactly where it crosses from one field into another, and none of it is lost.

@@ -10,7 +10,9 @@ depths but the shoals that you mark. Know these two limits:
   plotter that steers great circles is 14 m off halfway along 10 miles due east.
 - **A long drift is only rough.** A field keeps the chart's scale at its middle, as that was at the
   starting hour. At 65°N and 0.4 knots south, it's up to 60 m too far after a day, and 3 miles after ten.
-  The end of a field that's 90 miles long is 0.2 miles off after a day.
+  The end of a field that's 90 miles long is 0.2 miles off after a day. Two fields with the same drift
+  and open water between them each have their own scale, so if one is farther north, a channel from
+  one to the other can show a gap of some tens of metres that isn't real.
 
 ## Running it
     stet build

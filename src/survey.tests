@@ -80,6 +80,15 @@ test "ice closes open water that stays with fixed ice, or that's carried into it
   expect conditions(drawn, 1) == blocked
 }
 
+test "a field that a channel touches at just one point doesn't carry it" {
+  drawn = Chart {
+    fields: [Field { outline: rectangle(0, 0, 1000, 1000), drift: north_1kn }],
+    channels: [channel([(-3000, -500), (0, 0)])],
+  }
+
+  expect reaches_at(drawn, 2) == reaches_at(drawn, 0)
+}
+
 test "open water can be carried off the chart" {
   meridian = 180 * 60_000
   drawn = Chart {
