@@ -12,7 +12,8 @@ depths but the shoals that you mark. Know these two limits:
   starting hour. At 65°N and 0.4 knots south, it's up to 60 m too far after a day, and 3 miles after ten.
   The end of a field that's 90 miles long is 0.2 miles off after a day. Two fields with the same drift
   and open water between them each have their own scale, so if one is farther north, a channel from
-  one to the other can show a gap of some tens of metres that isn't real.
+  one to the other can show a gap that isn't real. It's 28 m after 12 hours at 0.3 knots, if their
+  middles are 6 miles apart.
 
 ## Running it
     stet build

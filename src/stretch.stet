@@ -103,6 +103,7 @@ pub fn carriers(segments: [Segment], fields: [Field]) -> List<Size?> {
       last < fields.size and segments[found.size - 1].field == behind
     }
 
+    // What's settled is right, whatever ice comes later.
     invariant every i, carrier in found { is_carrier(segments, i, fields, carrier) }
 
     field = segment.field else continue

@@ -226,6 +226,7 @@ fn Track.closed_spans(self) -> Layer {
 
   var closed = Layer()
   for index, field in @now.fields {
+    // It has just the places that the fields so far have closed.
     invariant every place: Fraction {
       if spans.holds(@after.span, place) {
         spans.covers(closed, place) == any done in 0..index { @is_closed_by(done, place) }
