@@ -78,11 +78,16 @@ test "where all the ice moves as one, so does the channel, whatever open water i
   // Fields that don't meet have their own scales, though on the equator that seldom shows.
   if offsets.any(offset => offset != offsets[0]) { return }
 
-  is_in_ice =
-    model.parts(drawn.fields, drawn.channels[0].corners).any(part => part.field is not none)
-  offset = if is_in_ice { offsets[0] } else { Point { x: 0, y: 0 } }
-  expect route_at(drawn, Int(hour) % 25).legs
-    == route_at(drawn, 0).legs.map(leg => Leg { ..leg, line: leg.line.moved(offset) })
+  (start, legs) = (route_at(drawn, 0).legs, route_at(drawn, Int(hour) % 25).legs)
+  corners = drawn.channels[0].corners
+  if model.parts(drawn.fields, corners).any(part => part.field is not none) {
+    expect legs == start.map(leg => Leg { ..leg, line: leg.line.moved(offsets[0]) })
+  } else {
+    // With no ice along it, the channel stays where it is, and ice may drift over it.
+    expect legs[0].line.from == corners[0]
+      and legs[legs.size - 1].line.to == corners[corners.size - 1]
+    expect legs.all(leg => leg.passage is :usable(none) | :gap(Gap { cause: :closed, .. }))
+  }
 }
 
 test "a channel that's drawn from its other end has the same route in reverse" (
