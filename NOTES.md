@@ -1,15 +1,7 @@
 # Notes
 
 ## Open questions
-- **Should fields with the same drift move as one across open water?** They're only sure to if the
-  rectangles round them meet. Otherwise each keeps the scale of its own middle, so two at different
-  latitudes creep apart or together, and the channel between them gets a small gap that isn't real.
-  With middles 6 miles apart at 65°N and 0.3 knots, that's 28 m or a "ridge" after 12 hours. The
-  alternative is one scale for fields that a channel joins, but then drawing a channel would change
-  how fast the ice goes.
-- **Does a field carry a channel that touches it at just one point?** It doesn't, since no stretch is
-  in it. So a channel that's drawn through open water up to a field's corner stays where it is. The
-  alternative is to count that as the field before or after it.
+None.
 
 ## Rules that must always hold
 1. A channel is split exactly where it crosses from one field into another, and none of it is lost.
@@ -22,22 +14,41 @@
 8. A channel is never exported as usable under drifting ice that has come over it from outside its own
    field, unless it's in shore-fixed ice.
 9. A channel never comes apart where all the ice along it moves as one, whatever open water it crosses.
+10. A turn never changes where anything is, or what's usable, at or before its hour.
+11. A place in ice that another field had closed when either of them turned is never exported as usable
+    afterward.
+
+Rules 3, 4 and 6 hold whatever the turns.
 
 ## Other rules
-- Fields slide through each other as rigid sheets, and neither stop nor turn.
+- Fields slide through each other as rigid sheets, and neither stop each other nor rotate.
+- A turn is a drift that a field has from a whole hour, 1 to 240, until its next turn. Shore-fixed ice
+  has none. A turn that repeats the drift before it is still a turn.
+- In each hour, a field goes on from where it is, as far as it would if every field had had that hour's
+  drift from the start.
 - Where outlines overlap, shore-fixed ice is on top, and otherwise the field that was outlined last.
   The hidden part is still ice, and shows if it drifts out.
 - A place on a channel is closed while it's inside a field that it wasn't in at the start. A field
   that it was in closes it only with a spot of ice that began outside the starting outline of the
   channel's own field. A stretch in shore-fixed ice is never closed.
-- Each hour is judged by itself, so a stretch is usable again once it's clear of a shoal or other ice.
+- A place in a drifting field is crushed if another field closes it at an hour when either of the two
+  turns, even if it's over a shoal or off the chart then. It stays closed at every later hour, and still
+  moves with its own field. Open water is never crushed, and a third field's turn crushes nothing.
+- Otherwise each hour is judged by itself, so a stretch is usable again once it's clear of a shoal or
+  other ice, and sheared ends that come back together join.
 - Shapes are drawn and erased only at the starting hour, and that includes undoing or redoing one.
-- A drift that's changed at any hour, even to or from `fixed`, is a correction, and holds from the start.
+- `m` corrects the drift that a field has at the hour shown, from its latest turn at or before that hour,
+  or else from the start. A change to or from `fixed` holds from the start, and `fixed` drops the turns.
+- `w` and `W` replace any turn at the hour shown. At the starting hour they set the starting drift, which
+  isn't a turn, so `none` is refused there. `W` with `none` is refused only if no field turns at that hour.
+- An answer that's refused leaves its prompt open, with the reason. `m`, `w` and `W` pause the play.
+- The slider is long enough to show the last turn. Hours that share a cell share a mark.
 - A channel attaches to the ice that's on the chart now, whichever of them was drawn first.
 - An outline's edge is part of it. An outline that touches itself or has no area is refused.
 - A piece in open water is all of a channel from one field to the next, or to the channel's end. It
   moves as one with the field before or after it, and if it has both, with the one that would be on
   top. A channel that's wholly in open water stays where it is.
+- A field that a channel touches at just one point doesn't carry it, since no stretch is in it.
 - Such a piece is a stretch of its own, noted as "open water", and is judged where it has drifted to.
   Any field that comes over it closes it, even if it stays with shore-fixed ice.
 - A channel within about 3 m of a shoal (at 65°N) counts as over it, so that rounding a waypoint
@@ -54,14 +65,18 @@
   be drawn across the 180th meridian. Positions are kept to a thousandth of a minute of longitude.
 - Any of a channel that's past the chart's edge, or within a shoal's margin of it, is an `uncharted`
   gap, since there's no telling what it's over.
-- Fields that have the same drift move as one if the rectangles round them meet. Their miles are
-  measured at the latitude halfway between their northern and southern ends, at the starting hour, and
-  they keep that scale however far they drift. An hour's drift is rounded to the chart's unit, which at
-  65°N adds up to 0.6 m of error for each hour.
+- Fields move as one in the hours when they have the same drift, if the rectangles round them meet at
+  the starting hour. Their miles are measured at the latitude halfway between their northern and southern
+  ends, at the starting hour, however far they drift. An hour's drift is rounded to the chart's unit,
+  which at 65°N adds up to 0.6 m of error for each hour.
+- Fields whose rectangles don't meet each keep their own scale, even if they have the same drift and a
+  channel joins them. So two at different latitudes creep apart or together, and the channel between
+  them gets a small gap.
 - A typed position that has minutes needs its N or S and E or W. No number in it can begin with a point.
 - The cursor lands on any corner that's in its cell, so that fields can share an edge exactly.
 - A chart opens at the starting hour, with nothing to undo. Its file isn't made until something is
-  drawn, and one that isn't a valid chart is refused and left alone.
+  drawn, and one that isn't a valid chart is refused and left alone. A field with no turns is saved
+  without `turns`.
 - A link in the working folder that leads out of it is refused, as a chart or as an export's folder.
   Name the real path.
 - Changes are saved within a quarter of a second, and at exit. A file that another program has
