@@ -1,7 +1,6 @@
 // The state of the interface, and what the mate can do to it.
-import ./chart { Channel, Chart, Field }
+import ./chart { Channel, Chart, Field, Hour, last_hour }
 import ./earth { Position }
-import ./forecast { Hour, last_hour }
 import ./outline { Outline }
 import ./plane { Bounds, Point }
 import ./sketch { Sketch, Tool }

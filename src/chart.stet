@@ -25,6 +25,10 @@ pub fn Drift.of(knots: Knots, degrees: Int) -> Drift? {
 
 pub fn Drift.knots(self) -> Knots { Knots.units(@speed) }
 
+// Ten days, which is as far as forecasts of the wind reach.
+pub const last_hour = 240
+pub type Hour = Int where 0 <= it <= last_hour
+
 // A field with no drift is fixed to the shore.
 pub data Field { outline: Outline, drift: Drift? = none }
 

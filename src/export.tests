@@ -1,6 +1,5 @@
-import ./chart { Channel, Chart, Drift, Field }
+import ./chart { Channel, Chart, Drift, Field, Hour }
 import ./earth { Position }
-import ./forecast { Hour }
 import ./model
 import ./outline { Outline }
 import ./samples { channel, east_1kn, north_1kn, rectangle, two_fields }

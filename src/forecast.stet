@@ -1,14 +1,10 @@
 // Where the ice and its channels are at a given hour. It's always worked out from the chart as it
 // was drawn, and never from the hour before, so no error builds up.
-import ./chart { Chart, Drift, Field }
+import ./chart { Chart, Drift, Field, Hour }
 import ./earth
 import ./outline { Outline }
 import ./plane { Bounds, Point }
 import ./stretch { Segment }
-
-// Ten days, which is as far as forecasts of the wind reach.
-pub const last_hour = 240
-pub type Hour = Int where 0 <= it <= last_hour
 
 // Each list is in the chart's order. `offsets` has how far each field is from where it began.
 pub data Forecast {

@@ -77,7 +77,7 @@ test "a chain of fields that meet and drift alike moves as one, in whatever orde
   })
 
   rng.shuffle(edit fields)
-  later = Forecast.of(Chart { fields }, last_hour).fields
+  later = Forecast.of(Chart { fields }, chart.last_hour).fields
   (before, after) = (fields[0].outline.corners[0], later[0].outline.corners[0])
   shift = Point { x: after.x - before.x, y: after.y - before.y }
   expect later == fields.map(field => field.moved(shift))

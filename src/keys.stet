@@ -2,7 +2,7 @@
 import extra/term_ui as ui
 import extra/tui { Key }
 import ./app { App, Prompt }
-import ./forecast { last_hour }
+import ./chart { last_hour }
 import ./sketch { Tool }
 
 // How many rows the cursor jumps with Shift. A row is as tall as two columns are wide.

@@ -1,6 +1,5 @@
 import extra/tui { Frame }
-import ./chart { Chart }
-import ./forecast { Hour }
+import ./chart { Chart, Hour }
 import ./samples { channel, east_1kn, rectangle, two_fields }
 import ./timeline { Timeline }
 

@@ -1,5 +1,4 @@
-import ./chart { Channel, Chart, Drift, Field }
-import ./forecast { Hour }
+import ./chart { Channel, Chart, Drift, Field, Hour }
 import ./model { line }
 import ./samples { channel, east_1kn, north_1kn, rectangle, two_fields, west_1kn }
 

@@ -1,5 +1,4 @@
-import ./chart { Chart, Drift, Field }
-import ./forecast { Hour }
+import ./chart { Chart, Drift, Field, Hour }
 import ./model { carry, line }
 import ./outline { Outline }
 import ./plane { Point }

@@ -1,6 +1,6 @@
 // The chart, the hour that's being looked at, and what that hour holds.
-import ./chart { Chart }
-import ./forecast { Forecast, Hour }
+import ./chart { Chart, Hour }
+import ./forecast { Forecast }
 import ./plane { Line }
 import ./route { Gap, Route }
 import ./survey { Reach }

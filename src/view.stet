@@ -2,9 +2,8 @@
 import extra/term_ui as ui
 import extra/tui { Frame, Style }
 import ./app { App }
-import ./chart
+import ./chart { Hour }
 import ./earth
-import ./forecast { Hour }
 import ./help
 import ./keys
 import ./map
