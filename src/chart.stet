@@ -29,8 +29,38 @@ pub fn Drift.knots(self) -> Knots { Knots.units(@speed) }
 pub const last_hour = 240
 pub type Hour = Int where 0 <= it <= last_hour
 
-// A field with no drift is fixed to the shore.
-pub data Field { outline: Outline, drift: Drift? = none }
+pub type TurnHour = Int where 1 <= it <= last_hour
+
+// The drift that a field has from this hour until its next turn.
+pub data Turn { hour: TurnHour, drift: Drift }
+
+pub fn are_rising(turns: [Turn]) -> Bool {
+  every i in 1..turns.size { turns[i - 1].hour < turns[i].hour }
+}
+
+// `drift` is the one that it starts with. A field with no drift is fixed to the shore.
+pub data Field { outline: Outline, drift: Drift? = none, turns: List<Turn> = [] }
+  where are_rising(turns) and (drift is not none or turns.is_empty())
+
+// The turn that a field is following at an hour, or none if it still has its starting drift.
+fn Field.latest_turn(self, hour: Hour) -> Turn? { @turns.last_where(turn => turn.hour <= hour) }
+
+// The drift that takes a field from this hour to the next.
+pub fn Field.drift_at(self, hour: Hour) -> Drift? {
+  claim if @turns.all(turn => turn.hour > hour) { result == @drift }
+  claim every i, turn in @turns {
+    if turn.hour <= hour and @turns[i + 1..].all(later => later.hour > hour) {
+      result == turn.drift
+    }
+  }
+
+  @latest_turn(hour).map(turn => turn.drift) else @drift
+}
+
+// The field with the drift that it has at an hour, and just the turns that are still to come.
+pub fn Field.starting_at(self, hour: Hour) -> Field {
+  Field { ..self, drift: @drift_at(hour), turns: @turns.filter(turn => turn.hour > hour) }
+}
 
 pub fn Field.moved(self, offset: Point) -> Field {
   Field { ..self, outline: @outline.moved(offset) }

@@ -1,4 +1,4 @@
-import ./chart { Channel, Chart, Drift, Field, Hour }
+import ./chart { Channel, Chart, Drift, Field, Hour, Turn }
 import ./earth { Position }
 import ./model
 import ./outline { Outline }
@@ -166,10 +166,15 @@ fn channel_through(positions: [(F64, F64)]) -> Channel {
   Channel.of(points_at(positions)) else panic("it has no length")
 }
 
+fn box(south_edge: F64, north_edge: F64, west: F64, east: F64) -> Outline {
+  corners =
+    points_at([(south_edge, west), (south_edge, east), (north_edge, east), (north_edge, west)])
+  Outline.new(corners) catch _ { panic("it isn't a rectangle") }
+}
+
 // A rectangle of ice from 65.0 to 65.1°N.
 fn field_between(west: F64, east: F64, drift: Drift?) -> Field {
-  corners = points_at([(65.0, west), (65.0, east), (65.1, east), (65.1, west)])
-  Field { outline: Outline.new(corners) catch _ { panic("it isn't a rectangle") }, drift }
+  Field { outline: box(65.0, 65.1, west, east), drift }
 }
 
 // Reads each section back from the CSV, as its status, its waypoints to four places and its note.
@@ -322,4 +327,77 @@ test "a hairline between two outlines that drift alike isn't a gap" {
   }
 
   expect tally(at_hour(drawn, each(1, 12))) == "2 usable stretches and 0 gaps"
+}
+
+fn toward(bearing: chart.Bearing, speed: chart.Speed = 30) -> Drift {
+  Drift { speed, toward: bearing }
+}
+
+fn turning_at_12(take field: Field, drift: Drift) -> Field {
+  Field { ..field, turns: [Turn { hour: 12, drift }] }
+}
+
+fn west_field(drift: Drift) -> Field { field_between(23.5, 24.0, drift) }
+
+fn inside_west() -> Channel { channel_through([(65.05, 23.6), (65.05, 23.9)]) }
+
+test "a stretch follows its field's turn, and its note has the drift from that hour onward" {
+  drawn = Chart {
+    fields: [turning_at_12(west_field(south), toward(90, 20))],
+    channels: [inside_west()],
+  }
+
+  expect exported(drawn, 11)[0].ends_with(": {in_southward_ice}")
+  expect exported(drawn, 12)
+    == ["usable 64.9899 23.6000 to 64.9899 23.9000: ice drifting 0.20 kn toward 090°"]
+  expect exported(drawn, 24)
+    == ["usable 64.9899 23.6948 to 64.9899 23.9948: ice drifting 0.20 kn toward 090°"]
+}
+
+// North drifts east with West, until it turns back.
+fn parting_neighbors() -> Chart {
+  north = Field { outline: box(65.1, 65.3, 23.5, 24.0), drift: toward(90) }
+  Chart {
+    fields: [west_field(toward(90)), turning_at_12(north, toward(270))],
+    channels: [channel_through([(65.05, 23.75), (65.2, 23.75)])],
+  }
+}
+
+test "neighbors move as one until one of them turns" {
+  drawn = parting_neighbors()
+  expect exported(drawn, 6) == [
+    "usable 65.0500 23.8214 to 65.1000 23.8214: ice drifting 0.30 kn toward 090°",
+    "usable 65.1000 23.8214 to 65.2000 23.8214: ice drifting 0.30 kn toward 090°",
+  ]
+  expect exported(drawn, 12) == [
+    "usable 65.0500 23.8928 to 65.1000 23.8928: ice drifting 0.30 kn toward 090°",
+    "usable 65.1000 23.8928 to 65.2000 23.8928: ice drifting 0.30 kn toward 270°",
+  ]
+  expect exported(drawn, 18) == [
+    "usable 65.0500 23.9639 to 65.1000 23.9639: ice drifting 0.30 kn toward 090°",
+    "gap 65.1000 23.9639 to 65.1000 23.8213: sheared apart, with 3.6 nm of ice to break",
+    "usable 65.1000 23.8213 to 65.2000 23.8213: ice drifting 0.30 kn toward 270°",
+  ]
+  expect to_csv(at_hour(drawn, 18)).contains(",270,3.60,")
+}
+
+test "sheared ends that come back together join" {
+  var drawn = parting_neighbors()
+  drawn.fields[0].turns.push(Turn { hour: 18, drift: toward(270) })
+  drawn.fields[1].turns.push(Turn { hour: 18, drift: toward(90) })
+  expect tally(at_hour(drawn, each(23, 25))) == "2 usable stretches and 1 gap"
+  expect tally(at_hour(drawn, 24)) == "2 usable stretches and 0 gaps"
+}
+
+test "a stretch that turns while it's over a shoal is usable again once it's off" {
+  drawn = Chart {
+    fields: [turning_at_12(west_field(south), toward(0))],
+    shoals: [box(64.98, 65.0, 23.7, 23.8)],
+    channels: [inside_west()],
+  }
+
+  expect exported(drawn, 12)[1]
+    == "gap 64.9899 23.6999 to 64.9899 23.8001: the channel is over a SHOAL, so find a way round"
+  expect exported(drawn, 24)
+    == ["usable 65.0500 23.6000 to 65.0500 23.9000: ice drifting 0.30 kn toward 000°"]
 }

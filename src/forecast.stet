@@ -1,15 +1,17 @@
 // Where the ice and its channels are at a given hour. It's always worked out from the chart as it
-// was drawn, and never from the hour before, so no error builds up.
+// was drawn, and never from the hour that was shown before.
 import ./chart { Chart, Drift, Field, Hour }
 import ./earth
 import ./outline { Outline }
 import ./plane { Bounds, Point }
 import ./stretch { Segment }
 
-// Each list is in the chart's order. `offsets` has how far each field is from where it began.
+// Each list is in the chart's order. The fields have this hour's drift, and the turns after it.
+// `offsets` has how far each is from where it began, and `past` has the same for each earlier hour.
 pub data Forecast {
   fields: List<Field>,
   offsets: List<Point>,
+  past: List<List<Point>>,
   shoals: List<Outline>,
   channels: List<List<Segment>>,
 }
@@ -22,15 +24,19 @@ pub fn Forecast.of(drawn: Chart, hour: Hour) -> Forecast {
     if field.drift is none { result.fields[i] == field }
   }
 
-  // Drifting ice keeps its shape and its drift, and goes an hour's way in every hour.
-  claim every i, field in drawn.fields {
-    if field.drift is some(drift) {
-      step = hourly_step(drift, field.outline, drawn.fields)
-      result.fields[i].drift == field.drift
-        and has_slid(field.outline, result.fields[i].outline, hour * step.x, hour * step.y)
-    }
+  // Drifting ice sets out from where it was drawn, and in every hour it goes that hour's way.
+  claim result.past.size == hour
+  claim every i, field in drawn.fields { result.fields[i].drift == field.drift_at(hour) }
+  claim is_at_start(result.offsets_at(0))
+  claim every passed in 0..hour {
+    has_stepped(
+      result.past[passed],
+      result.offsets_at(passed + 1),
+      hourly_steps(drawn.fields, drifts_at(drawn.fields, passed)),
+    )
   }
 
+  // It keeps its shape.
   claim result.offsets.size == drawn.fields.size
   claim every i, moved in result.offsets {
     has_slid(drawn.fields[i].outline, result.fields[i].outline, moved.x, moved.y)
@@ -57,13 +63,31 @@ pub fn Forecast.of(drawn: Chart, hour: Hour) -> Forecast {
     }
   }
 
-  offsets = drawn.fields.map(field => offset(field, drawn.fields, hour))
+  (past, offsets) = offsets_up_to(drawn.fields, hour)
   Forecast {
-    fields: List.filled_by(drawn.fields.size, i => drawn.fields[i].moved(offsets[i])),
+    fields: List.filled_by(
+      drawn.fields.size,
+      i => drawn.fields[i].starting_at(hour).moved(offsets[i]),
+    ),
     offsets,
+    past,
     shoals: drawn.shoals,
     channels: attached(drawn).map(segments => carried(segments, drawn.fields, offsets)),
   }
+}
+
+spec fn Forecast.offsets_at(self, hour: Int) -> [Point] {
+  if 0 <= hour < @past.size { @past[hour] } else { @offsets }
+}
+
+spec fn is_at_start(offsets: [Point]) -> Bool {
+  every offset in offsets { offset.x == 0 and offset.y == 0 }
+}
+
+spec fn has_stepped(before: [Point], after: [Point], steps: [Point]) -> Bool {
+  before.size == steps.size
+    and after.size == steps.size
+    and every i, step in steps { is_shifted(before[i], after[i], step.x, step.y) }
 }
 
 // Whether each segment has gone just as far as its carrier, or has stayed still if it has none.
@@ -135,18 +159,39 @@ fn carried(segments: [Segment], fields: [Field], offsets: [Point]) -> List<Segme
   })
 }
 
-// How far one of the fields has drifted.
-fn offset(field: Field, fields: [Field], hour: Hour) -> Point {
-  drift = field.drift else return Point { x: 0, y: 0 }
-  step = hourly_step(drift, field.outline, fields)
-  Point { x: step.x * hour, y: step.y * hour }
+// Returns how far the fields have drifted at each earlier hour, and at this one.
+fn offsets_up_to(fields: [Field], hour: Hour) -> (List<List<Point>>, List<Point>) {
+  var past = List<List<Point>>(), offsets = List.filled(fields.size, Point { x: 0, y: 0 })
+  var drifts = drifts_at(fields, 0), steps = hourly_steps(fields, drifts)
+  for passed in 0..hour {
+    // The steps take a while to work out, and stay the same until some field turns.
+    latest = drifts_at(fields, passed)
+    if latest != drifts { (drifts, steps) = (latest, hourly_steps(fields, latest)) }
+
+    next = List.filled_by(fields.size, i => offsets[i].plus(steps[i]))
+    past.push(replace(edit offsets, next))
+  }
+
+  (past, offsets)
 }
 
-// How far a field goes in an hour.
-fn hourly_step(drift: Drift, outline: Outline, fields: [Field]) -> Point {
-  // The chart's scale changes with latitude. Neighbors that have the same drift share one scale, or
-  // they would slowly shear a channel that runs between them.
-  alike = fields.filter_map(other => if other.drift == drift { other.outline.bounds } else { none })
-  pack = outline.bounds.spread_over(alike)
-  earth.offset_by(F64(drift.speed) / 100.0, F64(drift.toward), pack.middle())
+fn drifts_at(fields: [Field], hour: Hour) -> List<Drift?> {
+  fields.map(field => field.drift_at(hour))
+}
+
+// How far each field goes in an hour when they have these drifts.
+fn hourly_steps(fields: [Field], drifts: [Drift?]) -> List<Point> {
+  List.filled_by(fields.size, i => {
+    drift = drifts[i] else return Point { x: 0, y: 0 }
+
+    // The chart's scale changes with latitude. Neighbors that have the same drift share one scale,
+    // or they would slowly shear a channel that runs between them.
+    var alike = List<Bounds>()
+    for j, other in fields {
+      if drifts[j] == drift { alike.push(other.outline.bounds) }
+    }
+
+    pack = fields[i].outline.bounds.spread_over(alike)
+    earth.offset_by(F64(drift.speed) / 100.0, F64(drift.toward), pack.middle())
+  })
 }

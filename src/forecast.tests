@@ -1,9 +1,9 @@
 import random
-import ./chart { Drift }
+import ./chart { Drift, Turn }
 import ./earth { Position }
 import ./model { line }
 import ./plane { Line }
-import ./samples { channel, north_1kn, rectangle, two_fields }
+import ./samples { channel, east_1kn, north_1kn, rectangle, two_fields }
 
 test "a drifting field shears its stretch away from the one in fixed ice" {
   later = Forecast.of(two_fields(north_1kn), 3)
@@ -81,4 +81,54 @@ test "a chain of fields that meet and drift alike moves as one, in whatever orde
   (before, after) = (fields[0].outline.corners[0], later[0].outline.corners[0])
   shift = Point { x: after.x - before.x, y: after.y - before.y }
   expect later == fields.map(field => field.moved(shift))
+}
+
+test "after a turn, a field goes on from where it is with its stretch and its open water" {
+  drawn = Chart {
+    fields: [
+      Field {
+        outline: rectangle(0, -500, 1000, 500),
+        drift: north_1kn,
+        turns: [
+          Turn { hour: 2, drift: east_1kn },
+          Turn { hour: 5, drift: Drift { speed: 0, toward: 0 } },
+        ],
+      },
+    ],
+    channels: [channel([(0, 0), (3000, 0)])],
+  }
+
+  later = Forecast.of(drawn, each(5, 6, chart.last_hour))
+  expect later.fields[0].outline == rectangle(3000, 1500, 4000, 2500)
+  expect later.channels[0].map(segment => segment.line())
+    == [line((3000, 2000), (4000, 2000)), line((4000, 2000), (6000, 2000))]
+}
+
+// The same fields, as if each had had its drift at this hour from the start.
+fn steady_as_at(fields: [Field], hour: Hour) -> List<Field> {
+  fields.map(field => {
+    var drift = field.drift
+    for turn in field.turns {
+      if turn.hour <= hour { drift = turn.drift }
+    }
+
+    Field { outline: field.outline, drift }
+  })
+}
+
+test "in each hour, a field goes as far as if every field had always had that hour's drift" (
+  seed: u64,
+) {
+  // This far north, and with fields this large, it matters which of them share a scale.
+  fields = samples.turning_chart(seed, 10_000).fields.map(field => field.moved(off_oulu(0.0)))
+  var outlines = fields.map(field => field.outline)
+  for hour in 0..8 {
+    steady = steady_as_at(fields, hour)
+    now = Forecast.of(Chart { fields }, hour).fields
+    expect now.map(field => field.outline) == outlines
+    expect now.map(field => field.drift) == steady.map(field => field.drift)
+    for i, step in Forecast.of(Chart { fields: steady }, 1).offsets {
+      outlines[i] = outlines[i].moved(step)
+    }
+  }
 }

@@ -1,6 +1,6 @@
 // Charts for the tests. They're on the equator, where a mile is 1,000 units.
 import random
-import ./chart { Channel, Chart, Drift, Field }
+import ./chart { Channel, Chart, Drift, Field, Turn }
 import ./model { points }
 import ./outline { Outline }
 import ./plane { Point }
@@ -44,16 +44,15 @@ pub fn random_outline(edit rng: random.Rng, spacing: Int) -> Outline {
 // On a grid this fine, many pieces of a channel are under a unit long, so rounding matters.
 pub const fine_spacing = 10
 
+pub fn random_drift(edit rng: random.Rng, spacing: Int) -> Drift {
+  toward = if rng.below(2) == 0 { 90 * rng.below(4) } else { rng.below(360) }
+  Drift { speed: spacing.ceil_div(40) * rng.below(4), toward }
+}
+
 pub fn random_chart(seed: u64, spacing: Int = 1000) -> Chart {
   var rng = random.new(seed), chart = Chart {}
   for _ in 0..rng.below(5) {
-    toward = if rng.below(2) == 0 { 90 * rng.below(4) } else { rng.below(360) }
-    drift: Drift? = if rng.below(3) == 0 {
-      none
-    } else {
-      Drift { speed: spacing.ceil_div(40) * rng.below(4), toward }
-    }
-
+    drift: Drift? = if rng.below(3) == 0 { none } else { random_drift(edit rng, spacing) }
     chart.fields.push(Field { outline: random_outline(edit rng, spacing), drift })
   }
 
@@ -64,4 +63,30 @@ pub fn random_chart(seed: u64, spacing: Int = 1000) -> Chart {
   }
 
   chart
+}
+
+// Gives the drifting fields turns in the first five hours. Fields often take the same drift, keep
+// the one they had, or go back the way they came.
+pub fn with_random_turns(take drawn: Chart, seed: u64, spacing: Int = 1000) -> Chart {
+  var rng = random.new(~seed), turned = drawn
+  for hour in 1..=5 {
+    wind = random_drift(edit rng, spacing)
+    for edit field in turned.fields {
+      before = field.drift_at(hour) else continue
+      drift = match rng.below(10) {
+        0 => before
+        1 => Drift { ..before, toward: (before.toward + 180) % 360 }
+        2 | 3 => wind
+        else => continue
+      }
+
+      field.turns.push(Turn { hour, drift })
+    }
+  }
+
+  turned
+}
+
+pub fn turning_chart(seed: u64, spacing: Int = 1000) -> Chart {
+  with_random_turns(random_chart(seed, spacing), seed, spacing)
 }
