@@ -57,6 +57,8 @@ pub fn Field.drift_at(self, hour: Hour) -> Drift? {
   @latest_turn(hour).map(turn => turn.drift) else @drift
 }
 
+pub fn Field.turns_at(self, hour: Int) -> Bool { @turns.any(turn => turn.hour == hour) }
+
 // The field with the drift that it has at an hour, and just the turns that are still to come.
 pub fn Field.starting_at(self, hour: Hour) -> Field {
   Field { ..self, drift: @drift_at(hour), turns: @turns.filter(turn => turn.hour > hour) }

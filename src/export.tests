@@ -401,3 +401,59 @@ test "a stretch that turns while it's over a shoal is usable again once it's off
   expect exported(drawn, 24)
     == ["usable 65.0500 23.6000 to 65.0500 23.9000: ice drifting 0.30 kn toward 000°"]
 }
+
+test "a channel that was pushed into fixed ice doesn't come back when the wind turns" {
+  drawn = Chart {
+    fields: [turning_at_12(west_field(toward(90)), toward(270)), field_between(24.0, 24.5, none)],
+    channels: [channel_through([(65.05, 24.2), (65.05, 23.6)])],
+  }
+
+  expect at_hour(drawn, 24).outlook.forecast.fields[0].outline == drawn.fields[0].outline
+  expect exported(drawn, 24) == [
+    "usable 65.0500 24.2000 to 65.0500 24.0000: shore-fixed ice",
+    "gap 65.0500 24.0000 to 65.0500 23.8578: closed by ice, with 3.6 nm of ice to break",
+    "usable 65.0500 23.8578 to 65.0500 23.6000: ice drifting 0.30 kn toward 270°",
+  ]
+  expect exported(drawn, 36)[1].starts_with("gap 65.0500 24.0000 to 65.0500 23.7156:")
+
+  var shown = at_hour(drawn, 36)
+  shown.go_to(0)
+  expect tally(shown) == "2 usable stretches and 0 gaps"
+}
+
+test "a channel in ice stays closed when the ice over it turns away, but open water opens" {
+  east = turning_at_12(field_between(24.0, 24.5, toward(270)), toward(90))
+  in_ice = Chart { fields: [west_field(toward(0, 0)), east], channels: [inside_west()] }
+  in_water = Chart { ..in_ice, fields: [east] }
+  gap = "gap 65.0500 23.8578 to 65.0500 23.9000: closed by ice, with 1.1 nm of ice to break"
+  expect exported(in_ice, each(12, 24))
+    == ["usable 65.0500 23.6000 to 65.0500 23.8578: ice drifting 0.00 kn toward 000°", gap]
+  expect exported(in_water, 12) == ["usable 65.0500 23.6000 to 65.0500 23.8578: open water", gap]
+  expect exported(in_water, 24) == ["usable 65.0500 23.6000 to 65.0500 23.9000: open water"]
+}
+
+test "no usable leg was under ice from outside its own field when either of the two turned" (
+  seed: u64,
+  hour: u8,
+) {
+  drawn = samples.turning_chart(seed)
+  shown = at_hour(drawn, 1 + Int(hour) % 8)
+  by_hour = List.filled_by(shown.hour + 1, passed => at_hour(drawn, passed).outlook.forecast.fields)
+  for leg in shown.outlook.routes.flat_map(way => way.legs) {
+    :usable(some(own)) = leg.passage else continue
+    ice = drawn.fields[own]
+    if ice.drift is none { continue }
+
+    for index, other in drawn.fields {
+      for turn in (ice.turns + other.turns).filter(turn => turn.hour <= shown.hour) {
+        then = model.carry(leg.line, own, by_hour[shown.hour], by_hour[turn.hour])
+        began = model.carry(then, index, by_hour[turn.hour], drawn.fields)
+        for place in model.sample_places() {
+          is_ice = model.is_in(other.outline.corners, began, place)
+            and not model.is_near_edge(other.outline.corners, began, place, 1)
+          expect model.is_near(ice.outline.corners, began, place, 1) or not is_ice
+        }
+      }
+    }
+  }
+}

@@ -1,4 +1,5 @@
 // Finds which parts of a channel can still be used once the ice has moved.
+import ./chart { Turn }
 import ./earth
 import ./forecast { Forecast }
 import ./outline { Outline }
@@ -17,7 +18,8 @@ const charted = Outline.new(earth.chart_bounds.widened(-shoal_margin).corners())
 }
 
 // A reach is closed if it's inside a field that it wasn't in at the start, or under ice that began
-// outside its own field.
+// outside its own field. In ice, it stays closed if that was so when either of the two fields
+// turned.
 pub type Condition = usable | uncharted | closed | over_shoal
 
 // A straight piece of a channel that's all in one condition. `field` is none in open water.
@@ -102,7 +104,9 @@ spec fn Track.is_all(self, condition: Condition, span: Span) -> Bool {
 spec fn Track.is_closed(self, place: Fraction) -> Bool {
   opaque
   is_fixed = @after.field is some(own) and own < @now.fields.size and @now.fields[own].drift is none
-  not is_fixed and any index in 0..@now.fields.size { @is_closed_by(index, place) }
+  not is_fixed and any index in 0..@now.fields.size {
+    @is_closed_by(index, place) or @is_crushed_by(index, place)
+  }
 }
 
 spec fn Track.is_closed_by(self, field: Int, place: Fraction) -> Bool {
@@ -128,6 +132,34 @@ spec fn Track.began_in_own_field(self, field: Int, place: Fraction) -> Bool {
   own < @start.fields.size and 0 <= field < @now.offsets.size and any began: Line {
     began.slides_to(@after.leg, @now.offsets[field])
       and @start.fields[own].outline.is_beneath(began, place)
+  }
+}
+
+// Whether a field closed a place in another, at an earlier hour when either of the two turned.
+spec fn Track.is_crushed_by(self, field: Int, place: Fraction) -> Bool {
+  own = @after.field else return false
+  own != field
+    and own < @start.fields.size
+    and 0 <= field < @start.fields.size
+    and any hour in 0..@now.past.size {
+      (@start.fields[own].turns_at(hour) or @start.fields[field].turns_at(hour))
+        and @was_closed_by(field, hour, place)
+    }
+}
+
+// This is `is_closed_by` at an earlier hour. `began` is where the ice that was then over the leg
+// lay at the start.
+spec fn Track.was_closed_by(self, field: Int, hour: Int, place: Fraction) -> Bool {
+  opaque
+  own = @after.field else return false
+  offsets = @now.past.get(hour) else return false
+  max(own, field) < min(offsets.size, @start.fields.size) and field >= 0 and any then: Line {
+    @before.leg.slides_to(then, offsets[own]) and any began: Line {
+      began.slides_to(then, offsets[field])
+        and @start.fields[field].outline.is_beneath(began, place)
+        and not (@start.fields[field].outline.is_beneath(@before.leg, place)
+          and @start.fields[own].outline.is_beneath(began, place))
+    }
   }
 }
 
@@ -224,12 +256,14 @@ fn Track.closed_spans(self) -> Layer {
   // Drifting ice piles up against shore-fixed ice, and doesn't get into it.
   if @after.field is some(own) and @now.fields[own].drift is none { return [] }
 
-  var closed = Layer()
+  var closed = @crushed_spans()
+  spec crushed = closed
   for index, field in @now.fields {
-    // It has just the places that the fields so far have closed.
+    // It has just the places that were crushed, or that the fields so far have closed.
     invariant every place: Fraction {
       if spans.holds(@after.span, place) {
-        spans.covers(closed, place) == any done in 0..index { @is_closed_by(done, place) }
+        spans.covers(closed, place)
+          == (spans.covers(crushed, place) or any done in 0..index { @is_closed_by(done, place) })
       }
     }
 
@@ -255,4 +289,32 @@ fn Track.own_spans(self, field: Size) -> Layer {
 
   own = @after.field else return []
   @start.fields[own].outline.cover(@after.leg.moved(@now.offsets[field].negated()))
+}
+
+fn Track.crushed_spans(self) -> Layer {
+  own = @after.field else return []
+  var crushed = Layer()
+  for index, field in @start.fields {
+    if index == own { continue }
+    @add_crushed(edit crushed, own, index, @start.fields[own].turns)
+    @add_crushed(edit crushed, own, index, field.turns)
+  }
+
+  crushed
+}
+
+// Adds the spans that a field closed at any of these turns that have passed.
+fn Track.add_crushed(self, edit crushed: Layer, own: Size, field: Size, turns: [Turn]) {
+  ice = @start.fields[field].outline
+  for turn in turns {
+    offsets = @now.past.get(turn.hour) else break
+    began = @before.leg.moved(offsets[own]).moved(offsets[field].negated())
+    is_in = ice.cover(began)
+    if is_in.is_empty() { continue }
+    spans.add_difference(edit crushed, @after.span, is_in, ice.cover(@before.leg))
+    spans.add_difference(edit crushed, @after.span, is_in, @start.fields[own].outline.cover(began))
+    var joined = Layer()
+    spans.add_difference(edit joined, @after.span, crushed, [])
+    crushed = joined
+  }
 }

@@ -1,4 +1,4 @@
-import ./chart { Chart, Drift, Field, Hour }
+import ./chart { Chart, Drift, Field, Hour, Turn }
 import ./model { carry, line }
 import ./outline { Outline }
 import ./plane { Point }
@@ -133,10 +133,33 @@ fn carrier_at(parts: [model.Part], leg: Size, place: Fraction) -> Size? {
   (parts.first_where(part => part.has(leg, place)) else panic("it's on the channel")).carrier
 }
 
-// The field and the condition that NOTES.md gives a place on a leg, once the fields have drifted.
-fn modeled(
+// The fields at each hour, from the start up to this one.
+fn fields_by_hour(drawn: Chart, hour: Hour) -> List<List<Field>> {
+  List.filled_by(hour + 1, passed => Forecast.of(drawn, passed).fields)
+}
+
+// The fields that close a place on a leg, once they've drifted and the leg has been carried.
+fn closers(
   drawn: Chart,
   drifted: [Field],
+  leg: Line,
+  carried: Line,
+  place: Fraction,
+) -> List<Size> {
+  own = model.field_beneath(drawn.fields, leg, place)
+  List.filled_by(drifted.size, index => Size(index)).filter(index => {
+    if not model.is_in(drifted[index].outline.corners, carried, place) { return false }
+    if not model.is_in(drawn.fields[index].outline.corners, leg, place) { return true }
+
+    own_outline = drawn.fields[own else panic("the place began in ice")].outline
+    not model.is_in(own_outline.corners, carry(carried, index, drifted, drawn.fields), place)
+  })
+}
+
+// The field and the condition that NOTES.md gives a place on a leg, at the last of these hours.
+fn modeled(
+  drawn: Chart,
+  hours: [List<Field>],
   leg: Line,
   carried: Line,
   place: Fraction,
@@ -147,13 +170,16 @@ fn modeled(
   }
 
   if own is some(index) and drawn.fields[index].drift is none { return (own, :usable) }
-  for index, field in drawn.fields {
-    if not model.is_in(drifted[index].outline.corners, carried, place) { continue }
-    if not model.is_in(field.outline.corners, leg, place) { return (own, :closed) }
+  if not closers(drawn, hours[hours.size - 1], leg, carried, place).is_empty() {
+    return (own, :closed)
+  }
 
-    own_outline = drawn.fields[own else panic("the place began in ice")].outline
-    began = carry(carried, index, drifted, drawn.fields)
-    if not model.is_in(own_outline.corners, began, place) { return (own, :closed) }
+  ice = own else return (own, :usable)
+  for hour, drifted in hours {
+    for other in closers(drawn, drifted, leg, carry(leg, ice, drawn.fields, drifted), place) {
+      turns = drawn.fields[ice].turns + drawn.fields[other].turns
+      if turns.any(turn => turn.hour == hour) { return (own, :closed) }
+    }
   }
 
   (own, :usable)
@@ -186,8 +212,9 @@ test "the reaches make up the whole channel, and each is in the condition that t
   seed: u64,
   hour: u8,
 ) {
-  drawn = samples.random_chart(seed, each(1000, samples.fine_spacing))
-  now = Forecast.of(drawn, Int(hour) % 6)
+  spacing = each(1000, samples.fine_spacing)
+  drawn = each(samples.random_chart(seed, spacing), samples.turning_chart(seed, spacing))
+  (now, hours) = (Forecast.of(drawn, Int(hour) % 6), fields_by_hour(drawn, Int(hour) % 6))
   for index, reaches in survey(Forecast.of(drawn, 0), now) {
     corners = drawn.channels[index].corners
     parts = model.parts(drawn.fields, corners)
@@ -205,7 +232,7 @@ test "the reaches make up the whole channel, and each is in the condition that t
       for place in places_between(from, to, progress(leg, leg.to)) {
         carrier = carrier_at(parts, next_corner - 1, place)
         expect carried == carry(leg, carrier, drawn.fields, now.fields)
-        expect (reach.field, reach.condition) == modeled(drawn, now.fields, leg, carried, place)
+        expect (reach.field, reach.condition) == modeled(drawn, hours, leg, carried, place)
       }
 
       at = as_drawn.to
@@ -230,16 +257,17 @@ test "a place that the model finds closed or over a shoal is never rounded away"
   seed: u64,
   hour: u8,
 ) {
-  var drawn = samples.random_chart(seed, samples.fine_spacing)
+  spacing = samples.fine_spacing
+  var drawn = each(samples.random_chart(seed, spacing), samples.turning_chart(seed, spacing))
   legs = drawn.channels.flat_map(whole => whole.legs())
   drawn.channels = legs.map(leg => channel([(leg.from.x, leg.from.y), (leg.to.x, leg.to.y)]))
-  now = Forecast.of(drawn, Int(hour) % 6)
+  (now, hours) = (Forecast.of(drawn, Int(hour) % 6), fields_by_hour(drawn, Int(hour) % 6))
   for index, reaches in survey(Forecast.of(drawn, 0), now) {
     leg = legs[index]
     parts = model.parts(drawn.fields, [leg.from, leg.to])
     for place in model.sample_places() {
       carried = carry(leg, carrier_at(parts, 0, place), drawn.fields, now.fields)
-      (field, condition) = modeled(drawn, now.fields, leg, carried, place)
+      (field, condition) = modeled(drawn, hours, leg, carried, place)
       step = progress(leg, leg.at(place))
       expect condition is :usable or reaches.any(reach => {
         (reach.field, reach.condition) == (field, condition)
@@ -247,4 +275,49 @@ test "a place that the model finds closed or over a shoal is never rounded away"
       })
     }
   }
+}
+
+// Ice is pushed a mile over each side of x = 0 by hour 1, and is back where it began at hour 2.
+fn there_and_back() -> Chart {
+  var drawn = two_fields(west_1kn)
+  drawn.fields[0].drift = Drift { speed: 0, toward: 0 }
+  drawn.fields[1].turns = [Turn { hour: 1, drift: east_1kn }]
+  drawn
+}
+
+test "both stretches stay crushed, whichever of the two fields turned" {
+  expect conditions(there_and_back(), 2)
+    == [(-4000, -1000, :usable), (-1000, 0, :closed), (0, 1000, :closed), (1000, 4000, :usable)]
+}
+
+test "a place that's closed while it's over a shoal stays closed once it's off" {
+  drawn = Chart { ..there_and_back(), shoals: [rectangle(-2000, -10, -10, 10)] }
+  expect conditions(drawn, 1).has((-1000, -6, :over_shoal))
+  expect conditions(drawn, 3).has((1000, 2000, :closed))
+}
+
+test "a turn that repeats the drift crushes a channel, and a third field's turn doesn't" {
+  var drawn = Chart {
+    fields: [
+      Field { outline: rectangle(0, -500, 4000, 500), drift: Drift { speed: 0, toward: 0 } },
+      Field { outline: rectangle(1000, -1500, 2000, -600), drift: north_1kn },
+      Field { outline: rectangle(9000, 0, 9500, 500), drift: north_1kn },
+    ],
+    channels: [channel([(0, 0), (4000, 0)])],
+  }
+
+  drawn.fields[2].turns = [Turn { hour: 1, drift: east_1kn }]
+  expect conditions(drawn, 3) == [(0, 4000, :usable)]
+
+  edit field = drawn.fields[each(0, 1)]
+  field.turns = [Turn { hour: 1, drift: field.drift else panic("it drifts") }]
+  expect conditions(drawn, 3) == [(0, 1000, :usable), (1000, 2000, :closed), (2000, 4000, :usable)]
+}
+
+test "open water that's carried into ice and out again isn't crushed" {
+  var drawn = Chart { ..there_and_back(), channels: [channel([(500, 9500), (500, 0)])] }
+  drawn.fields[0].outline = rectangle(-5000, -9000, 0, 12_000)
+  expect reaches_at(drawn, 1).map(reach => reach.condition) == [:closed, :closed]
+  expect reaches_at(drawn, 2).map(reach => (reach.field, reach.condition))
+    == [(none, :usable), (1, :closed)]
 }
