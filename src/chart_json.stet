@@ -1,6 +1,6 @@
 // A chart as JSON. Corners are in degrees, so that a chart can be written or checked by hand.
 import json { Json }
-import ./chart { Channel, Chart, Drift, Field, Knots }
+import ./chart { Channel, Chart, Drift, Field, Knots, Turn, TurnHour }
 import ./earth { Position }
 import ./outline { Outline }
 import ./plane { Point }
@@ -14,12 +14,21 @@ data SavedChart {
   channels: List<SavedShape> = [],
 }
 
-data SavedField { drift: SavedDrift? = none, corners: List<SavedCorner> }
+data SavedField {
+  drift: SavedDrift? = none,
+  turns: List<SavedTurn> = [],
+  corners: List<SavedCorner>,
+}
+
 data SavedDrift { knots: Knots, toward: Int }
+data SavedTurn { hour: Int, knots: Knots, toward: Int }
 data SavedShape { corners: List<SavedCorner> }
 data SavedCorner { lat: F64, lon: F64 }
 
 SavedChart is Json { is_saved = true }
+
+// So a chart that has no turns can still be opened by a build that doesn't know of them.
+SavedField is Json { omits_defaults = true }
 
 pub data Invalid { reason: Text }
 
@@ -27,6 +36,11 @@ pub fn encode(drawn: Chart) -> Text {
   saved = SavedChart {
     fields: drawn.fields.map(field => SavedField {
       drift: field.drift.map(drift => SavedDrift { knots: drift.knots(), toward: drift.toward }),
+      turns: field.turns.map(turn => SavedTurn {
+        hour: turn.hour,
+        knots: turn.drift.knots(),
+        toward: turn.drift.toward,
+      }),
       corners: saved_corners(field.outline.corners),
     }),
     shoals: drawn.shoals.map(shoal => SavedShape { corners: saved_corners(shoal.corners) }),
@@ -47,11 +61,7 @@ fn saved_corners(points: [Point]) -> List<SavedCorner> {
 pub fn decode(bytes: [u8]) -> Chart {
   saved = json.decode_strict<SavedChart>(bytes) catch e { fail Invalid { reason: "{e}" } }
   var drawn = Chart {}
-  for index, field in saved.fields {
-    name = "field {index + 1}"
-    drift: Drift? = if field.drift is some(given) { read_drift(given, name) } else { none }
-    drawn.fields.push(Field { outline: read_outline(field.corners, name), drift })
-  }
+  for index, field in saved.fields { drawn.fields.push(read_field(field, "field {index + 1}")) }
 
   for index, shoal in saved.shoals {
     drawn.shoals.push(read_outline(shoal.corners, "shoal {index + 1}"))
@@ -65,6 +75,27 @@ pub fn decode(bytes: [u8]) -> Chart {
   }
 
   drawn
+}
+
+fn read_field(saved: SavedField, name: Str) -> Field {
+  drift: Drift? = if saved.drift is some(given) { read_drift(given, name) } else { none }
+  turns = saved.turns.map(turn => read_turn(turn, name))
+  if drift is none and not turns.is_empty() {
+    fail Invalid { reason: "{name}: shore-fixed ice can't have turns" }
+  }
+
+  if not chart.are_rising(turns) {
+    fail Invalid { reason: "{name}: each turn has to be at a later hour than the one before" }
+  }
+
+  Field { outline: read_outline(saved.corners, name), drift, turns }
+}
+
+fn read_turn(saved: SavedTurn, name: Str) -> Turn {
+  hour = TurnHour.of(saved.hour)
+    else fail Invalid { reason: "{name}: a turn's hour is 1 to {chart.last_hour}" }
+  drift = SavedDrift { knots: saved.knots, toward: saved.toward }
+  Turn { hour, drift: read_drift(drift, "{name} at hour {hour}") }
 }
 
 fn read_drift(saved: SavedDrift, name: Str) -> Drift {

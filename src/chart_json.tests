@@ -8,7 +8,7 @@ fn refusal(text: Str) -> Text {
 }
 
 test "a chart reads back as it was" (seed: u64) {
-  drawn = samples.random_chart(seed)
+  drawn = each(samples.random_chart(seed), samples.turning_chart(seed))
   expect decode(encode(drawn)) == drawn
 }
 
@@ -35,4 +35,46 @@ test "a mistake in a file is refused, and named" {
     == "channel 1: 91, 2 is off the chart"
   expect refusal("\{\"fields\":[\{\"drift\":\{\"knots\":40,\"toward\":1},{corners}}]}")
     .starts_with("field 1: a drift is")
+}
+
+const eastward = `"drift":{"knots":0.3,"toward":90},`
+
+fn with_turns(turns: Str, drift: Str = eastward) -> Text {
+  "\{\"fields\":[\{{drift}\"turns\":[{turns}],{corners}}]}"
+}
+
+fn turns_at(hours: [Str]) -> Text {
+  hours.map(hour => "\{\"hour\":{hour},\"knots\":0.2,\"toward\":90}").join(",")
+}
+
+test "turns are saved beside the drift, and only if there are any" {
+  drawn = decode(with_turns(turns_at(["1", "240"])))
+  drift = Drift { speed: 20, toward: 90 }
+  expect drawn.fields[0].turns == [Turn { hour: 1, drift }, Turn { hour: 240, drift }]
+  expect encode(drawn)
+    .words()
+    .list()
+    .join("")
+    .contains(`"toward":90},"turns":[{"hour":1,"knots":0.20,"toward":90},{"hour":240,`)
+  expect not encode(decode(with_turns("", each(eastward, "")))).contains("turns")
+}
+
+test "a field that has stopped is saved with its zeros" {
+  stopped = with_turns(`{"hour":5,"knots":0,"toward":0}`, `"drift":{"knots":0,"toward":0},`)
+  expect encode(decode(stopped)).count(`"toward": 0`) == 2
+}
+
+test "a mistake in a field's turns is refused, and named" {
+  expect refusal(with_turns(turns_at(["12"]), "")) == "field 1: shore-fixed ice can't have turns"
+  expect refusal(with_turns(turns_at([each("0", "241", "-1")])))
+    == "field 1: a turn's hour is 1 to 240"
+  expect refusal(with_turns(turns_at([each("12", "24"), "12"])))
+    == "field 1: each turn has to be at a later hour than the one before"
+  expect refusal(with_turns(turns_at(["12.5"]))).contains("turns[0].hour")
+}
+
+test "a turn's drift has the same range as any other" {
+  drift = each(`10.01,"toward":90`, `-0.01,"toward":90`, `1,"toward":361`, `1,"toward":-1`)
+  expect refusal(with_turns("\{\"hour\":12,\"knots\":{drift}}"))
+    .starts_with("field 1 at hour 12: a drift is")
 }
