@@ -1,15 +1,13 @@
+import ./bay {
+  at_hour, box, channel_through, exported, field_between, inside_west, point_in, points_at, toward,
+  turning_at_12, west_field,
+}
 import ./chart { Channel, Chart, Drift, Field, Hour, Turn }
 import ./earth { Position }
 import ./model
 import ./outline { Outline }
 import ./samples { channel, east_1kn, north_1kn, rectangle, two_fields }
 import ./spans
-
-fn at_hour(drawn: Chart, hour: Hour) -> Timeline {
-  var shown = Timeline.new(drawn)
-  shown.go_to(hour)
-  shown
-}
 
 test "the CSV lists stretches and gaps in the order that a ship meets them" {
   drawn = Chart {
@@ -50,12 +48,6 @@ test "a point of ice that's too thin to measure is still exported as a gap" {
   expect tally(at_hour(drawn, 1)) == "2 usable stretches and 1 gap"
   expect to_csv(at_hour(drawn, 1))
     .contains(`1,C1-G1,gap,1,0.000000,0.033333,,0.00,"closed by ice, so expect a ridge"`)
-}
-
-fn point_in(row: [Text]) -> Point {
-  (some(latitude), some(longitude)) =
-    (row[4].to_float(), row[5].to_float()) else panic("they aren't numbers")
-  earth.point_at(Position { latitude, longitude }) else panic("it's off the chart")
 }
 
 test "read back, no usable leg is on a shoal, and no channel jumps without a gap" (
@@ -154,40 +146,6 @@ test "read back, no usable leg is on a shoal, even one at the far side of the ch
       expect not model.is_in(shoals[0].corners, leg, place)
     }
   }
-}
-
-fn points_at(positions: [(F64, F64)]) -> List<Point> {
-  positions.map(((latitude, longitude)) => {
-    earth.point_at(Position { latitude, longitude }) else panic("it's on the chart")
-  })
-}
-
-fn channel_through(positions: [(F64, F64)]) -> Channel {
-  Channel.of(points_at(positions)) else panic("it has no length")
-}
-
-fn box(south_edge: F64, north_edge: F64, west: F64, east: F64) -> Outline {
-  corners =
-    points_at([(south_edge, west), (south_edge, east), (north_edge, east), (north_edge, west)])
-  Outline.new(corners) catch _ { panic("it isn't a rectangle") }
-}
-
-// A rectangle of ice from 65.0 to 65.1°N.
-fn field_between(west: F64, east: F64, drift: Drift?) -> Field {
-  Field { outline: box(65.0, 65.1, west, east), drift }
-}
-
-// Reads each section back from the CSV, as its status, its waypoints to four places and its note.
-fn exported(drawn: Chart, hour: Hour) -> List<Text> {
-  rows = csv.rows(to_csv(at_hour(drawn, hour)), ',') catch _ { panic("it isn't CSV") }
-  rows[1..].chunks_by(row => row[1]).map(section => {
-    waypoints = section.map(row => {
-      position = earth.position_of(point_in(row))
-      "{position.latitude.to_fixed(4)} {position.longitude.to_fixed(4)}"
-    })
-
-    "{section[0][2]} {waypoints.join(" to ")}: {section[0][8]}"
-  })
 }
 
 // The channel runs north along a meridian. It's in the western field, which is outlined last.
@@ -328,18 +286,6 @@ test "a hairline between two outlines that drift alike isn't a gap" {
 
   expect tally(at_hour(drawn, each(1, 12))) == "2 usable stretches and 0 gaps"
 }
-
-fn toward(bearing: chart.Bearing, speed: chart.Speed = 30) -> Drift {
-  Drift { speed, toward: bearing }
-}
-
-fn turning_at_12(take field: Field, drift: Drift) -> Field {
-  Field { ..field, turns: [Turn { hour: 12, drift }] }
-}
-
-fn west_field(drift: Drift) -> Field { field_between(23.5, 24.0, drift) }
-
-fn inside_west() -> Channel { channel_through([(65.05, 23.6), (65.05, 23.9)]) }
 
 test "a stretch follows its field's turn, and its note has the drift from that hour onward" {
   drawn = Chart {

@@ -1,0 +1,66 @@
+// Charts off Oulu for the tests, and their exports, all in degrees.
+import csv
+import ./chart { Channel, Chart, Drift, Field, Hour, Turn }
+import ./earth { Position }
+import ./export
+import ./outline { Outline }
+import ./plane { Point }
+import ./timeline { Timeline }
+
+pub fn at_hour(drawn: Chart, hour: Hour) -> Timeline {
+  var shown = Timeline.new(drawn)
+  shown.go_to(hour)
+  shown
+}
+
+pub fn point_in(row: [Text]) -> Point {
+  (some(latitude), some(longitude)) =
+    (row[4].to_float(), row[5].to_float()) else panic("they aren't numbers")
+  earth.point_at(Position { latitude, longitude }) else panic("it's off the chart")
+}
+
+pub fn points_at(positions: [(F64, F64)]) -> List<Point> {
+  positions.map(((latitude, longitude)) => {
+    earth.point_at(Position { latitude, longitude }) else panic("it's on the chart")
+  })
+}
+
+pub fn channel_through(positions: [(F64, F64)]) -> Channel {
+  Channel.of(points_at(positions)) else panic("it has no length")
+}
+
+pub fn box(south_edge: F64, north_edge: F64, west: F64, east: F64) -> Outline {
+  corners =
+    points_at([(south_edge, west), (south_edge, east), (north_edge, east), (north_edge, west)])
+  Outline.new(corners) catch _ { panic("it isn't a rectangle") }
+}
+
+// A rectangle of ice from 65.0 to 65.1°N.
+pub fn field_between(west: F64, east: F64, drift: Drift?) -> Field {
+  Field { outline: box(65.0, 65.1, west, east), drift }
+}
+
+// Reads each section back from the CSV, as its status, its waypoints to four places and its note.
+pub fn exported(drawn: Chart, hour: Hour) -> List<Text> {
+  rows = csv.rows(export.to_csv(at_hour(drawn, hour)), ',') catch _ { panic("it isn't CSV") }
+  rows[1..].chunks_by(row => row[1]).map(section => {
+    waypoints = section.map(row => {
+      position = earth.position_of(point_in(row))
+      "{position.latitude.to_fixed(4)} {position.longitude.to_fixed(4)}"
+    })
+
+    "{section[0][2]} {waypoints.join(" to ")}: {section[0][8]}"
+  })
+}
+
+pub fn toward(bearing: chart.Bearing, speed: chart.Speed = 30) -> Drift {
+  Drift { speed, toward: bearing }
+}
+
+pub fn turning_at_12(take field: Field, drift: Drift) -> Field {
+  Field { ..field, turns: [Turn { hour: 12, drift }] }
+}
+
+pub fn west_field(drift: Drift) -> Field { field_between(23.5, 24.0, drift) }
+
+pub fn inside_west() -> Channel { channel_through([(65.05, 23.6), (65.05, 23.9)]) }
