@@ -1,5 +1,5 @@
 // The state of the interface, and what the mate can do to it.
-import ./chart { Channel, Chart, Field, Hour, last_hour }
+import ./chart { Channel, Chart, Drift, Field, Hour, last_hour }
 import ./earth { Position }
 import ./outline { Outline }
 import ./plane { Bounds, Point }
@@ -12,9 +12,11 @@ import ./words
 // An empty chart opens in the Bay of Bothnia, off Oulu.
 const home = earth.point_at(Position { latitude: 65.0, longitude: 24.0 }) else panic("it's at sea")
 
-pub type Question = drift_of_new(Outline) | drift_of(Size) | position
+pub type Question = drift_of_new(Outline) | drift_of(Size) | turn_of(Size) | turn_of_all | position
 
-pub data Prompt { question: Question, answer: Text = "", is_refused: Bool = false }
+pub type Refusal = unreadable | turn_to_fixed | no_turn_to_remove
+
+pub data Prompt { question: Question, answer: Text = "", refusal: Refusal? = none }
 
 // A notice stays until the next key.
 pub data Notice { text: Text, is_warning: Bool }
@@ -213,32 +215,80 @@ pub fn App.ask_for_drift(edit self) {
   @prompt = Prompt { question: :drift_of(index) }
 }
 
-// An answer that can't be read leaves the prompt open.
+pub fn App.ask_for_turn(edit self) {
+  fields = @timeline.outlook.forecast.fields
+  index = chart.field_at(fields, @cursor) else return @warn("There's no ice under the cursor.")
+  if fields[index].drift is none {
+    return @warn("Shore-fixed ice can't turn. Press m to set it drifting.")
+  }
+
+  @ask_about_hour(:turn_of(index))
+}
+
+pub fn App.ask_for_turn_of_all(edit self) {
+  if @timeline.chart.drifting_fields().is_empty() {
+    return @warn("There's no drifting ice to turn.")
+  }
+
+  @ask_about_hour(:turn_of_all)
+}
+
+// The answer is about the hour that's shown, so that mustn't move on while it's being typed.
+fn App.ask_about_hour(edit self, take question: Question) {
+  (@prompt, @is_playing) = (Prompt { question }, false)
+}
+
+// An answer that's refused leaves the prompt open.
 pub fn App.submit_answer(edit self) {
   asked = @prompt.take() else return
-  if not @apply_answer(asked.question, asked.answer) {
-    @prompt = Prompt { ..asked, is_refused: true }
+  @apply_answer(asked.question, asked.answer) catch refusal {
+    @prompt = Prompt { ..asked, refusal }
   }
 }
 
-fn App.apply_answer(edit self, question: Question, answer: Str) -> Bool {
-  drift = typed.drift(answer)
-  is_motion = drift is not none or answer.trim().equals_no_case_ascii("fixed")
+fn App.apply_answer(edit self, question: Question, answer: Str) {
   match question {
     :drift_of_new(outline) => {
-      if not is_motion { return false }
+      drift = drift_or_fixed(answer)
       @timeline.change((edit drawn) => drawn.fields.push(Field { outline, drift }))
       @sketch = none
     }
     :drift_of(index) => {
-      if not is_motion { return false }
-      @timeline.change((edit drawn) => drawn.fields[index].drift = drift)
+      drift = drift_or_fixed(answer)
+      @timeline.change((edit drawn) => {
+        edit field = drawn.fields[index]
+        if drift is none { field.turns = [] }
+        field.drift = drift
+      })
     }
+    :turn_of(index) => @turn([index], answer)
+    :turn_of_all => @turn(@timeline.chart.drifting_fields(), answer)
     :position => {
-      @cursor = typed.position(answer) else return false
+      @cursor = typed.position(answer) else fail Refusal.unreadable
       if not @viewport.shows(@cursor) { @viewport.center = @cursor }
     }
   }
+}
 
-  true
+// Returns none for shore-fixed ice.
+fn drift_or_fixed(answer: Str) -> Drift? {
+  if typed.is_word(answer, "fixed") { return none }
+  typed.drift(answer) else fail Refusal.unreadable
+}
+
+// Sets or removes the turn that each of these fields has at the hour shown, as one change.
+fn App.turn(edit self, indexes: [Size], answer: Str) {
+  hour = @timeline.hour
+  if typed.is_word(answer, "none") {
+    if not indexes.any(index => @timeline.chart.fields[index].turns_at(hour)) {
+      fail Refusal.no_turn_to_remove
+    }
+
+    @timeline.change((edit drawn) => for index in indexes { drawn.fields[index].remove_turn(hour) })
+  } else {
+    drift = drift_or_fixed(answer) else fail Refusal.turn_to_fixed
+    @timeline.change(
+      (edit drawn) => for index in indexes { drawn.fields[index].set_drift(hour, drift) }
+    )
+  }
 }

@@ -64,3 +64,11 @@ pub fn turning_at_12(take field: Field, drift: Drift) -> Field {
 pub fn west_field(drift: Drift) -> Field { field_between(23.5, 24.0, drift) }
 
 pub fn inside_west() -> Channel { channel_through([(65.05, 23.6), (65.05, 23.9)]) }
+
+// West is pushed into the shore-fixed ice east of it, and turns back at hour 12.
+pub fn against_the_shore() -> Chart {
+  Chart {
+    fields: [turning_at_12(west_field(toward(90)), toward(270)), field_between(24.0, 24.5, none)],
+    channels: [channel_through([(65.05, 24.2), (65.05, 23.6)])],
+  }
+}

@@ -64,6 +64,28 @@ pub fn Field.starting_at(self, hour: Hour) -> Field {
   Field { ..self, drift: @drift_at(hour), turns: @turns.filter(turn => turn.hour > hour) }
 }
 
+// This replaces any turn at that hour. At the starting hour, it sets the starting drift.
+pub fn Field.set_drift(edit self, hour: Hour, drift: Drift) {
+  require hour == 0 or @drift is not none
+  claim @outline == old @outline
+  claim @drift == if hour == 0 { some(drift) } else { old @drift }
+  claim every turn: Turn {
+    @turns.has(turn) == if turn.hour == hour { turn.drift == drift } else { (old @turns).has(turn) }
+  }
+
+  if hour == 0 {
+    @drift = drift
+  } else {
+    @turns = @turns.filter(turn => turn.hour < hour)
+      + [Turn { hour, drift }]
+      + @turns.filter(turn => turn.hour > hour)
+  }
+}
+
+pub fn Field.remove_turn(edit self, hour: Hour) {
+  @turns = @turns.filter(turn => turn.hour != hour)
+}
+
 pub fn Field.moved(self, offset: Point) -> Field {
   Field { ..self, outline: @outline.moved(offset) }
 }
@@ -98,6 +120,11 @@ pub fn Chart.corners(self) -> List<Point> {
   @fields.flat_map(field => field.outline.corners)
     + @shoals.flat_map(shoal => shoal.corners)
     + @channels.flat_map(channel => channel.corners)
+}
+
+// Returns the indexes of the fields that aren't fixed to the shore.
+pub fn Chart.drifting_fields(self) -> List<Size> {
+  List.filled_by(@fields.size, i => Size(i)).filter(i => @fields[i].drift is not none)
 }
 
 // Whether the two differ in nothing but how their fields move.

@@ -349,11 +349,7 @@ test "a stretch that turns while it's over a shoal is usable again once it's off
 }
 
 test "a channel that was pushed into fixed ice doesn't come back when the wind turns" {
-  drawn = Chart {
-    fields: [turning_at_12(west_field(toward(90)), toward(270)), field_between(24.0, 24.5, none)],
-    channels: [channel_through([(65.05, 24.2), (65.05, 23.6)])],
-  }
-
+  drawn = bay.against_the_shore()
   expect at_hour(drawn, 24).outlook.forecast.fields[0].outline == drawn.fields[0].outline
   expect exported(drawn, 24) == [
     "usable 65.0500 24.2000 to 65.0500 24.0000: shore-fixed ice",

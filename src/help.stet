@@ -12,6 +12,7 @@ const keys: List<(Text, Text)> = [
   ("Space  Backspace", "add a corner, or take one back"),
   ("Enter  Esc", "finish the shape at the cursor, or drop it"),
   ("m", "change how the ice under the cursor moves"),
+  ("w  W", "turn this ice, or all drifting ice, at this hour"),
   ("x  u  r", "erase what's under the cursor, undo, redo"),
   ("", ""),
   ("] [  or  . ,", "one hour later or earlier"),

@@ -68,6 +68,8 @@ fn chart_keys(edit app: App) {
   }
 
   if is_typed("m") { app.ask_for_drift() }
+  if is_typed("w") { app.ask_for_turn() }
+  if is_typed("W") { app.ask_for_turn_of_all() }
   if is_typed("x") or ui.is_pressed(:delete) { app.erase() }
   if is_typed("u") { app.undo() }
   if is_typed("r") { app.redo() }
@@ -80,7 +82,7 @@ fn sketch_keys(edit app: App) {
   if ui.is_pressed(:backspace) { app.remove_corner() }
   if ui.is_pressed(:enter) { app.finish_sketch() }
   if ui.is_pressed(:escape) { app.sketch = none }
-  if is_typed("fdscmxureq[],.p") {
+  if is_typed("fdscmwWxureq[],.p") {
     app.warn("Finish this shape with Enter first, or drop it with Esc.")
   }
 }

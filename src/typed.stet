@@ -6,6 +6,8 @@ import ./plane { Point }
 const north_or_south = ascii_set("ns")
 const compass_points = ["n", "ne", "e", "se", "s", "sw", "w", "nw"]
 
+pub fn is_word(text: Str, word: Str) -> Bool { text.trim().equals_no_case_ascii(word) }
+
 // Reads a speed in knots and the direction that the ice moves toward, as in "0.4 135" or "0,4 SE".
 pub fn drift(text: Str) -> Drift? {
   plain = text.lower_ascii().replace(",", ".")

@@ -1,13 +1,14 @@
 // What the screen shows.
 import extra/term_ui as ui
 import extra/tui { Frame, Style }
-import ./app { App }
+import ./app { App, Question, Refusal }
 import ./chart { Hour }
 import ./earth
 import ./help
 import ./keys
 import ./map
 import ./sidebar
+import ./timeline { Timeline }
 import ./words
 
 const warning = Style { color: :red, bold: true }
@@ -61,14 +62,24 @@ fn hint_line(app: App) {
   }
 }
 
+// `refusal` is for an answer that can't be read.
 data Wording { title: Text, request: Text, refusal: Text }
 
-const drift_wording = Wording {
-  title: "How does this ice move?",
-  request: "Type its speed in knots and the direction that it drifts TOWARD, such as 0.4 135 or "
-    + "0.4 SE. Or type fixed.",
-  refusal: "The speed is 0 to {chart.max_knots}, with up to two decimals, and the direction is "
-    + "0 to 360 or N, NE, E and so on.",
+fn drift_wording(take title: Text, other_answer: Str) -> Wording {
+  Wording {
+    title,
+    request: "Type its speed in knots and the direction that it drifts TOWARD, such as 0.4 135 or "
+      + "0.4 SE. {other_answer}",
+    refusal: "The speed is 0 to {chart.max_knots}, with up to two decimals, and the direction is "
+      + "0 to 360 or N, NE, E and so on.",
+  }
+}
+
+fn turn_wording(ice: Str, hour: Hour) -> Wording {
+  drift_wording(
+    "Turn {ice} from {words.hour(hour)}",
+    if hour == 0 { "Later turns are kept." } else { "Or type none to remove this hour's turn." },
+  )
 }
 
 const position_wording = Wording {
@@ -77,9 +88,26 @@ const position_wording = Wording {
   refusal: "That isn't a position on the chart, which reaches 85° north and south.",
 }
 
+fn wording_of(question: Question, shown: Timeline) -> Wording {
+  match question {
+    :drift_of_new(_) | :drift_of(_) => drift_wording("How does this ice move?", "Or type fixed.")
+    :turn_of(_) => turn_wording("the ice under the cursor", shown.hour)
+    :turn_of_all => turn_wording("all drifting ice", shown.hour)
+    :position => position_wording
+  }
+}
+
+fn Wording.reason(self, refusal: Refusal) -> Text {
+  match refusal {
+    :unreadable => @refusal
+    :turn_to_fixed => "A turn can't fix ice to the shore. A speed of 0 stops it, as in 0 N."
+    :no_turn_to_remove => "There's no turn to remove at this hour."
+  }
+}
+
 fn prompt_dialog(edit app: App) {
   edit asked = app.prompt else return
-  wording = if asked.question is :position { position_wording } else { drift_wording }
+  wording = wording_of(asked.question, app.timeline)
   var is_submitted = false, is_canceled = false
   ui.dialog("prompt", wording.title, width: :fixed(58), () => {
     ui.text(wording.request)
@@ -88,7 +116,7 @@ fn prompt_dialog(edit app: App) {
       is_submitted = ui.text_input("answer", edit asked.answer)
     })
 
-    if asked.is_refused { ui.text(wording.refusal, style: warning) }
+    if asked.refusal is some(refusal) { ui.text(wording.reason(refusal), style: warning) }
     ui.label("Enter accept  Esc cancel", style: muted)
     is_canceled = ui.is_pressed(:escape)
   })

@@ -1,5 +1,6 @@
 // These tests type at the view, with no terminal.
-import ./chart { Chart, Drift, Field }
+import ./bay { against_the_shore, toward, west_field }
+import ./chart { Chart, Drift, Field, Turn }
 import ./chart_json
 import ./plane { Point }
 import ./samples { channel, east_1kn, north_1kn, rectangle, two_fields }
@@ -232,6 +233,106 @@ test "? lists all the keys, and q closes the list without quitting" {
   expect not bridge.press("q").contains("Esc closes") and not bridge.session.has_quit()
 }
 
+fn Bridge.drawn(self) -> Chart { @app.timeline.chart.value }
+
+fn Bridge.turns(self) -> List<List<Turn>> { @drawn().fields.map(field => field.turns) }
+
+// The cursor is in West, wherever these tests let that drift to.
+fn open_on_west() -> Bridge {
+  var bridge = open(Chart { fields: [west_field(toward(180))], channels: [bay.inside_west()] })
+  _ = bridge.press("g65.01 23.85\r")
+  bridge
+}
+
+test "w gives the field under the cursor a turn at the hour shown" {
+  var bridge = open_on_west()
+  expect bridge.press("}}w").contains("Turn the ice under the cursor from +12 h")
+  expect bridge.press("0.2 E\r").contains("E  ice drifting 0.20 kn toward 090°")
+  expect bridge.drawn().fields == [bay.turning_at_12(west_field(toward(180)), toward(90, 20))]
+}
+
+test "w replaces or removes that hour's turn, and leaves the others" {
+  var bridge = open_on_west()
+  _ = bridge.press("}}w0.2 E\r\{w0.1 S\r]w0 N\r[w0.3 S\r")
+  (first, last) = (Turn { hour: 6, drift: toward(180) }, Turn { hour: 12, drift: toward(90, 20) })
+  expect bridge.turns() == [[first, Turn { hour: 7, drift: toward(0, 0) }, last]]
+  _ = bridge.press("]w None\r")
+  expect bridge.turns() == [[first, last]]
+}
+
+test "at the starting hour, w and W set the starting drift and keep the turns" {
+  var bridge = open(against_the_shore())
+  expect bridge.press("g65.05 23.7\r{each("w", "W")}").contains("from the start")
+  _ = bridge.press("0.1 N\r")
+  var wanted = against_the_shore()
+  wanted.fields[0].drift = toward(0, 10)
+  expect bridge.drawn() == wanted
+}
+
+test "W turns every drifting field, wherever the cursor is, as one step of undo" {
+  north = Field { outline: bay.box(65.1, 65.3, 23.5, 24.0), drift: toward(270) }
+  drawn = Chart {
+    fields: [west_field(toward(270, 10)), north, bay.field_between(24.0, 24.5, none)],
+    channels: [bay.channel_through([(65.05, 23.75), (65.2, 23.75)])],
+  }
+
+  var bridge = open(drawn)
+  expect bridge.press("g64 22\r}}W").contains("Turn all drifting ice from +12 h")
+  _ = bridge.press("0.2 270\r")
+  turn = Turn { hour: 12, drift: toward(270, 20) }
+  expect bridge.turns() == [[turn], [turn], []]
+  for (hour, gap) in [
+    (12, "gap 65.1000 23.7026 to 65.1000 23.6070"),
+    (24, "gap 65.1000 23.6074 to 65.1000 23.5118"),
+    (48, "gap 65.1000 23.4170 to 65.1000 23.3214"),
+  ] {
+    sections = bay.exported(bridge.drawn(), Hour(hour))
+    expect sections.size == 3 and sections[1].starts_with(gap)
+  }
+
+  _ = bridge.press("}u")
+  expect bridge.drawn() == drawn
+}
+
+test "W with none removes this hour's turn from the fields that have one" {
+  var drawn = against_the_shore()
+  drawn.fields[1].drift = toward(0)
+  drawn.fields[1].turns = [Turn { hour: 6, drift: toward(90) }]
+  var bridge = open(drawn)
+  _ = bridge.press("}}Wnone\r")
+  expect bridge.turns() == [[], drawn.fields[1].turns]
+}
+
+test "a turn that can't be made is refused with a reason, and changes nothing" {
+  (keys, reason) = each(
+    ("g65.05 24.2\r}w", "Shore-fixed ice can't turn"),
+    ("g65.05 24.2\rw", "Shore-fixed ice can't turn"),
+    ("g64 22\r}w", "no ice under the cursor"),
+    ("g65.05 23.8\r}wnone\r", "no turn to remove"),
+    ("g65.05 23.8\rwnone\r", "no turn to remove"),
+    ("}Wnone\r", "no turn to remove"),
+    ("g65.05 23.8\r}wfixed\r", "A turn can't fix ice"),
+    ("Wfixed\r", "A turn can't fix ice"),
+    ("}}Wfixed\r", "A turn can't fix ice"),
+    ("}}W11 N\r", "The speed is 0 to 10"),
+    ("c{each("w", "W")}", "Finish this shape"),
+  )
+
+  var bridge = open(against_the_shore())
+  expect bridge.press(keys).contains(reason)
+  expect bridge.drawn() == against_the_shore()
+  expect open().press("fL K\r}W").contains("no drifting ice")
+}
+
+test "the play stops while a turn is typed, so it's for the hour that was shown" {
+  var bridge = open_on_west()
+  _ = bridge.press("}p{each("w", "W")}")
+  bridge.session.advance(250ms)
+  expect bridge.press("").contains("from +6 h")
+  _ = bridge.press("0.3 E\r")
+  expect bridge.turns() == [[Turn { hour: 6, drift: toward(90) }]]
+}
+
 const some_keys = [
   "h",
   "J",
@@ -251,6 +352,10 @@ const some_keys = [
   escape,
   backspace,
   "m",
+  "w",
+  "W",
+  "none\r",
+  "fixed\r",
   "g",
   "x",
   "u",

@@ -1,5 +1,5 @@
 // How the screen words the chart's numbers.
-import ./chart { Field }
+import ./chart { Field, Hour }
 import ./earth { metres_per_mile }
 import ./route { Gap }
 
@@ -7,6 +7,10 @@ import ./route { Gap }
 pub fn distance(metres: Int) -> Text {
   if 10 * metres < metres_per_mile { return "{metres} m" }
   "{earth.to_miles(metres).to_fixed(1)} nm"
+}
+
+pub fn hour(shown: Hour) -> Text {
+  if shown == 0 { "the start" } else { "+{shown} h" }
 }
 
 pub fn ice(field: Field) -> Text {
