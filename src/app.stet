@@ -212,7 +212,7 @@ pub fn App.redo(edit self) {
 pub fn App.ask_for_drift(edit self) {
   index = chart.field_at(@timeline.outlook.forecast.fields, @cursor)
     else return @warn("There's no ice under the cursor.")
-  @prompt = Prompt { question: :drift_of(index) }
+  @ask_about_hour(:drift_of(index))
 }
 
 pub fn App.ask_for_turn(edit self) {
@@ -254,12 +254,8 @@ fn App.apply_answer(edit self, question: Question, answer: Str) {
       @sketch = none
     }
     :drift_of(index) => {
-      drift = drift_or_fixed(answer)
-      @timeline.change((edit drawn) => {
-        edit field = drawn.fields[index]
-        if drift is none { field.turns = [] }
-        field.drift = drift
-      })
+      (hour, drift) = (@timeline.hour, drift_or_fixed(answer))
+      @timeline.change((edit drawn) => drawn.fields[index].correct(hour, drift))
     }
     :turn_of(index) => @turn([index], answer)
     :turn_of_all => @turn(@timeline.chart.drifting_fields(), answer)

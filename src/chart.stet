@@ -57,6 +57,14 @@ pub fn Field.drift_at(self, hour: Hour) -> Drift? {
   @latest_turn(hour).map(turn => turn.drift) else @drift
 }
 
+// The hour when the drift that a field has at this one began.
+pub fn Field.drift_began(self, hour: Hour) -> Hour {
+  claim result <= hour and (result == 0 or @turns_at(result))
+  claim every turn in @turns { not (result < turn.hour <= hour) }
+
+  @latest_turn(hour).map(turn => turn.hour) else 0
+}
+
 pub fn Field.turns_at(self, hour: Int) -> Bool { @turns.any(turn => turn.hour == hour) }
 
 // The field with the drift that it has at an hour, and just the turns that are still to come.
@@ -84,6 +92,15 @@ pub fn Field.set_drift(edit self, hour: Hour, drift: Drift) {
 
 pub fn Field.remove_turn(edit self, hour: Hour) {
   @turns = @turns.filter(turn => turn.hour != hour)
+}
+
+// Changes the drift that a field has at an hour, from when that began. None fixes it to the shore.
+pub fn Field.correct(edit self, hour: Hour, drift: Drift?) {
+  if drift is some(corrected) {
+    @set_drift(@drift_began(hour), corrected)
+  } else {
+    self = Field { outline: @outline }
+  }
 }
 
 pub fn Field.moved(self, offset: Point) -> Field {

@@ -11,7 +11,7 @@ const keys: List<(Text, Text)> = [
   ("s  c", "start outlining a shoal, or drawing a channel"),
   ("Space  Backspace", "add a corner, or take one back"),
   ("Enter  Esc", "finish the shape at the cursor, or drop it"),
-  ("m", "change how the ice under the cursor moves"),
+  ("m", "correct this ice's drift, from when that began"),
   ("w  W", "turn this ice, or all drifting ice, at this hour"),
   ("x  u  r", "erase what's under the cursor, undo, redo"),
   ("", ""),

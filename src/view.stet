@@ -2,7 +2,7 @@
 import extra/term_ui as ui
 import extra/tui { Frame, Style }
 import ./app { App, Question, Refusal }
-import ./chart { Hour }
+import ./chart { Field, Hour }
 import ./earth
 import ./help
 import ./keys
@@ -75,6 +75,17 @@ fn drift_wording(take title: Text, other_answer: Str) -> Wording {
   }
 }
 
+fn correction_wording(field: Field, hour: Hour) -> Wording {
+  drift_wording(
+    "Correct the ice under the cursor from {words.hour(field.drift_began(hour))}",
+    if field.turns.is_empty() {
+      "Or type fixed."
+    } else {
+      "Or type fixed, which holds from the start and drops all of its turns."
+    },
+  )
+}
+
 fn turn_wording(ice: Str, hour: Hour) -> Wording {
   drift_wording(
     "Turn {ice} from {words.hour(hour)}",
@@ -90,7 +101,8 @@ const position_wording = Wording {
 
 fn wording_of(question: Question, shown: Timeline) -> Wording {
   match question {
-    :drift_of_new(_) | :drift_of(_) => drift_wording("How does this ice move?", "Or type fixed.")
+    :drift_of_new(_) => drift_wording("How does this ice move?", "Or type fixed.")
+    :drift_of(index) => correction_wording(shown.chart.fields[index], shown.hour)
     :turn_of(_) => turn_wording("the ice under the cursor", shown.hour)
     :turn_of_all => turn_wording("all drifting ice", shown.hour)
     :position => position_wording

@@ -237,6 +237,12 @@ fn Bridge.drawn(self) -> Chart { @app.timeline.chart.value }
 
 fn Bridge.turns(self) -> List<List<Turn>> { @drawn().fields.map(field => field.turns) }
 
+// The ends of the chart's one section, as they're exported.
+fn Bridge.stretch_at(self, hour: Hour) -> Text {
+  [section] = bay.exported(@drawn(), hour) else panic("it has more than one")
+  section.cut(':').0
+}
+
 // The cursor is in West, wherever these tests let that drift to.
 fn open_on_west() -> Bridge {
   var bridge = open(Chart { fields: [west_field(toward(180))], channels: [bay.inside_west()] })
@@ -324,9 +330,43 @@ test "a turn that can't be made is refused with a reason, and changes nothing" {
   expect open().press("fL K\r}W").contains("no drifting ice")
 }
 
-test "the play stops while a turn is typed, so it's for the hour that was shown" {
+test "m corrects the drift at the hour shown, from the hour when that began" {
   var bridge = open_on_west()
-  _ = bridge.press("}p{each("w", "W")}")
+  _ = bridge.press("}}w0.2 E\r")
+  expect bridge.press("}m").contains("Correct the ice under the cursor from +12 h")
+  _ = bridge.press("0.4 90\r")
+  expect bridge.stretch_at(12) == "usable 64.9899 23.6000 to 64.9899 23.9000"
+  expect bridge.stretch_at(24) == "usable 64.9899 23.7896 to 64.9899 24.0896"
+
+  expect bridge.press("\{\{m").contains("Correct the ice under the cursor from the start")
+  _ = bridge.press("0.1 180\r")
+  expect bridge.stretch_at(24) == "usable 65.0300 23.7896 to 65.0300 24.0896"
+  _ = bridge.press("}wnone\r")
+  expect bridge.stretch_at(24) == "usable 65.0100 23.6000 to 65.0100 23.9000"
+  _ = bridge.press("}}u")
+  expect bridge.stretch_at(24) == "usable 65.0300 23.7896 to 65.0300 24.0896"
+}
+
+test "m at a turn's own hour corrects that turn, even if it repeated the drift before it" {
+  var bridge = open_on_west()
+  _ = bridge.press("}}w0.3 S\rm0.2 E\r")
+  expect bridge.drawn().fields == [bay.turning_at_12(west_field(toward(180)), toward(90, 20))]
+}
+
+test "m with fixed drops all of a field's turns, and u brings them back" {
+  var bridge = open_on_west()
+  _ = bridge.press("}w0.1 E\r}w0.2 E\r")
+  turned = bridge.drawn()
+  expect bridge.press("[m").contains("holds from the start and drops all of its")
+  _ = bridge.press("fixed\r")
+  expect bridge.drawn().fields == [bay.field_between(23.5, 24.0, none)]
+  _ = bridge.press("u")
+  expect bridge.drawn() == turned
+}
+
+test "the play stops while a drift is typed, so it's for the hour that was shown" {
+  var bridge = open_on_west()
+  _ = bridge.press("}w0.1 S\rp{each("m", "w", "W")}")
   bridge.session.advance(250ms)
   expect bridge.press("").contains("from +6 h")
   _ = bridge.press("0.3 E\r")
