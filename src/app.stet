@@ -99,6 +99,15 @@ pub fn App.slide(edit self, hours: Int) {
   if @timeline.hour == last_hour { @is_playing = false }
 }
 
+// After the last turn, this goes round to the first.
+pub fn App.visit_next_turn(edit self) {
+  hours = @timeline.chart.turn_hours()
+  first = hours.first() else return @tell("There are no turns. Press w or W to add one.")
+  next = hours.first_where(hour => hour > @timeline.hour) else first
+  @is_playing = false
+  @slide(next - @timeline.hour)
+}
+
 pub fn App.visit_next_gap(edit self) {
   gaps = @timeline.outlook.gaps()
   if gaps.is_empty() { return @tell("No channel has a gap at this hour.") }

@@ -144,6 +144,14 @@ pub fn Chart.drifting_fields(self) -> List<Size> {
   List.filled_by(@fields.size, i => Size(i)).filter(i => @fields[i].drift is not none)
 }
 
+// The hours at which any field turns, in order.
+pub fn Chart.turn_hours(self) -> List<TurnHour> {
+  var hours = @fields.flat_map(field => field.turns.map(turn => turn.hour))
+  hours.sort()
+  hours.dedup()
+  hours
+}
+
 // Whether the two differ in nothing but how their fields move.
 pub fn Chart.has_shapes_of(self, other: Chart) -> Bool {
   @fields.map(field => field.outline) == other.fields.map(field => field.outline)

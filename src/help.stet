@@ -12,12 +12,14 @@ const keys: List<(Text, Text)> = [
   ("Space  Backspace", "add a corner, or take one back"),
   ("Enter  Esc", "finish the shape at the cursor, or drop it"),
   ("m", "correct this ice's drift, from when that began"),
-  ("w  W", "turn this ice, or all drifting ice, at this hour"),
+  ("w  W", "turn this ice or all drifting ice at this hour"),
+  ("", "(type none to remove this hour's turn)"),
   ("x  u  r", "erase what's under the cursor, undo, redo"),
   ("", ""),
   ("] [  or  . ,", "one hour later or earlier"),
   ("} \{  or  > <", "six hours later or earlier"),
   ("p  0", "play or pause, or return to the starting hour"),
+  ("t", "go to the next turn; the slider marks each as ◆"),
   ("n", "go to the next gap, and say what's there"),
   ("", ""),
   ("e", "export this hour's waypoints as CSV and GPX"),

@@ -54,6 +54,7 @@ fn time_keys(edit app: App) {
     }
   }
 
+  if is_typed("t") { app.visit_next_turn() }
   if is_typed("p") { app.is_playing = not app.is_playing }
 
   // A notice is about the hour that's shown, so it pauses the play.
@@ -82,7 +83,7 @@ fn sketch_keys(edit app: App) {
   if ui.is_pressed(:backspace) { app.remove_corner() }
   if ui.is_pressed(:enter) { app.finish_sketch() }
   if ui.is_pressed(:escape) { app.sketch = none }
-  if is_typed("fdscmwWxureq[],.p") {
+  if is_typed("fdscmwWxureq[],.pt") {
     app.warn("Finish this shape with Enter first, or drop it with Esc.")
   }
 }

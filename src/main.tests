@@ -4,6 +4,7 @@ import extra/tui
 import server/scenarios {
   HostProcess, becomes_true, main_host, read_file, run_command, start_command, write_file,
 }
+import ./bay { toward }
 import ./chart { Chart }
 
 // The keys that draw a triangle of fixed ice, and a channel.
@@ -213,5 +214,45 @@ test "an export that SIGTERM cuts short says so" with scenarios {
     })
 
     expect program.terminal_output().contains("hour 0 wasn't exported")
+  })
+}
+
+test "a turn is saved, and is the same when the chart is opened again" with scenarios {
+  scenarios.run(main, autostart: false, () => {
+    drawn = Chart { fields: [bay.west_field(toward(180))], channels: [bay.inside_west()] }
+    write_file("bay.json", chart_json.encode(drawn))
+    first = launch()
+    first.type_text("g65.01 23.85\r}}w0.2 E\r}}eq")
+    expect first.wait_for_exit(1s) == 0
+    exported = read_file("bay-h024.csv") else ""
+    expect exported.count(",ice drifting 0.20 kn toward 090°") == 2
+    write_file("bay-h024.csv", "")
+
+    second = launch()
+    press(second, "g65.01 23.85\rt[", "toward 180° until +12 h")
+    press(second, "]}}e", "Exported 1 usable stretch and 0 gaps to bay-h024.csv")
+    expect read_file("bay-h024.csv") == exported
+    press(second, "t", "+12 h")
+  })
+}
+
+test "a turn that's refused, at a prompt or in the file, leaves the file alone" with scenarios {
+  scenarios.run(main, autostart: false, () => {
+    saved = chart_json.encode(bay.against_the_shore())
+    write_file("bay.json", saved)
+    program = launch()
+    press(program, "g65.05 24.2\r}w", "can't turn")
+    press(program, "g65.05 23.8\rwnone\r", "no turn to remove")
+    program.type_text("\x1b")
+    expect becomes_true(2s, () => not screen(program).contains("Esc cancel"))
+    press(program, "}Wfixed\r", "can't fix ice")
+    program.type_text("\x03")
+    expect program.wait_for_exit(1s) == 130 and read_file("bay.json") == saved
+
+    damaged = saved.replace(`"hour": 12`, `"hour": 241`)
+    write_file("bay.json", damaged)
+    result = run_command("bay.json")
+    expect result.exit_code == 1 and result.stderr.contains("a turn's hour is 1 to 240")
+    expect read_file("bay.json") == damaged
   })
 }

@@ -23,7 +23,7 @@ pub fn show(edit app: App) {
     if has_sidebar { sidebar.show(app.timeline.outlook.value, rows) }
   }))
 
-  ui.canvas(height: :fixed(1), (edit frame) => draw_slider(edit frame, app.timeline.hour))
+  ui.canvas(height: :fixed(1), (edit frame) => draw_slider(edit frame, app.timeline))
   ui.label("{earth.describe(app.cursor)}  {beneath_cursor(app)}")
   hint_line(app)
   keys.handle(edit app)
@@ -39,14 +39,20 @@ fn problem_lines(app: App) {
   }
 }
 
-// The track shows two days at first, and grows by two when the hour passes its end.
-fn draw_slider(edit frame: Frame, hour: Hour) {
-  end = max(hour, 1).round_up(48)
+// The track shows two days at first, and grows by two when the hour or a turn is past its end.
+fn draw_slider(edit frame: Frame, shown: Timeline) {
+  (hour, turns) = (shown.hour, shown.chart.turn_hours())
+  end = max(hour, turns.last() else 1).round_up(48)
   track = max(frame.columns - 18, 1)
   done = hour * (track - 1) / end
-  frame.put(0, 0, (if hour == 0 { "Start" } else { "+{hour} h" }).pad_end(8), Style { bold: true })
+  label = (if hour == 0 { "Start" } else { "+{hour} h" }).pad_end(8)
+  frame.put(0, 0, label, Style { bold: true })
   frame.append("━".repeat(done) + "●", Style { color: :cyan, bold: true })
   frame.append("{"─".repeat(track - 1 - done)}  +{end} h", muted)
+  for turn in turns {
+    at = turn * (track - 1) / end
+    frame.put(label.size + at, 0, if at == done { "◉" } else { "◆" }, Style { color: :yellow })
+  }
 }
 
 fn hint_line(app: App) {
@@ -151,7 +157,8 @@ fn draw_map(edit frame: Frame, app: App) {
 
 fn beneath_cursor(app: App) -> Text {
   now = app.timeline.outlook.forecast
-  surface = chart.field_at(now.fields, app.cursor).map(index => words.ice(now.fields[index]))
+  surface = chart.field_at(now.fields, app.cursor)
+      .map(index => words.ice_until_turn(now.fields[index]))
     else "open water"
   if now.shoals.any(shoal => shoal.contains(app.cursor)) { "shoal, {surface}" } else { surface }
 }

@@ -59,7 +59,7 @@ test "the status line says what's under the cursor" {
 }
 
 test "a screen of any size can be drawn" (columns: u8, rows: u8, seed: u64) {
-  var bridge = open(samples.random_chart(seed))
+  var bridge = open(each(samples.random_chart(seed), samples.turning_chart(seed)))
   bridge.session.resize((Int(columns) % 100, Int(rows) % 40))
   _ = bridge.press("Lv")
 }
@@ -373,6 +373,70 @@ test "the play stops while a drift is typed, so it's for the hour that was shown
   expect bridge.turns() == [[Turn { hour: 6, drift: toward(90) }]]
 }
 
+// West drifts south, and turns east at each of these hours.
+fn open_with_turns(hours: [chart.TurnHour]) -> Bridge {
+  turns = hours.map(hour => Turn { hour, drift: toward(90, 20) })
+  var bridge = open(Chart { fields: [Field { ..west_field(toward(180)), turns }] })
+  _ = bridge.press("g65.01 23.85\r")
+  bridge
+}
+
+test "the arrows and the cursor's line give the drift from this hour on, and its next turn" {
+  var bridge = open_with_turns([12, 13])
+  before = bridge.press("}}[")
+  expect before.contains("ice drifting 0.30 kn toward 180° until +12 h")
+  expect before.contains("↓") and not before.contains("→")
+  after = bridge.press("]")
+  expect after.contains("ice drifting 0.20 kn toward 090° until +13 h")
+  expect after.contains("→") and not after.contains("↓")
+  expect bridge.press("]").lines()[22].trim().ends_with("toward 090°")
+}
+
+test "the cursor's longest line fits the screen" {
+  drift = toward(180, 1000)
+  field = Field { ..west_field(drift), turns: [Turn { hour: 240, drift }] }
+  expect open(Chart { fields: [field], shoals: [field.outline] })
+    .press("")
+    .contains("shoal, ice drifting 10.00 kn toward 180° until +240 h")
+}
+
+fn slider(screen: Str) -> Text { screen.lines()[21].trim() }
+
+test "the slider marks each turn, however late it is" {
+  var bridge = open_with_turns([12, 48])
+  expect slider(bridge.press("")) == "Start   ●{"─".repeat(14)}◆{"─".repeat(45)}◆  +48 h"
+  expect slider(bridge.press("}}")) == "+12 h   {"━".repeat(15)}◉{"─".repeat(45)}◆  +48 h"
+  expect slider(open_with_turns([240]).press("")) == "Start   ●{"─".repeat(60)}◆  +240 h"
+}
+
+test "t goes to any field's next turn, and from the last round to the first" {
+  var drawn = against_the_shore()
+  drawn.fields[1].drift = toward(0)
+  drawn.fields[1].turns = [Turn { hour: 5, drift: toward(0) }, Turn { hour: 12, drift: toward(0) }]
+  var bridge = open(drawn)
+  for (keys, hour) in [("t", 5), ("t", 12), ("t", 5), ("]t", 12), ("}}t", 5)] {
+    expect slider(bridge.press(keys)).starts_with("+{hour} h")
+  }
+
+  expect not bridge.press("pt").contains("no turns") and not bridge.app.is_playing
+  expect open(with_shoal()).press("]t").contains("There are no turns")
+}
+
+test "the list of keys covers turns, and all of it fits the screen" {
+  screen = open().press("?")
+  for text in [
+    "Esc closes this",
+    "from when that began",
+    "or all drifting ice at this hour",
+    "none to remove this hour's turn",
+    "marks each as ◆",
+    "the chart is saved as you go",
+    "╰{"─".repeat(68)}╯",
+  ] {
+    expect screen.contains(text)
+  }
+}
+
 const some_keys = [
   "h",
   "J",
@@ -404,6 +468,7 @@ const some_keys = [
   "}",
   "0",
   "n",
+  "t",
   "?",
 ]
 

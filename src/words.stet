@@ -18,6 +18,11 @@ pub fn ice(field: Field) -> Text {
   "ice drifting {drift.knots()} kn toward {drift.toward.zero_pad(3)}°"
 }
 
+pub fn ice_until_turn(field: Field) -> Text {
+  next = field.turns.first() else return ice(field)
+  "{ice(field)} until {hour(next.hour)}"
+}
+
 // What has happened at a gap, and what to do about it.
 pub fn advice(gap: Gap) -> Text {
   cause = match gap.cause {
