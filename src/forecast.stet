@@ -1,6 +1,6 @@
 // Where the ice and its channels are at a given hour. It's always worked out from the chart as it
 // was drawn, and never from the hour that was shown before.
-import ./chart { Chart, Drift, Field, Hour }
+import ./chart { Chart, Drift, Field, Hour, TurnHour }
 import ./earth
 import ./outline { Outline }
 import ./plane { Bounds, Point }
@@ -12,6 +12,8 @@ pub data Forecast {
   fields: List<Field>,
   offsets: List<Point>,
   past: List<List<Point>>,
+  // The earlier hours at which any field turned.
+  turned: List<TurnHour>,
   shoals: List<Outline>,
   channels: List<List<Segment>>,
 }
@@ -71,6 +73,7 @@ pub fn Forecast.of(drawn: Chart, hour: Hour) -> Forecast {
     ),
     offsets,
     past,
+    turned: drawn.turn_hours().filter(turn => turn < hour),
     shoals: drawn.shoals,
     channels: attached(drawn).map(segments => carried(segments, drawn.fields, offsets)),
   }

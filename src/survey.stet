@@ -1,5 +1,4 @@
 // Finds which parts of a channel can still be used once the ice has moved.
-import ./chart { Turn }
 import ./earth
 import ./forecast { Forecast }
 import ./outline { Outline }
@@ -293,28 +292,39 @@ fn Track.own_spans(self, field: Size) -> Layer {
 
 fn Track.crushed_spans(self) -> Layer {
   own = @after.field else return []
+  if @now.turned.is_empty() { return [] }
+
   var crushed = Layer()
-  for index, field in @start.fields {
-    if index == own { continue }
-    @add_crushed(edit crushed, own, index, @start.fields[own].turns)
-    @add_crushed(edit crushed, own, index, field.turns)
+  for index in 0..@start.fields.size {
+    if index != own and crushed != [@after.span] { @add_crushed(edit crushed, own, index) }
   }
 
   crushed
 }
 
-// Adds the spans that a field closed at any of these turns that have passed.
-fn Track.add_crushed(self, edit crushed: Layer, own: Size, field: Size, turns: [Turn]) {
-  ice = @start.fields[field].outline
-  for turn in turns {
-    offsets = @now.past.get(turn.hour) else break
-    began = @before.leg.moved(offsets[own]).moved(offsets[field].negated())
-    is_in = ice.cover(began)
+// Adds the spans that a field closed at each earlier hour when it or the segment's own turned.
+fn Track.add_crushed(self, edit crushed: Layer, own: Size, field: Size) {
+  (mine, other) = (@start.fields[own], @start.fields[field])
+  var judged: Line? = none
+  for hour in @now.turned {
+    began = @before.leg.moved(@now.past[hour][own]).moved(@now.past[hour][field].negated())
+
+    // Fields that have moved as one since their last turn close nothing new.
+    if not other.outline.bounds.overlaps(began.bounds()) or began == judged { continue }
+    if not (mine.turns_at(hour) or other.turns_at(hour)) { continue }
+    judged = began
+
+    var fresh = Layer()
+    is_in = other.outline.cover(began)
     if is_in.is_empty() { continue }
-    spans.add_difference(edit crushed, @after.span, is_in, ice.cover(@before.leg))
-    spans.add_difference(edit crushed, @after.span, is_in, @start.fields[own].outline.cover(began))
+    spans.add_difference(edit fresh, @after.span, is_in, crushed)
+    if fresh.is_empty() { continue }
+
+    spans.add_difference(edit crushed, @after.span, fresh, other.outline.cover(@before.leg))
+    spans.add_difference(edit crushed, @after.span, fresh, mine.outline.cover(began))
     var joined = Layer()
     spans.add_difference(edit joined, @after.span, crushed, [])
     crushed = joined
+    if crushed == [@after.span] { return }
   }
 }
