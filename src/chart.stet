@@ -34,13 +34,10 @@ pub type TurnHour = Int where 1 <= it <= last_hour
 // The drift that a field has from this hour until its next turn.
 pub data Turn { hour: TurnHour, drift: Drift }
 
-pub fn are_rising(turns: [Turn]) -> Bool {
-  every i in 1..turns.size { turns[i - 1].hour < turns[i].hour }
-}
-
 // `drift` is the one that it starts with. A field with no drift is fixed to the shore.
 pub data Field { outline: Outline, drift: Drift? = none, turns: List<Turn> = [] }
-  where are_rising(turns) and (drift is not none or turns.is_empty())
+  where (drift is not none or turns.is_empty())
+    and every i in 1..turns.size { turns[i - 1].hour < turns[i].hour }
 
 // The turn that a field is following at an hour, or none if it still has its starting drift.
 fn Field.latest_turn(self, hour: Hour) -> Turn? { @turns.last_where(turn => turn.hour <= hour) }
@@ -81,6 +78,7 @@ pub fn Field.set_drift(edit self, hour: Hour, drift: Drift) {
     @turns.has(turn) == if turn.hour == hour { turn.drift == drift } else { (old @turns).has(turn) }
   }
 
+  // allow(slow-guard): checking the order of one field's turns is cheap, once for each key.
   if hour == 0 {
     @drift = drift
   } else {
@@ -146,6 +144,12 @@ pub fn Chart.drifting_fields(self) -> List<Size> {
 
 // The hours at which any field turns, in order.
 pub fn Chart.turn_hours(self) -> List<TurnHour> {
+  claim every hour: TurnHour {
+    result.has(hour) == @fields.any(field => field.turns_at(hour))
+  }
+
+  claim result.is_sorted()
+
   var hours = @fields.flat_map(field => field.turns.map(turn => turn.hour))
   hours.sort()
   hours.dedup()

@@ -84,7 +84,7 @@ fn read_field(saved: SavedField, name: Str) -> Field {
     fail Invalid { reason: "{name}: shore-fixed ice can't have turns" }
   }
 
-  if not chart.are_rising(turns) {
+  if any i in 1..turns.size { turns[i].hour <= turns[i - 1].hour } {
     fail Invalid { reason: "{name}: each turn has to be at a later hour than the one before" }
   }
 

@@ -29,13 +29,17 @@ pub fn Forecast.of(drawn: Chart, hour: Hour) -> Forecast {
   // Drifting ice sets out from where it was drawn, and in every hour it goes that hour's way.
   claim result.past.size == hour
   claim every i, field in drawn.fields { result.fields[i].drift == field.drift_at(hour) }
-  claim is_at_start(result.offsets_at(0))
+  claim is_at_start(offsets_at(result.past, result.offsets, 0))
   claim every passed in 0..hour {
     has_stepped(
       result.past[passed],
-      result.offsets_at(passed + 1),
-      hourly_steps(drawn.fields, drifts_at(drawn.fields, passed)),
+      offsets_at(result.past, result.offsets, passed + 1),
+      hourly_steps(bounds_of(drawn.fields), drifts_at(drawn.fields, passed)),
     )
+  }
+
+  claim every turn: TurnHour {
+    result.turned.has(turn) == (turn < hour and drawn.fields.any(field => field.turns_at(turn)))
   }
 
   // It keeps its shape.
@@ -79,8 +83,8 @@ pub fn Forecast.of(drawn: Chart, hour: Hour) -> Forecast {
   }
 }
 
-spec fn Forecast.offsets_at(self, hour: Int) -> [Point] {
-  if 0 <= hour < @past.size { @past[hour] } else { @offsets }
+spec fn offsets_at(past: [List<Point>], latest: [Point], hour: Int) -> [Point] {
+  if 0 <= hour < past.size { past[hour] } else { latest }
 }
 
 spec fn is_at_start(offsets: [Point]) -> Bool {
@@ -164,12 +168,44 @@ fn carried(segments: [Segment], fields: [Field], offsets: [Point]) -> List<Segme
 
 // Returns how far the fields have drifted at each earlier hour, and at this one.
 fn offsets_up_to(fields: [Field], hour: Hour) -> (List<List<Point>>, List<Point>) {
+  spec earlier = result.0
+  spec last = result.1
+  claim earlier.size == hour and last.size == fields.size
+  claim is_at_start(offsets_at(earlier, last, 0))
+  claim every i, field in fields {
+    if field.drift is none { last[i].x == 0 and last[i].y == 0 }
+  }
+
+  claim every passed in 0..hour {
+    has_stepped(
+      earlier[passed],
+      offsets_at(earlier, last, passed + 1),
+      hourly_steps(bounds_of(fields), drifts_at(fields, passed)),
+    )
+  }
+
+  bounds = bounds_of(fields)
   var past = List<List<Point>>(), offsets = List.filled(fields.size, Point { x: 0, y: 0 })
-  var drifts = drifts_at(fields, 0), steps = hourly_steps(fields, drifts)
+  var drifts = drifts_at(fields, 0), steps = hourly_steps(bounds, drifts)
   for passed in 0..hour {
+    invariant steps == hourly_steps(bounds, drifts)
+    invariant past.size == passed and offsets.size == fields.size
+    invariant is_at_start(offsets_at(past, offsets, 0))
+    invariant every i, field in fields {
+      if field.drift is none { offsets[i].x == 0 and offsets[i].y == 0 }
+    }
+
+    invariant every done in 0..passed {
+      has_stepped(
+        past[done],
+        offsets_at(past, offsets, done + 1),
+        hourly_steps(bounds_of(fields), drifts_at(fields, done)),
+      )
+    }
+
     // The steps take a while to work out, and stay the same until some field turns.
     latest = drifts_at(fields, passed)
-    if latest != drifts { (drifts, steps) = (latest, hourly_steps(fields, latest)) }
+    if latest != drifts { (drifts, steps) = (latest, hourly_steps(bounds, latest)) }
 
     next = List.filled_by(fields.size, i => offsets[i].plus(steps[i]))
     past.push(replace(edit offsets, next))
@@ -182,19 +218,26 @@ fn drifts_at(fields: [Field], hour: Hour) -> List<Drift?> {
   fields.map(field => field.drift_at(hour))
 }
 
-// How far each field goes in an hour when they have these drifts.
-fn hourly_steps(fields: [Field], drifts: [Drift?]) -> List<Point> {
-  List.filled_by(fields.size, i => {
+fn bounds_of(fields: [Field]) -> List<Bounds> { fields.map(field => field.outline.bounds) }
+
+// How far each field goes in an hour, if they began in these rectangles and have these drifts.
+fn hourly_steps(bounds: [Bounds], drifts: [Drift?]) -> List<Point> {
+  claim result.size == bounds.size
+  claim every i, step in result {
+    if drifts[i] is none { step.x == 0 and step.y == 0 }
+  }
+
+  List.filled_by(bounds.size, i => {
     drift = drifts[i] else return Point { x: 0, y: 0 }
 
     // The chart's scale changes with latitude. Neighbors that have the same drift share one scale,
     // or they would slowly shear a channel that runs between them.
     var alike = List<Bounds>()
-    for j, other in fields {
-      if drifts[j] == drift { alike.push(other.outline.bounds) }
+    for j, other in bounds {
+      if drifts[j] == drift { alike.push(other) }
     }
 
-    pack = fields[i].outline.bounds.spread_over(alike)
+    pack = bounds[i].spread_over(alike)
     earth.offset_by(F64(drift.speed) / 100.0, F64(drift.toward), pack.middle())
   })
 }

@@ -2,7 +2,7 @@
 import ./earth
 import ./forecast { Forecast }
 import ./outline { Outline }
-import ./plane { Line }
+import ./plane { Line, Point }
 import ./spans { Fraction, Layer, Span }
 import ./stretch { Segment }
 
@@ -136,30 +136,40 @@ spec fn Track.began_in_own_field(self, field: Int, place: Fraction) -> Bool {
 
 // Whether a field closed a place in another, at an earlier hour when either of the two turned.
 spec fn Track.is_crushed_by(self, field: Int, place: Fraction) -> Bool {
-  own = @after.field else return false
-  own != field
-    and own < @start.fields.size
-    and 0 <= field < @start.fields.size
-    and any hour in 0..@now.past.size {
-      (@start.fields[own].turns_at(hour) or @start.fields[field].turns_at(hour))
-        and @was_closed_by(field, hour, place)
-    }
+  any hour in @now.turned { @was_crushed_at(hour, field, place) }
 }
 
-// This is `is_closed_by` at an earlier hour. `began` is where the ice that was then over the leg
-// lay at the start.
-spec fn Track.was_closed_by(self, field: Int, hour: Int, place: Fraction) -> Bool {
+spec fn Track.was_crushed_at(self, hour: Int, field: Int, place: Fraction) -> Bool {
   opaque
   own = @after.field else return false
   offsets = @now.past.get(hour) else return false
-  max(own, field) < min(offsets.size, @start.fields.size) and field >= 0 and any then: Line {
-    @before.leg.slides_to(then, offsets[own]) and any began: Line {
-      began.slides_to(then, offsets[field])
-        and @start.fields[field].outline.is_beneath(began, place)
-        and not (@start.fields[field].outline.is_beneath(@before.leg, place)
-          and @start.fields[own].outline.is_beneath(began, place))
+  own != field
+    and 0 <= field
+    and max(own, field) < min(offsets.size, @start.fields.size)
+    and (@start.fields[own].turns_at(hour) or @start.fields[field].turns_at(hour))
+    and any began: Line {
+      has_slipped(@before.leg, began, offsets[own], offsets[field])
+        and closes(
+          @start.fields[field].outline,
+          @start.fields[own].outline,
+          @before.leg,
+          began,
+          place,
+        )
     }
-  }
+}
+
+// This is `is_closed_by` as it looks on the starting chart, where the ice over a leg was at
+// `began`.
+spec fn closes(other: Outline, own: Outline, leg: Line, began: Line, place: Fraction) -> Bool {
+  other.is_beneath(began, place)
+    and not (other.is_beneath(leg, place) and own.is_beneath(began, place))
+}
+
+// Whether a line has gone forward by one offset, and back by another.
+spec fn has_slipped(before: Line, after: Line, forward: Point, back: Point) -> Bool {
+  way = back.toward(forward)
+  before.from.toward(after.from) == way and before.to.toward(after.to) == way
 }
 
 fn survey_channel(
@@ -291,11 +301,25 @@ fn Track.own_spans(self, field: Size) -> Layer {
 }
 
 fn Track.crushed_spans(self) -> Layer {
+  proved require @after.span.is_part_of_line()
+  claim every place: Fraction {
+    if spans.holds(@after.span, place) {
+      spans.covers(result, place)
+        == any index in 0..@now.fields.size { @is_crushed_by(index, place) }
+    }
+  }
+
   own = @after.field else return []
   if @now.turned.is_empty() { return [] }
 
   var crushed = Layer()
-  for index in 0..@start.fields.size {
+  for index in 0..@now.fields.size {
+    invariant every place: Fraction {
+      if spans.holds(@after.span, place) {
+        spans.covers(crushed, place) == any done in 0..index { @is_crushed_by(done, place) }
+      }
+    }
+
     if index != own and crushed != [@after.span] { @add_crushed(edit crushed, own, index) }
   }
 
@@ -304,27 +328,81 @@ fn Track.crushed_spans(self) -> Layer {
 
 // Adds the spans that a field closed at each earlier hour when it or the segment's own turned.
 fn Track.add_crushed(self, edit crushed: Layer, own: Size, field: Size) {
+  proved require @after.span.is_part_of_line(), @after.field == own, field != own
+  claim every place: Fraction {
+    if spans.holds(@after.span, place) {
+      spans.covers(crushed, place)
+        == (spans.covers(old crushed, place) or @is_crushed_by(field, place))
+    }
+  }
+
   (mine, other) = (@start.fields[own], @start.fields[field])
   var judged: Line? = none
-  for hour in @now.turned {
+  for index, hour in @now.turned {
+    invariant every place: Fraction {
+      if spans.holds(@after.span, place) {
+        spans.covers(crushed, place)
+          == (spans.covers(old crushed, place)
+            or any done in 0..index { @was_crushed_at(@now.turned[done], field, place) })
+      }
+    }
+
+    invariant if judged is some(last) {
+      every place: Fraction {
+        if spans.holds(@after.span, place)
+            and closes(other.outline, mine.outline, @before.leg, last, place) {
+          spans.covers(crushed, place)
+        }
+      }
+    }
+
     began = @before.leg.moved(@now.past[hour][own]).moved(@now.past[hour][field].negated())
+    prove every place: Fraction {
+      @was_crushed_at(hour, field, place)
+        == ((mine.turns_at(hour) or other.turns_at(hour))
+          and closes(other.outline, mine.outline, @before.leg, began, place))
+    }
 
     // Fields that have moved as one since their last turn close nothing new.
-    if not other.outline.bounds.overlaps(began.bounds()) or began == judged { continue }
-    if not (mine.turns_at(hour) or other.turns_at(hour)) { continue }
-    judged = began
-
-    var fresh = Layer()
+    if began == judged { continue }
     is_in = other.outline.cover(began)
-    if is_in.is_empty() { continue }
-    spans.add_difference(edit fresh, @after.span, is_in, crushed)
-    if fresh.is_empty() { continue }
+    if is_in.is_empty() or not (mine.turns_at(hour) or other.turns_at(hour)) { continue }
 
-    spans.add_difference(edit crushed, @after.span, fresh, other.outline.cover(@before.leg))
-    spans.add_difference(edit crushed, @after.span, fresh, mine.outline.cover(began))
-    var joined = Layer()
-    spans.add_difference(edit joined, @after.span, crushed, [])
-    crushed = joined
+    judged = began
+    @add_closed(edit crushed, other.outline, mine.outline, began, is_in)
     if crushed == [@after.span] { return }
   }
+}
+
+fn Track.add_closed(
+  self,
+  edit crushed: Layer,
+  other: Outline,
+  own: Outline,
+  began: Line,
+  is_in: Layer,
+) {
+  proved require @after.span.is_part_of_line()
+  proved require every place: Fraction {
+    if place.is_on_line() { spans.covers(is_in, place) == other.is_beneath(began, place) }
+  }
+
+  claim every place: Fraction {
+    if spans.holds(@after.span, place) {
+      spans.covers(crushed, place)
+        == (spans.covers(old crushed, place) or closes(other, own, @before.leg, began, place))
+    }
+  }
+
+  var fresh = Layer()
+  spans.add_difference(edit fresh, @after.span, is_in, crushed)
+  if fresh.is_empty() { return }
+
+  spans.add_difference(edit crushed, @after.span, fresh, other.cover(@before.leg))
+  spans.add_difference(edit crushed, @after.span, fresh, own.cover(began))
+
+  // Joining the spans that meet keeps the list short, however many turns there are.
+  var joined = Layer()
+  spans.add_difference(edit joined, @after.span, crushed, [])
+  crushed = joined
 }
