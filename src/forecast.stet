@@ -1,5 +1,7 @@
 // Where the ice and its channels are at a given hour. It's always worked out from the chart as it
 // was drawn, and never from the hour that was shown before.
+part proofs/forecast
+
 import ./chart { Chart, Drift, Field, Hour, TurnHour }
 import ./earth
 import ./outline { Outline }
@@ -27,7 +29,7 @@ pub fn Forecast.of(drawn: Chart, hour: Hour) -> Forecast {
   }
 
   // Drifting ice sets out from where it was drawn, and in every hour it goes that hour's way.
-  claim result.past.size == hour
+  claim result.past.size == hour and result.past.all(then => then.size == drawn.fields.size)
   claim every i, field in drawn.fields { result.fields[i].drift == field.drift_at(hour) }
   claim is_at_start(offsets_at(result.past, result.offsets, 0))
   claim every passed in 0..hour {
@@ -83,6 +85,34 @@ pub fn Forecast.of(drawn: Chart, hour: Hour) -> Forecast {
   }
 }
 
+// A turn never changes where any ice is at or before its hour. These two charts may differ in any
+// turns from `hour` on.
+pub proof fn later_turns_move_nothing(
+  one: Chart,
+  other: Chart,
+  hour: Hour,
+  a: Forecast,
+  b: Forecast,
+) {
+  require a == Forecast.of(one, hour), b == Forecast.of(other, hour)
+  require bounds_of(one.fields) == bounds_of(other.fields)
+  require every passed in 0..hour {
+    drifts_at(one.fields, passed) == drifts_at(other.fields, passed)
+  }
+
+  claim a.offsets == b.offsets
+
+  paths_agree(a, b, hour)
+}
+
+// A forecast's past is what the forecasts for those hours show.
+pub proof fn past_is_kept(drawn: Chart, earlier: Hour, hour: Hour, then: Forecast, now: Forecast) {
+  require earlier < hour, then == Forecast.of(drawn, earlier), now == Forecast.of(drawn, hour)
+  claim now.past[earlier] == then.offsets
+
+  paths_agree(then, now, earlier)
+}
+
 spec fn offsets_at(past: [List<Point>], latest: [Point], hour: Int) -> [Point] {
   if 0 <= hour < past.size { past[hour] } else { latest }
 }
@@ -133,7 +163,7 @@ spec fn keeps_its_shape(before: [Segment], after: [Segment]) -> Bool {
   }
 }
 
-spec fn has_slid(before: Outline, after: Outline, east: Int, north: Int) -> Bool {
+pub spec fn has_slid(before: Outline, after: Outline, east: Int, north: Int) -> Bool {
   after.corners.size == before.corners.size
     and every i, corner in before.corners { is_shifted(corner, after.corners[i], east, north) }
 }
@@ -171,6 +201,7 @@ fn offsets_up_to(fields: [Field], hour: Hour) -> (List<List<Point>>, List<Point>
   spec earlier = result.0
   spec last = result.1
   claim earlier.size == hour and last.size == fields.size
+  claim earlier.all(then => then.size == fields.size)
   claim is_at_start(offsets_at(earlier, last, 0))
   claim every i, field in fields {
     if field.drift is none { last[i].x == 0 and last[i].y == 0 }

@@ -170,6 +170,27 @@ pub proof fn beneath_is_inside(outline: Outline, line: Line, place: Fraction) {
   }
 }
 
+// An outline is beneath a line in the same places when both have slid by the same offset.
+pub proof fn sliding_both_changes_nothing(
+  before: Outline,
+  after: Outline,
+  line: Line,
+  slid: Line,
+  offset: Point,
+  place: Fraction,
+) {
+  require line.slides_to(slid, offset), after.corners.size == before.corners.size
+  require every i, corner in before.corners {
+    after.corners[i].x == corner.x + offset.x and after.corners[i].y == corner.y + offset.y
+  }
+
+  claim after.is_beneath(slid, place) == before.is_beneath(line, place)
+
+  passes_the_same_edges(
+    before.corners, after.corners, line, slid, offset, place, before.corners.size,
+  )
+}
+
 // Returns the spans of the line that are inside. They may reach past its ends.
 pub fn Outline.cover(self, line: Line) -> Layer {
   claim every place: Fraction {

@@ -1,4 +1,7 @@
 // Finds which parts of a channel can still be used once the ice has moved.
+part proofs/survey
+
+import ./chart { Chart, Hour, TurnHour }
 import ./earth
 import ./forecast { Forecast }
 import ./outline { Outline }
@@ -170,6 +173,50 @@ spec fn closes(other: Outline, own: Outline, leg: Line, began: Line, place: Frac
 spec fn has_slipped(before: Line, after: Line, forward: Point, back: Point) -> Bool {
   way = back.toward(forward)
   before.from.toward(after.from) == way and before.to.toward(after.to) == way
+}
+
+// A channel that ice has crushed doesn't come back. If a field closed a place in drifting ice at an
+// hour when either of the two turned, that place is closed at every later hour. `began` is where
+// that field's ice over the leg lay at the start.
+pub proof fn crushed_stays_closed(
+  drawn: Chart,
+  turn: TurnHour,
+  later: Hour,
+  start: Forecast,
+  then: Forecast,
+  now: Forecast,
+  channel: Size,
+  segment: Size,
+  own: Size,
+  other: Size,
+  began: Line,
+  place: Fraction,
+) {
+  require start == Forecast.of(drawn, 0),
+    then == Forecast.of(drawn, turn),
+    now == Forecast.of(drawn, later)
+  require turn < later, own < drawn.fields.size, other < drawn.fields.size
+  require channel < drawn.channels.size, segment < start.channels[channel].size
+
+  spec before = start.channels[channel][segment]
+
+  require before.field == own, drawn.fields[own].drift is not none
+  require drawn.fields[own].turns_at(turn) or drawn.fields[other].turns_at(turn)
+
+  spec at_turn = Track { before, after: then.channels[channel][segment], start, now: then }
+  spec at_later = Track { before, after: now.channels[channel][segment], start, now }
+
+  require began.slides_to(at_turn.after.leg, then.offsets[other])
+
+  claim if at_turn.is_closed_by(other, place) { at_later.is_closed(place) }
+
+  forecast.past_is_kept(drawn, turn, later, then, now)
+  prove at_turn.after.field == own and at_later.after.field == own
+  prove before.leg.slides_to(at_turn.after.leg, then.offsets[own])
+  prove now.fields[own].drift is not none and now.turned.has(turn)
+  if at_turn.is_closed_by(other, place) {
+    closing_is_remembered(at_turn, at_later, turn, own, other, began, place)
+  }
 }
 
 fn survey_channel(

@@ -52,3 +52,32 @@ proof fn counts_both_ways(corners: [Point], line: Line, place: Fraction, edges: 
     plane.passed_or_ahead(line, place, edge_at(corners, edges - 1))
   }
 }
+
+proof fn passes_the_same_edges(
+  before: [Point],
+  after: [Point],
+  line: Line,
+  slid: Line,
+  offset: Point,
+  place: Fraction,
+  edges: Int,
+) {
+  require line.slides_to(slid, offset), after.size == before.size, 0 <= edges <= before.size
+  require every i, corner in before {
+    after[i].x == corner.x + offset.x and after[i].y == corner.y + offset.y
+  }
+
+  claim every hand: Int {
+    edges_passed(after, slid, place, hand, edges) == edges_passed(before, line, place, hand, edges)
+  }
+
+  if edges > 0 {
+    passes_the_same_edges(before, after, line, slid, offset, place, edges - 1)
+    (edge, moved) = (edge_at(before, edges - 1), edge_at(after, edges - 1))
+    prove edge.slides_to(moved, offset)
+    prove moved.offset(slid.from) == edge.offset(line.from)
+      and moved.offset(slid.to) == edge.offset(line.to)
+    prove slid.offset(moved.from) == line.offset(edge.from)
+      and slid.offset(moved.to) == line.offset(edge.to)
+  }
+}
