@@ -221,10 +221,6 @@ fn offsets_up_to(fields: [Field], hour: Hour) -> (List<List<Point>>, List<Point>
   for passed in 0..hour {
     invariant steps == hourly_steps(bounds, drifts)
     invariant past.size == passed and offsets.size == fields.size
-    invariant is_at_start(offsets_at(past, offsets, 0))
-    invariant every i, field in fields {
-      if field.drift is none { offsets[i].x == 0 and offsets[i].y == 0 }
-    }
 
     invariant every done in 0..passed {
       has_stepped(

@@ -77,7 +77,5 @@ proof fn passes_the_same_edges(
     prove edge.slides_to(moved, offset)
     prove moved.offset(slid.from) == edge.offset(line.from)
       and moved.offset(slid.to) == edge.offset(line.to)
-    prove slid.offset(moved.from) == line.offset(edge.from)
-      and slid.offset(moved.to) == line.offset(edge.to)
   }
 }

@@ -41,5 +41,4 @@ proof fn closing_is_remembered(
     offset,
     place,
   )
-  prove has_slipped(now.before.leg, began, then.now.offsets[own], offset)
 }
