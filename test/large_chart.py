@@ -82,6 +82,11 @@ def read(name):
         return file.read()
 
 
+def waypoints(name):
+    """Every column of an export but the notes."""
+    return [row[:-1] for row in csv.reader(read(f"{name}.csv").decode().splitlines())]
+
+
 def northing(lat):
     return math.asinh(math.tan(math.radians(lat)))
 
@@ -134,3 +139,16 @@ type_into_program(b"}e" + b"}" * 39 + b"e0eq")
 assert read("bay-h000.csv") == original and read("bay.json") == chart
 for hour in ["000", "006", "240"]:
     check_export(f"bay-h{hour}", shoals)
+
+# The wind turns every day, from hour 6 on. That leaves hour 6 as it was, but for the notes.
+steady = waypoints("bay-h006")
+turns = [{"hour": hour, "knots": rng.randrange(60) / 100, "toward": rng.randrange(360)} for hour in range(6, 240, 24)]
+type_into_program(b"}" + b"".join(f"W{turn['knots']} {turn['toward']}\r".encode() + b"}" * 4 for turn in turns) + b"eq")
+for field in json.loads(read("bay.json"))["fields"]:
+    assert field.get("turns") == (turns if "drift" in field else None)
+
+turned = read("bay-h240.csv")
+os.remove("bay-h240.csv")
+type_into_program(b"ete" + b"}" * 39 + b"eq")
+assert read("bay-h000.csv") == original and waypoints("bay-h006") == steady and read("bay-h240.csv") == turned
+check_export("bay-h240", shoals)
