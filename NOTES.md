@@ -76,7 +76,7 @@ Rules 3, 4 and 6 hold whatever the turns.
 - The cursor lands on any corner that's in its cell, so that fields can share an edge exactly.
 - A chart opens at the starting hour, with nothing to undo. Its file isn't made until something is
   drawn, and one that isn't a valid chart is refused and left alone. A field with no turns is saved
-  without `turns`.
+  without `turns`. A turn's hour, like a direction, is written with no point, so `12.0` is refused.
 - A link in the working folder that leads out of it is refused, as a chart or as an export's folder.
   Name the real path.
 - Changes are saved within a quarter of a second, and at exit. A file that another program has

@@ -3,8 +3,8 @@ A full-screen terminal chart for an icebreaker's mate. Outline the ice and the s
 channels that you've opened, and slide the hour forward to see where drift shears a channel apart or
 carries it over a shoal. Then export what's still usable as waypoints, with the gaps to break again.
 
-It's a planning aid. Fields slide as rigid sheets at a steady drift, and the chart knows no land or
-depths but the shoals that you mark. Know these two limits:
+It's a planning aid. Fields slide as rigid sheets at the drifts that you give, and the chart knows no land
+or depths but the shoals that you mark. Know these two limits:
 - **A usable leg may be only 3 m from a shoal** (at 65°N). That allows for rounding and nothing else, so
   outline each shoal with the berth that you want to give it. **Steer each leg as a steady course.** A
   plotter that steers great circles is 14 m off halfway along 10 miles due east.
@@ -32,11 +32,13 @@ one. A terminal of 80 by 24 with Unicode is enough.
 | `f` `d` `s` `c` | Start shore-fixed ice, drifting ice, a shoal or a channel at the cursor |
 | Space, Backspace | Add a corner, or take one back |
 | Enter, Esc | Finish the shape at the cursor, or drop it |
-| `m` | Change the drift of the ice under the cursor |
+| `m` | Correct the drift of the ice under the cursor, from the hour when that drift began |
+| `w` `W` | Turn the ice under the cursor, or all drifting ice, at the hour shown |
 | `x` `u` `r` | Erase what's under the cursor, undo, redo |
 | `]` `[` or `.` `,` | One hour later or earlier |
 | `}` `{` or `>` `<` | Six hours later or earlier |
 | `p` `0` | Play or pause, or return to the starting hour |
+| `t` | Go to the next hour that has a turn, or from the last round to the first |
 | `n` | Go to the next gap, and say what's there |
 | `e` `?` `q` | Export, list the keys, quit |
 
@@ -45,6 +47,26 @@ or `0.4 SE`. Type `fixed` to fix a field to the shore.
 
 Where a channel crosses open water, that piece moves with the ice before or after it. Between two
 fields it goes with shore-fixed ice first, and otherwise with the field that you outlined last.
+
+## When the wind turns
+A **turn** is a new drift that a field has from a given hour until its next turn. Go to that hour, and
+press `w` on the field, or `W` for every drifting field at once. Type the drift, or `none` to remove
+that hour's turn. A speed of 0 stops a field, and shore-fixed ice can't turn. At the starting hour,
+both keys set the starting drift and keep the turns. `m` adds no turn. It corrects the drift that the
+field has at the hour shown, and `fixed` there drops all of its turns. Each change is one step of undo.
+
+The slider marks turns with `◆`, or `◉` where you are. The arrows, the cursor's line and the exports'
+notes give the drift from the hour shown onward, and the cursor's line adds the field's next turn, as
+in "until +12 h".
+
+**A channel that ice has crushed doesn't come back.** If a place in a drifting field is closed by
+another field at an hour when either of the two turns, it stays closed, and moves on with its own
+field. Otherwise each hour is judged by itself. Open water opens when the ice leaves, a stretch that
+drifts off a shoal is usable again, and sheared ends that come back together join.
+
+In the chart's file, a field's turns are beside its drift, with whole hours that rise from 1 to 240:
+
+    "turns": [{"hour": 12, "knots": 0.2, "toward": 90}]
 
 ## Exports
 At hour 12, `e` writes bay-h012.csv and bay-h012.gpx in the working folder, or in the one that
@@ -67,8 +89,11 @@ export replaces the other's. Give each its own folder with `--export-to`.
   whole and in order, and each stretch belongs to the top field beneath it. Off a field's edge,
   "beneath" is proved to mean inside its outline. That a channel running along the edge counts as
   inside is only tested.
-- Shore-fixed ice and shoals never move. A drifting field keeps its shape, and goes one hour's step
-  for every hour. That the step matches the speed and direction is only tested.
+- Shore-fixed ice and shoals never move. A drifting field keeps its shape, and in every hour goes on by
+  one step, which depends only on the starting outlines and the drifts that the fields have in that hour.
+  That the step matches the speed and direction is only tested.
+- A turn never changes where any field is at or before its hour. That it doesn't change what's usable
+  then is only tested.
 - A stretch moves by just as much as its field does. One in open water moves with the upper of the
   fields at its ends, or stays still if the channel is in no field. If all the fields that a channel
   belongs to have moved by the same amount, so has every piece of it. That it then has no gap is only
@@ -79,8 +104,10 @@ export replaces the other's. Give each its own folder with `--export-to`.
   ends are rounded to the nearest position, and only a usable piece that then has no length is left
   out. A piece that wasn't found over a shoal is uncharted just if it's at or past the chart's edge.
   Any other is closed just if it doesn't belong to shore-fixed ice, and is in another field that either
-  wasn't there at the start or has brought ice over it from outside its own field. The margin round a
-  shoal, and that nothing beyond it counts as over the shoal, are only tested.
+  wasn't there at the start or has brought ice over it from outside its own field, or it's in a
+  drifting field and that was so at an earlier hour when either of the two turned. So a place that was
+  crushed at a turn is never found usable afterward. The margin round a shoal, and that nothing beyond
+  it counts as over the shoal, are only tested.
 - A channel's route has no jump. It has every piece that was found usable, in order. It has a gap
   wherever the channel is blocked or has come apart, and nowhere else. If the line across a gap
   touches a shoal, the gap records that.
@@ -99,16 +126,19 @@ none ever does is only tested.
 file, which outlines are refused, latitudes and distances, a gap's cause and its ice to break, undo,
 the keys and the screen. That includes that no key changes a shape at a later hour.
 - Each piece's field and condition, and each gap's ice, are compared with a plain model on random
-  charts. Some charts are so small that many pieces round to a point.
+  charts. The pieces are compared with turns too. Some charts are so small that many pieces round to a point.
 - Random channels are drawn from their other ends, and moved with ice that all moves as one.
-- The usable legs of random charts are searched for ice that came from outside their own fields.
+- The usable legs of random charts are searched for ice that came from outside their own fields, at
+  that hour and at the turns before it.
+- Each hour of a random chart with turns is compared with a chart that always had that hour's drifts.
 - Both exports are read back and compared with the routes, at 65°N and near 85°S. At the 180th
   meridian, the CSV is checked against a shoal on the other side.
 - Random maps are searched for each gap's mark, at many zooms.
 - Exporting is tested with a failing disk.
 - Saving is tested with a failing disk, a program that's killed, and two copies running at once.
 - One script checks the built program's exports for a chart of 300 fields, 200 shoals and 50
-  channels, where a step of the hour takes about 0.15 s.
+  channels, with and without turns. A step of the hour takes about 0.15 s there with a turn each day.
+  Every earlier turn is looked at again, so if each field turns every hour, the last step can take 5 s.
 
 ## The code
 | In src/ | What it has |
