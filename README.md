@@ -126,7 +126,8 @@ none ever does is only tested.
 file, which outlines are refused, latitudes and distances, a gap's cause and its ice to break, undo,
 the keys and the screen. That includes that no key changes a shape at a later hour.
 - Each piece's field and condition, and each gap's ice, are compared with a plain model on random
-  charts. The pieces are compared with turns too. Some charts are so small that many pieces round to a point.
+  charts, and the pieces also on charts that have turns. Some charts are so small that many pieces round
+  to a point.
 - Random channels are drawn from their other ends, and moved with ice that all moves as one.
 - The usable legs of random charts are searched for ice that came from outside their own fields, at
   that hour and at the turns before it.
