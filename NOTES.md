@@ -1,7 +1,13 @@
 # Notes
 
 ## Open questions
-None.
+- **Are extra digits the right way to keep the radio list off a shoal?** A tenth of a minute can move a
+  waypoint by 100 m, and a usable leg may be 3 m from a shoal, so the ticket's usual form can break
+  rule 4. For now, just those waypoints get more decimals. The other way is to keep tenths and move them
+  away from the shoal, which takes a ship farther from the channel, and can't thread a narrow passage.
+- **Should the list also get extra digits beside closed ice?** For now it doesn't. Rules 1, 8 and 11 are
+  taken to be about the channel before it's rounded, as in the CSV, which keeps no margin from ice. So a
+  stretch as it's read out can end up to 100 m inside the gap that follows it.
 
 ## Rules that must always hold
 1. A channel is split exactly where it crosses from one field into another, and none of it is lost.
@@ -18,7 +24,8 @@ None.
 11. A place in ice that another field had closed when either of them turned is never exported as usable
     afterward.
 
-Rules 3, 4 and 6 hold whatever the turns.
+Rules 3, 4 and 6 hold whatever the turns. Rule 4 also holds for the radio list's legs as they're read out.
+The list has the same stretches and gaps as the CSV, in the same order, with a line for each waypoint.
 
 ## Other rules
 - Fields slide through each other as rigid sheets, and neither stop each other nor rotate.
@@ -52,7 +59,8 @@ Rules 3, 4 and 6 hold whatever the turns.
 - Such a piece is a stretch of its own, noted as "open water", and is judged where it has drifted to.
   Any field that comes over it closes it, even if it stays with shore-fixed ice.
 - A channel within about 3 m of a shoal (at 65°N) counts as over it, so that rounding a waypoint
-  can't put it on the shoal. The margin allows for nothing else, and legs are steady courses.
+  for the CSV or the GPX can't put it on the shoal. The margin allows for nothing else, and legs are
+  steady courses.
 - A gap is the straight line from the end of one usable stretch to the start of the next, or to the
   channel's end. It's listed even if it's all open water, or if ice has closed it to no length.
 - Ice or a shoal that blocks a channel makes a gap, however little of the channel it covers. A usable
@@ -85,5 +93,12 @@ Rules 3, 4 and 6 hold whatever the turns.
 - Any message on the bottom line pauses the play.
 - `q` waits for an unfinished shape to be finished or dropped. Ctrl-C drops it.
 - An export replaces an earlier one of the same hour and chart name, whatever folder that chart was in.
-  If it fails, the screen says so until that hour is exported. If it never is, that's said again at
-  exit, and the exit code is 1.
+  It has failed if any of its three files can't be written, and those before that one stay written.
+  The screen then says so until that hour is exported. If it never is, that's said again at exit, and
+  the exit code is 1.
+- The radio list gives a position to the nearest tenth of a minute, with a half rounded away from zero.
+  A latitude counts as a half if it's the chart's nearest point to one. A position that rounds to the
+  equator is N, and one that rounds to the prime meridian is E.
+- If that would put a usable leg on a shoal, or within a thousandth of a minute of longitude of one, its
+  ends get the fewest extra decimals that keep it off, up to five in all. So do those of a gap, unless
+  it's marked SHOAL or is off the chart. A place reads the same wherever it's in the list.
