@@ -48,8 +48,14 @@ pub fn nearest_on_chart(point: Point) -> Point {
 
 // Ice can drift over the chart's edge, so this works for any point.
 pub fn position_of(point: Point) -> Position {
-  x = if point.x.abs() <= max_x { point.x } else { (point.x + max_x).floor_mod(2 * max_x) - max_x }
-  Position { latitude: latitude_at(point.y), longitude: F64(x) / F64(units_per_degree) }
+  Position {
+    latitude: latitude_at(point.y),
+    longitude: F64(wrapped(point.x)) / F64(units_per_degree),
+  }
+}
+
+fn wrapped(x: Int) -> Int {
+  if x.abs() <= max_x { x } else { (x + max_x).floor_mod(2 * max_x) - max_x }
 }
 
 fn latitude_at(y: Int) -> F64 {
@@ -89,13 +95,59 @@ pub fn to_miles(length_in_metres: Int) -> F64 { F64(length_in_metres) / F64(metr
 // Writes a position as a mate would, in degrees and minutes.
 pub fn describe(point: Point) -> Text {
   position = position_of(point)
-  latitude = degrees_and_minutes(position.latitude, 2, "N", "S")
-  longitude = degrees_and_minutes(position.longitude, 3, "E", "W")
-  "{latitude} {longitude}"
+  hundredths = Reading {
+    latitude: to_whole(position.latitude * 6000.0),
+    longitude: to_whole(position.longitude * 6000.0),
+    places: 2,
+  }
+
+  hundredths.on_sides(position.latitude < 0.0, position.longitude < 0.0)
 }
 
-fn degrees_and_minutes(angle: F64, digits: Size, positive: Str, negative: Str) -> Text {
-  hundredths = (angle.abs() * 6000.0).round().to_int() else panic("an angle is at most 180°")
-  minutes = "{(hundredths / 100 % 60).zero_pad(2)}.{(hundredths % 100).zero_pad(2)}"
-  "{(hundredths / 6000).zero_pad(digits)}°{minutes}'{if angle < 0.0 { negative } else { positive }}"
+// Five decimals of a minute are finer than the chart's unit at any latitude.
+pub const most_places = 5
+
+pub type Places = Int where 1 <= it <= most_places
+
+// A position as it's read out, with `places` decimals of a minute. The angles count the last of
+// those decimals, north and east.
+pub type Reading { latitude: Int, longitude: Int, places: Places }
+
+fn steps_per_degree(places: Places) -> Int { 60 * 10.pow(places) }
+
+fn to_whole(steps: F64) -> Int {
+  steps.round().to_int() else panic("an angle is at most 180°")
+}
+
+// Returns the nearest reading, with a half rounded away from zero.
+pub fn Reading.of(point: Point, places: Places) -> Reading {
+  per_degree = steps_per_degree(places)
+
+  // This is in whole numbers, since a float can fall just short of a half.
+  longitude = wrapped(point.x).mul_div(per_degree, units_per_degree, :half_up)
+    else panic("a longitude is at most 180°")
+  Reading { latitude: point.y.sign() * steps_north(point.y.abs(), per_degree), longitude, places }
+}
+
+// A latitude such as 65°03.05' is kept as the nearest point, which may be just short of it. That
+// point still counts as the half, unless the steps are as fine as the points themselves.
+fn steps_north(y: Int, per_degree: Int) -> Int {
+  steps = latitude_at(y) * F64(per_degree)
+  half = steps.floor() + 0.5
+  is_half = per_degree < units_per_degree and to_units(northing(half / F64(per_degree))) == y
+  to_whole(if is_half { half } else { steps })
+}
+
+pub fn Reading.text(self) -> Text { @on_sides(@latitude < 0, @longitude < 0) }
+
+fn Reading.on_sides(self, is_south: Bool, is_west: Bool) -> Text {
+  latitude = degrees_and_minutes(@latitude.abs(), 2, @places)
+  longitude = degrees_and_minutes(@longitude.abs(), 3, @places)
+  "{latitude}{if is_south { "S" } else { "N" }} {longitude}{if is_west { "W" } else { "E" }}"
+}
+
+fn degrees_and_minutes(steps: Int, digits: Size, places: Places) -> Text {
+  per_minute = 10.pow(places)
+  minutes = "{(steps / per_minute % 60).zero_pad(2)}.{(steps % per_minute).zero_pad(places)}"
+  "{(steps / per_minute / 60).zero_pad(digits)}°{minutes}'"
 }

@@ -30,3 +30,35 @@ test "a minute of latitude is a mile, and so are two of longitude at 60°" {
   expect metres(Line { from: at(65.0, 24.0), to: at(65.0 + 1.0 / 60.0, 24.0) }) == 1852
   expect metres(Line { from: at(60.0, 24.0), to: at(60.0, 24.0 + 2.0 / 60.0) }) == 1852
 }
+
+fn in_tenths(latitude: F64, longitude: F64) -> Text {
+  Reading.of(at(latitude, longitude), 1).text()
+}
+
+test in_tenths {
+  65.021, 24.104     => "65°01.3'N 024°06.2'E"
+  64.9995, 23.9995   => "65°00.0'N 024°00.0'E"
+  -9.9995, -179.9995 => "10°00.0'S 180°00.0'W"
+  -70.254, -3.1025   => "70°15.2'S 003°06.2'W"
+  -0.0005, -0.0005   => "00°00.0'N 000°00.0'E"
+  -0.001, -0.001     => "00°00.1'S 000°00.1'W"
+}
+
+test "every half in a degree is rounded away from zero, and the point before it isn't" {
+  (degrees, sign) = (each(0, 24, 65, 84), each(1, -1))
+  for tenths in 600 * degrees..600 * (degrees + 1) {
+    angle = F64(sign) * (F64(tenths) + 0.5) / 600.0
+    half = at(angle, angle)
+    before = half.plus(Point { x: -sign, y: -sign })
+    (away, back) = (sign * (tenths + 1), sign * tenths)
+    expect Reading.of(half, 1) == Reading { latitude: away, longitude: away, places: 1 }
+    expect Reading.of(before, 1) == Reading { latitude: back, longitude: back, places: 1 }
+  }
+}
+
+test "a reading can have more decimals, and can be of a point that's off the chart" {
+  point = at(65.0 + 3.044 / 60.0, -(24.0 + 59.996 / 60.0))
+  expect Reading.of(point, 2).text() == "65°03.04'N 025°00.00'W"
+  expect Reading.of(point, 3).text() == "65°03.044'N 024°59.996'W"
+  expect Reading.of(Point { x: 181 * 60_000, y: 10 * max_y }, 1).text() == "90°00.0'N 179°00.0'W"
+}
