@@ -46,6 +46,9 @@ pub fn nearest_on_chart(point: Point) -> Point {
   Point { x: point.x.clamp(-max_x, max_x), y: point.y.clamp(-max_y, max_y) }
 }
 
+// Adding this to a point goes once round the globe, to the same place.
+pub const round_the_globe = Point { x: 2 * max_x, y: 0 }
+
 // Ice can drift over the chart's edge, so this works for any point.
 pub fn position_of(point: Point) -> Position {
   Position {
@@ -136,6 +139,15 @@ fn steps_north(y: Int, per_degree: Int) -> Int {
   half = steps.floor() + 0.5
   is_half = per_degree < units_per_degree and to_units(northing(half / F64(per_degree))) == y
   to_whole(if is_half { half } else { steps })
+}
+
+// Where a ship that's given this reading steers for. Returns none if that's off the chart.
+pub fn Reading.point(self) -> Point? {
+  per_degree = F64(steps_per_degree(@places))
+  point_at(Position {
+    latitude: F64(@latitude) / per_degree,
+    longitude: F64(@longitude) / per_degree,
+  })
 }
 
 pub fn Reading.text(self) -> Text { @on_sides(@latitude < 0, @longitude < 0) }

@@ -62,3 +62,10 @@ test "a reading can have more decimals, and can be of a point that's off the cha
   expect Reading.of(point, 3).text() == "65°03.044'N 024°59.996'W"
   expect Reading.of(Point { x: 181 * 60_000, y: 10 * max_y }, 1).text() == "90°00.0'N 179°00.0'W"
 }
+
+test "the longest reading leads back to the very same point" (x: u32, y: u32) {
+  for north in [Int(y) % max_y, max_y - 1 - Int(y) % 1000] {
+    point = Point { x: Int(x) % (2 * max_x + 1) - max_x, y: each(1, -1) * north }
+    expect Reading.of(point, most_places).point() == point
+  }
+}

@@ -131,6 +131,18 @@ pub fn Outline.touches(self, line: Line) -> Bool {
     and (@contains(line.from) or @edges().any(edge => line.touches(edge)))
 }
 
+// Whether any point of the line is within `margin` of the outline, both east to west and north to
+// south. The line may have no length.
+pub fn Outline.is_near(self, line: Line, margin: Size) -> Bool {
+  require margin > 0
+
+  if @touches(line) { return true }
+  if not @bounds.overlaps(line.bounds().widened(margin)) { return false }
+
+  swath = Outline.new(thickened(line, margin)) catch _ { panic("a thickened line has some area") }
+  @edges().any(edge => swath.touches(edge))
+}
+
 // Whether a line runs on from a place inside the outline, or along its edge. It does if a line
 // that's a hair to its left or right has gone in more often than it has come out.
 pub spec fn Outline.is_beneath(self, line: Line, place: Fraction) -> Bool {

@@ -56,3 +56,13 @@ test "a margin covers a line that passes close by, for as long as it's close" {
     == [(-3, false), (43, true), (50, false)]
   expect triangle.cover_with_margin(passing, 2).is_empty()
 }
+
+test "a line or a point is near an outline if any of it is within the margin" {
+  triangle = Outline.new(points([(0, 0), (40, 0), (0, 40)]))
+  for passing in [line((-50, -3), (50, -3)), line((43, 3), (43, 3)), line((46, 0), (0, 46))] {
+    expect triangle.is_near(passing, 3) and not triangle.is_near(passing, 2)
+  }
+
+  expect triangle.is_near(line((9, 9), (9, 9)), 1)
+  expect triangle.is_near(line((20, 20), (21, 20)), 100)
+}
