@@ -72,3 +72,12 @@ pub fn against_the_shore() -> Chart {
     channels: [channel_through([(65.05, 24.2), (65.05, 23.6)])],
   }
 }
+
+// North drifts east with West, until it turns back.
+pub fn parting_neighbors() -> Chart {
+  north = Field { outline: box(65.1, 65.3, 23.5, 24.0), drift: toward(90) }
+  Chart {
+    fields: [west_field(toward(90)), turning_at_12(north, toward(270))],
+    channels: [channel_through([(65.05, 23.75), (65.2, 23.75)])],
+  }
+}

@@ -1,9 +1,11 @@
-// The waypoints at one hour, as CSV for people and as GPX for a chart plotter.
+// The waypoints at one hour, as CSV for people, as GPX for a chart plotter and as a list for the
+// radio.
 import csv
 import ./chart { Field }
 import ./earth
 import ./outline { Outline }
 import ./plane { Line, Point }
+import ./radio { Rounding }
 import ./route { Leg, Route }
 import ./timeline { Timeline }
 import ./words
@@ -13,6 +15,10 @@ const degree_places = 6
 
 // A usable stretch, or a gap. `note` says what ice it's in, or what has happened.
 data Section { name: Text, is_usable: Bool, note: Text, waypoints: List<Point> }
+
+fn Section.status(self) -> Str {
+  if @is_usable { "usable" } else { "gap" }
+}
 
 // The line from each waypoint to the next, and whether it's given as usable.
 spec fn Section.steps(self) -> [(Line, Bool)] {
@@ -123,14 +129,13 @@ pub fn to_csv(shown: Timeline) -> Text {
     "hour", "section", "status", "waypoint", "latitude", "longitude", "course", "miles", "note",
   ])
   for section in sections(shown) {
-    status = if section.is_usable { "usable" } else { "gap" }
     for index, point in section.waypoints {
       (latitude, longitude) = degrees(point)
       (course, miles) = onward(point, section.waypoints.get(index + 1))
       writer.write_row([
         "{shown.hour}",
         section.name,
-        status,
+        section.status(),
         "{index + 1}",
         latitude,
         longitude,
@@ -179,4 +184,18 @@ pub fn to_gpx(shown: Timeline) -> Text {
     {marks}{routes}</gpx>
 
     """
+}
+
+// The list to read out on the radio, in degrees and minutes.
+pub fn to_text(shown: Timeline, chart_name: Str) -> Text {
+  rounding = Rounding.of(shown.outlook.routes.flat_map(way => way.legs), shown.chart.shoals)
+  var list = "{chart_name} at +{shown.hour} h\n"
+  for section in sections(shown) {
+    list.add("\n{section.name} {section.status()}: {section.note}\n")
+    for index, point in section.waypoints {
+      list.add("{index + 1}. {rounding.reading(point).text()}\n")
+    }
+  }
+
+  list
 }
