@@ -40,7 +40,7 @@ one. A terminal of 80 by 24 with Unicode is enough.
 | `p` `0` | Play or pause, or return to the starting hour |
 | `t` | Go to the next hour that has a turn, or from the last round to the first |
 | `n` | Go to the next gap, and say what's there |
-| `e` `?` `q` | Export, list the keys, quit |
+| `e` `?` `q` | Export as CSV, GPX and a radio list, list the keys, quit |
 
 A drift is a speed in knots and the true direction that the ice moves **toward**, such as `0.4 135`
 or `0.4 SE`. Type `fixed` to fix a field to the shore.
@@ -69,9 +69,9 @@ In the chart's file, a field's turns are beside its drift, with whole hours that
     "turns": [{"hour": 12, "knots": 0.2, "toward": 90}]
 
 ## Exports
-At hour 12, `e` writes bay-h012.csv and bay-h012.gpx in the working folder, or in the one that
-`--export-to FOLDER` names. `C1-S2` is the first channel's second usable stretch, and `C1-G1` is its
-first gap.
+At hour 12, `e` writes bay-h012.csv, bay-h012.gpx and bay-h012.txt in the working folder, or in the one
+that `--export-to FOLDER` names. `C1-S2` is the first channel's second usable stretch, and `C1-G1` is
+its first gap.
 
 Charts with the same name share their exports' names, even if they're in different folders, so one's
 export replaces the other's. Give each its own folder with `--export-to`.
@@ -82,6 +82,16 @@ export replaces the other's. Give each its own folder with `--export-to`.
   channel is off the chart.
 - The GPX has a route for each usable stretch. A gap is only a pair of marks, so a plotter won't
   steer across it.
+- The text list is to read out on the radio. It has the CSV's stretches, gaps and waypoints, in degrees
+  and minutes to the nearest tenth:
+
+      C1-S1 usable: ice drifting 0.30 kn toward 090°
+      1. 65°03.0'N 023°57.8'E
+      2. 65°06.0'N 023°57.8'E
+
+  **Read out every digit.** A tenth of a minute can be 100 m off, so a waypoint has more decimals, as in
+  `65°03.04'N 023°36.00'E`, where tenths would put a usable leg on a shoal, or a gap whose note doesn't
+  warn of one. A leg as it's read out may still pass right beside a shoal, or end in closed ice.
 
 ## What's proved, and what isn't
 **Proved,** for every chart and hour that the program works out without stopping:
@@ -148,6 +158,6 @@ the keys and the screen. That includes that no key changes a shape at a later ho
 | rays, proofs/ | What the claims mean by "inside", and the lemmas about geometry |
 | chart, stretch, forecast | What's drawn, how channels attach to it, and where it drifts |
 | survey, route, timeline | What's usable at an hour, the gaps, and undo |
-| export, chart_json, chart_file | The files |
+| export, radio, chart_json, chart_file | The files, and how many digits the radio list needs |
 | app, keys, sketch, typed | What the mate can do |
 | view, sidebar, help, words, map, picture, viewport | What he sees |

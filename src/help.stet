@@ -22,7 +22,7 @@ const keys: List<(Text, Text)> = [
   ("t", "go to the next turn; the slider marks each as ◆"),
   ("n", "go to the next gap, and say what's there"),
   ("", ""),
-  ("e", "export this hour's waypoints as CSV and GPX"),
+  ("e", "export this hour as CSV, GPX and a text list"),
   ("q", "quit; the chart is saved as you go"),
 ]
 

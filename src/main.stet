@@ -40,24 +40,26 @@ fn autosave(edit state: State) {
   }
 }
 
-// The chart bay.json at hour 6 is exported as bay-h006.csv and bay-h006.gpx.
+// The chart bay.json at hour 6 is exported as bay-h006.csv, bay-h006.gpx and bay-h006.txt.
 fn write_export(edit app: App, options: Options) {
   folder: Path = if options.export_to is some(given) { given.path() } else { "." }
   file_name = options.file.text().cut_last('/').1 else options.file.text()
-  name = "{file_name.trim_suffix(".json")}-h{app.timeline.hour.zero_pad(3)}"
+  chart_name = file_name.trim_suffix(".json")
+  name = "{chart_name}-h{app.timeline.hour.zero_pad(3)}"
 
   // A panic would otherwise undo the whole key press, and leave no record of the failure.
   tasks.isolated(() => {
     io.make_folders(folder)
     io.save("{folder}/{name}.csv", export.to_csv(app.timeline))
     io.save("{folder}/{name}.gpx", export.to_gpx(app.timeline))
+    io.save("{folder}/{name}.txt", export.to_text(app.timeline, chart_name))
   }) catch e {
     app.export_problems[app.timeline.hour] = "{e}"
     return
   }
 
   _ = app.export_problems.swap_remove(app.timeline.hour)
-  app.tell("Exported {export.tally(app.timeline)} to {name}.csv and .gpx")
+  app.tell("Exported {export.tally(app.timeline)} to {name}.csv, .gpx and .txt")
 }
 
 // Takes over the terminal, runs the view until it ends, and then puts the terminal back.

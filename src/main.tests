@@ -140,11 +140,16 @@ test "e exports the hour that's shown, even if more keys follow at once" with sc
   scenarios.run(main, autostart: false, () => {
     program = launch()
     press(program, "e", "no channel to export")
-    press(program, "{channel}}e]e", "Exported 1 usable stretch and 0 gaps to bay-h007.csv and .gpx")
+    press(
+      program,
+      "{channel}}e]e",
+      "Exported 1 usable stretch and 0 gaps to bay-h007.csv, .gpx and .txt",
+    )
 
     // That's the chart's nearest point to 65°N, which is a tenth of a metre away.
     expect (read_file("bay-h006.csv") else "").contains("6,C1-S1,usable,1,64.999999,24.000000,270,")
     expect (read_file("bay-h007.gpx") else "").contains("At +7 h: open water")
+    expect (read_file("bay-h006.txt") else "").starts_with("bay at +6 h\n")
   })
 }
 
@@ -158,10 +163,48 @@ test "exports can go to another folder, and one that fails says so" with scenari
 
     // The warning stays until that hour has been exported.
     main_host().edit_disk(disk => disk.free_bytes = 1 << 20)
-    press(program, "]e", "bay-h002.csv and .gpx")
+    press(program, "]e", "bay-h002.csv, .gpx and .txt")
     expect screen(program).contains("NOT EXPORTED at +1 h")
     program.type_text("[eq")
     expect program.wait_for_exit(1s) == 0
+  })
+}
+
+fn list_at_18() -> Text {
+  export.to_text(bay.at_hour(bay.parting_neighbors(), 18), "bay")
+}
+
+test "e writes the radio list beside the other two files, and names all three" with scenarios {
+  scenarios.run(main, autostart: false, () => {
+    write_file("bay.json", chart_json.encode(bay.parting_neighbors()))
+    press(launch(), "}}}e", "Exported 2 usable stretches and 1 gap to bay-h018.csv, .gpx and .txt")
+    expect read_file("bay-h018.txt") == list_at_18()
+  })
+}
+
+test "the radio list goes to the exports' folder, and replaces an earlier one whole"
+    with scenarios {
+  scenarios.run(main, autostart: false, () => {
+    write_file("charts/bay.json", chart_json.encode(bay.parting_neighbors()))
+    write_file("out/bay-h018.txt", "an earlier list\n".repeat(100))
+    press(launch("charts/bay.json --export-to out"), "}}}e", "Exported")
+    expect read_file("out/bay-h018.txt") == list_at_18()
+    for kind in ["csv", "gpx", "txt"] {
+      expect read_file("out/bay-h018.{kind}") is not none and read_file("bay-h018.{kind}") is none
+    }
+  })
+}
+
+test "an export has failed if its radio list can't be written" with scenarios {
+  scenarios.run(main, autostart: false, () => {
+    write_file("bay.json", chart_json.encode(bay.parting_neighbors()))
+    write_file("bay-h018.txt/in-the-way", "")
+    program = launch()
+    press(program, "}}}e", "NOT EXPORTED at +18 h")
+    expect not screen(program).contains("Exported")
+    program.type_text("q")
+    expect program.wait_for_exit(1s) == 1
+    expect program.terminal_output().contains("hour 18 wasn't exported")
   })
 }
 
@@ -192,13 +235,14 @@ test "whatever the disk does, every export is written or the mate is told" with 
     // After SIGTERM it ends by that signal, with 143. If it's killed, it can't say anything.
     expect exit_code is some(0 | 1 | 137 | 143)
     for hour in 0..2 {
-      written =
-        ["csv", "gpx"].count(kind => (read_file("bay-h00{hour}.{kind}") else "").contains("C2-S1"))
+      written = ["csv", "gpx", "txt"].count(
+        kind => (read_file("bay-h00{hour}.{kind}") else "").contains("C2-S1")
+      )
       is_told = exit_code is some(1 | 143)
         and program.terminal_output().contains("hour {hour} wasn't exported")
 
       // SIGTERM can come before the key has been read.
-      expect written == 2 or is_told or exit_code == 137 or (exit_code == 143 and written == 0)
+      expect written == 3 or is_told or exit_code == 137 or (exit_code == 143 and written == 0)
     }
   })
 }

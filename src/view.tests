@@ -422,7 +422,7 @@ test "t goes to any field's next turn, and from the last round to the first" {
   expect open(with_shoal()).press("]t").contains("There are no turns")
 }
 
-test "the list of keys covers turns, and all of it fits the screen" {
+test "the list of keys covers turns and the radio list, and all of it fits the screen" {
   screen = open().press("?")
   for text in [
     "Esc closes this",
@@ -430,6 +430,7 @@ test "the list of keys covers turns, and all of it fits the screen" {
     "or all drifting ice at this hour",
     "none to remove this hour's turn",
     "marks each as ◆",
+    "as CSV, GPX and a text list",
     "the chart is saved as you go",
     "╰{"─".repeat(68)}╯",
   ] {
