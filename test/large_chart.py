@@ -11,6 +11,7 @@ import math
 import os
 import pty
 import random
+import re
 import struct
 import subprocess
 import termios
@@ -107,6 +108,36 @@ def meets_box(start, end, box):
     return first <= last
 
 
+def check_list(name, rows, shoals):
+    """The radio list has the CSV's waypoints, and its legs are off the shoals as they're read out."""
+    title, *blocks = read(f"{name}.txt").decode().removesuffix("\n").split("\n\n")
+    sections = {}
+    for row in rows:
+        sections.setdefault(f"{row['section']} {row['status']}: {row['note']}", []).append(row)
+    assert title == f"bay at +{rows[0]['hour']} h"
+    assert [block.split("\n")[0] for block in blocks] == list(sections)
+
+    longer = 0
+    for block in blocks:
+        heading, *lines = block.split("\n")
+        assert len(lines) == len(sections[heading])
+        points = []
+        for line, row in zip(lines, sections[heading]):
+            number, *parts = re.fullmatch(r"(\d+)\. (\d\d)°(\d\d\.\d+)'N (\d{3})°(\d\d\.\d+)'E", line).groups()
+            lat, lon = (int(parts[i]) + float(parts[i + 1]) / 60 for i in (0, 2))
+            error = 60 * max(abs(lat - float(row["latitude"])), abs(lon - float(row["longitude"])))
+            assert number == row["waypoint"] and error < 0.0503, line
+            longer += len(parts[1]) > len("00.0")
+            points.append((lat, lon))
+        if "SHOAL" not in heading:
+            for start, end in zip(points, points[1:]):
+                assert not any(meets_box(start, end, box) for box in shoals), f"{heading} is read onto a shoal"
+
+    # Each end of a shoal's gap is listed twice, and few other waypoints are close to a shoal.
+    print(f"{name}.txt has {len(rows)} waypoints, and {longer} of them are longer")
+    assert 0 < longer < 4 * sum("SHOAL" in heading for heading in sections)
+
+
 def check_export(name, shoals):
     with open(f"{name}.csv", newline="", encoding="utf-8") as file:
         rows = list(csv.DictReader(file))
@@ -127,6 +158,7 @@ def check_export(name, shoals):
     }
     assert routes == stretches
     assert len(gpx.findall("{*}wpt")) == sum(row["status"] == "gap" for row in rows)
+    check_list(name, rows, shoals)
 
 
 shoals = write_chart()
