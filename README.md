@@ -122,8 +122,8 @@ export replaces the other's. Give each its own folder with `--export-to`.
   wherever the channel is blocked or has come apart, and nowhere else. If the line across a gap
   touches a shoal, the gap records that.
 - The list of stretches and gaps that an export is written from has every leg of every route, in
-  order, and calls just the usable ones usable. Naming them, and writing them in degrees as CSV and
-  GPX, is only tested.
+  order, and calls just the usable ones usable. Naming them, and writing them as CSV, GPX and the
+  radio list, is only tested.
 - A save only counts as done once its write has succeeded. Starting a save, what it writes, and
   telling the mate of a failure are only tested.
 
@@ -131,6 +131,12 @@ export replaces the other's. Give each its own folder with `--export-to`.
 no place on a leg that's inside a shoal or on its edge, and every usable leg in an export's list is
 proved to have passed it. If one failed, the program would panic rather than offer that route. That
 none ever does is only tested.
+
+**Checked whenever a radio list is written:** no usable leg touches a shoal once its ends are rounded.
+The ends get more decimals until that's so, and the check is proved to miss no usable leg and no shoal.
+It takes each rounded position as the chart's nearest point. That conversion, the margin that allows for
+it, the digits that are printed, the 180th meridian and which gaps are kept clear are only tested. So is
+that enough decimals are always found, and that they aren't added needlessly.
 
 **Also only tested:** that nothing else panics, that the chart holds what was drawn or read from its
 file, which outlines are refused, latitudes and distances, a gap's cause and its ice to break, undo,
@@ -142,8 +148,9 @@ the keys and the screen. That includes that no key changes a shape at a later ho
 - The usable legs of random charts are searched for ice that came from outside their own fields, at
   that hour and at the turns before it.
 - Each hour of a random chart with turns is compared with a chart that always had that hour's drifts.
-- Both exports are read back and compared with the routes, at 65°N and near 85°S. At the 180th
+- The CSV and the GPX are read back and compared with the routes, at 65°N and near 85°S. At the 180th
   meridian, the CSV is checked against a shoal on the other side.
+- The radio list is read back and compared with the CSV, and its legs are checked against the shoals.
 - Random maps are searched for each gap's mark, at many zooms.
 - Exporting is tested with a failing disk.
 - Saving is tested with a failing disk, a program that's killed, and two copies running at once.

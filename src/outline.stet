@@ -135,6 +135,7 @@ pub fn Outline.touches(self, line: Line) -> Bool {
 // south. The line may have no length.
 pub fn Outline.is_near(self, line: Line, margin: Size) -> Bool {
   require margin > 0
+  claim if not result { @is_clear_of(line) }
 
   if @touches(line) { return true }
   if not @bounds.overlaps(line.bounds().widened(margin)) { return false }

@@ -16,13 +16,24 @@ const shoal_margin = 1
 pub type Rounding { longer: Map<Point, Places> }
 
 pub fn Rounding.of(legs: [Leg], shoals: [Outline]) -> Rounding {
+  proved require route.keeps_off(legs, shoals)
+
+  // No leg is read out as usable over a shoal, and nor is a gap that's given as clear.
+  claim every leg in legs {
+    if leg.passage is :usable(_) or is_given_as_clear(leg) { result.keeps_off(leg.line, shoals) }
+  }
+
   lines = legs.filter(is_given_as_clear).map(leg => leg.line)
   var rounding = Rounding { longer: Map() }
 
   // More decimals for one leg also move the legs that meet it, so those are looked at again.
   loop {
     var is_settled = true
-    for line in lines {
+    for index, line in lines {
+      invariant if is_settled {
+        every done in lines[..index] { rounding.keeps_off(done, shoals) }
+      }
+
       if not stays_clear(line, rounding.places(line.from), rounding.places(line.to), shoals) {
         rounding.lengthen(line, shoals)
         is_settled = false
@@ -31,6 +42,13 @@ pub fn Rounding.of(legs: [Leg], shoals: [Outline]) -> Rounding {
 
     if is_settled { return rounding }
   }
+}
+
+// Whether a ship that steers between the readings of a line's ends is never on a shoal.
+spec fn Rounding.keeps_off(self, line: Line, shoals: [Outline]) -> Bool {
+  @reading(line.from).point() is some(from)
+    and @reading(line.to).point() is some(to)
+    and every shoal in shoals { shoal.is_clear_of(Line { from, to }) }
 }
 
 pub fn Rounding.reading(self, point: Point) -> Reading { Reading.of(point, @places(point)) }
