@@ -10,7 +10,8 @@ or depths but the shoals that you mark. Know these two limits:
   plotter that steers great circles is 14 m off halfway along 10 miles due east.
 - **A long drift is only rough.** A field keeps the chart's scale at its middle, as that was at the
   starting hour. At 65°N and 0.4 knots south, it's up to 60 m too far after a day, and 3 miles after ten.
-  The end of a field that's 90 miles long is 0.2 miles off after a day. Two fields with the same drift
+  Neighbors with the same drift share one scale. So the end of a field that's 90 miles long, or a small
+  field at the end of such a pack, is 0.2 to 0.3 miles off after a day. Two fields with the same drift
   and open water between them each have their own scale, so if one is farther north, a channel from
   one to the other can show a gap that isn't real. It's 28 m after 12 hours at 0.3 knots, if their
   middles are 6 miles apart.
@@ -95,37 +96,38 @@ export replaces the other's. Give each its own folder with `--export-to`.
 
 ## What's proved, and what isn't
 **Proved,** for every chart and hour that the program works out without stopping:
-- A channel is cut exactly where the field on top changes, with no rounding. Every leg is there
-  whole and in order, and each stretch belongs to the top field beneath it. Off a field's edge,
-  "beneath" is proved to mean inside its outline. That a channel running along the edge counts as
-  inside is only tested.
-- Shore-fixed ice and shoals never move. A drifting field keeps its shape, and in every hour goes on by
-  one step, which depends only on the starting outlines and the drifts that the fields have in that hour.
-  That the step matches the speed and direction is only tested.
-- A turn never changes where any field is at or before its hour. That it doesn't change what's usable
-  then is only tested.
-- A stretch moves by just as much as its field does. One in open water moves with the upper of the
-  fields at its ends, or stays still if the channel is in no field. If all the fields that a channel
-  belongs to have moved by the same amount, so has every piece of it. That it then has no gap is only
-  tested, and so is which fields move as one.
-- At the starting hour, the fields and stretches are where they were drawn. Sliding the hour never
-  changes the chart, and an hour's outlook doesn't depend on the hours seen before it.
-- At each hour, all of a channel is found to be usable, closed, uncharted or over a shoal. The pieces'
-  ends are rounded to the nearest position, and only a usable piece that then has no length is left
-  out. A piece that wasn't found over a shoal is uncharted just if it's at or past the chart's edge.
-  Any other is closed just if it doesn't belong to shore-fixed ice, and is in another field that either
-  wasn't there at the start or has brought ice over it from outside its own field, or it's in a
-  drifting field and that was so at an earlier hour when either of the two turned. So a place that was
-  crushed at a turn is never found usable afterward. The margin round a shoal, and that nothing beyond
-  it counts as over the shoal, are only tested.
-- A channel's route has no jump. It has every piece that was found usable, in order. It has a gap
-  wherever the channel is blocked or has come apart, and nowhere else. If the line across a gap
-  touches a shoal, the gap records that.
-- The list of stretches and gaps that an export is written from has every leg of every route, in
-  order, and calls just the usable ones usable. Naming them, and writing them as CSV, GPX and the
-  radio list, is only tested.
-- A save only counts as done once its write has succeeded. Starting a save, what it writes, and
-  telling the mate of a failure are only tested.
+- **Splitting.** A channel is cut exactly where the field on top changes. All of it is kept, in order,
+  and each stretch belongs to the top field there. That a channel running along a field's edge counts as
+  inside the field is only tested.
+- **Drift.** Shore-fixed ice and shoals never move. A drifting field keeps its shape. How far it goes in
+  an hour depends only on where the fields began, and on their drifts in that hour. That it goes at the
+  speed and in the direction that you typed is only tested.
+- **Stretches.** A stretch moves just as its field does. One in open water moves with the upper of the
+  fields at its ends, or stays still if the channel is in no field. A channel keeps its shape if all of
+  its fields have moved by the same amount. That it then has no gap is only tested, and so is which fields
+  move as one.
+- **The hour.** At the starting hour, the fields and stretches are where they were drawn. Sliding the
+  hour never changes the chart, and what an hour holds doesn't depend on the hours seen before it.
+- **Turns.** A turn never changes where any field is at or before its hour. That it doesn't change what's
+  usable then is only tested. A place that ice crushed at a turn is never usable afterward.
+- **What's usable.** Every piece of a channel is found to be over a shoal, at or past the chart's edge,
+  closed by ice, or else usable. The pieces' ends are rounded to the nearest position, and only a usable
+  piece that then has no length is left out. The 3 m margin round a shoal is only tested, and so is that
+  nothing farther off counts as over the shoal.
+- **What's closed.** A channel in shore-fixed ice is never closed. Any other place is closed only if it
+  was crushed at a turn, or one of these is over it:
+  - another field that wasn't there at the start
+  - a part of another field that began outside the channel's own field.
+
+  It's then always closed, unless it's over a shoal or off the chart.
+- **Gaps.** A channel's route has no jump, and has every usable piece in order. It has a gap wherever the
+  channel is blocked or has come apart, and nowhere else. If the line across a gap touches a shoal, the
+  program finds that. **That the gap's note then says SHOAL is only tested,** and it doesn't if the note
+  says that the channel is off the chart.
+- **Exports.** They're written from a list that has every leg of every route, in order, and calls just
+  the usable ones usable. The names and notes, and writing the three files, are only tested.
+- **Saving.** A save only counts as done once its write has succeeded. Starting a save, what it writes,
+  and telling the mate of a failure are only tested.
 
 **Checked whenever a route is worked out:** no usable leg touches a shoal. The check is proved to miss
 no place on a leg that's inside a shoal or on its edge, and every usable leg in an export's list is
@@ -133,10 +135,12 @@ proved to have passed it. If one failed, the program would panic rather than off
 none ever does is only tested.
 
 **Checked whenever a radio list is written:** no usable leg touches a shoal once its ends are rounded.
-The ends get more decimals until that's so, and the check is proved to miss no usable leg and no shoal.
-It takes each rounded position as the chart's nearest point. That conversion, the margin that allows for
-it, the digits that are printed, the 180th meridian and which gaps are kept clear are only tested. So is
-that enough decimals are always found, and that they aren't added needlessly.
+The ends get more decimals until that's so. The check is proved for the legs and shoals that it's given,
+with each rounded position taken as the nearest point on the chart. These are only tested:
+- that it's given every leg and every shoal, and that the list prints the positions that it passed
+- that a position as it's read out is close enough to that point, even at the 180th meridian
+- that a gap is kept off the shoals too, unless its note warns of one or of the chart's edge
+- that enough decimals are always found, and that they aren't added needlessly.
 
 **Also only tested:** that nothing else panics, that the chart holds what was drawn or read from its
 file, which outlines are refused, latitudes and distances, a gap's cause and its ice to break, undo,
