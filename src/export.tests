@@ -496,3 +496,63 @@ test "read back, the radio list matches the CSV, and no leg that's given as clea
     }
   }
 }
+
+// C is in the rectangle round A and B together, but meets neither's own.
+fn l_shaped_pack_and_far_field(drift: Drift) -> Chart {
+  outlines = [
+    box(65.0, 65.1, 23.5, 24.6),
+    box(65.1, 65.3, 23.5, 23.7),
+    box(65.25, 66.5, 24.2, 24.6),
+  ]
+  Chart {
+    fields: outlines.map(outline => Field { outline, drift }),
+    shoals: [box(64.887, 64.891, 23.6, 23.7)],
+    channels: [
+      channel_through([(65.05, 23.55), (65.05, 23.8)]),
+      channel_through([(66.0, 24.3), (66.0, 24.5)]),
+    ],
+  }
+}
+
+// Each waypoint's section and position, as the CSV has them.
+fn waypoints_at(drawn: Chart, hour: Hour) -> List<Text> {
+  csv.rows(to_csv(at_hour(drawn, hour)), ',')[1..].map(row => "{row[1]} {row[4]} {row[5]}")
+}
+
+const pack_on_shoal_and_far_field: List<Text> = [
+  "C1-S1 64.888880 23.550000",
+  "C1-S1 64.888880 23.599933",
+  "C1-G1 64.888880 23.599933",
+  "C1-G1 64.888880 23.700067",
+  "C1-S2 64.888880 23.700067",
+  "C1-S2 64.888880 23.800000",
+  "C2-S1 65.840224 24.300000",
+  "C2-S1 65.840224 24.500000",
+]
+
+test "a field that meets no other doesn't pull a pack's channel off a shoal" {
+  var drawn = l_shaped_pack_and_far_field(toward(180, 40))
+  expect waypoints_at(drawn, 24) == pack_on_shoal_and_far_field
+  expect exported(drawn, 24)[1].ends_with(": the channel is over a SHOAL, so find a way round")
+
+  _ = drawn.fields.pop()
+  expect waypoints_at(drawn, 24)[..6] == pack_on_shoal_and_far_field[..6]
+}
+
+test "nor does it if it's outlined first, and they only drift alike after a turn" {
+  var drawn = l_shaped_pack_and_far_field(toward(0, 0))
+  drawn.fields.reverse()
+  for edit field in drawn.fields { field.set_drift(6, toward(180, 40)) }
+  expect waypoints_at(drawn, 30) == pack_on_shoal_and_far_field
+}
+
+test "a field that joins a far one to a pack makes them all move as one" {
+  var drawn = l_shaped_pack_and_far_field(toward(180, 40))
+  drawn.fields.push(Field { outline: box(65.26, 65.28, 23.7, 24.2), drift: toward(180, 40) })
+  expect waypoints_at(drawn, 24) == [
+    "C1-S1 64.885146 23.550000",
+    "C1-S1 64.885146 23.800000",
+    "C2-S1 65.841043 24.300000",
+    "C2-S1 65.841043 24.500000",
+  ]
+}
