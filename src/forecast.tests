@@ -132,3 +132,57 @@ test "in each hour, a field goes as far as if every field had always had that ho
     }
   }
 }
+
+// Up to ten fields on a coarse grid off Oulu, so that they often touch, and make bent packs with
+// others in their crooks. Most start with the same drift.
+fn scattered_fields(seed: u64) -> List<Field> {
+  var rng = random.new(seed)
+  fields = List.filled_by(1 + rng.below(10), _ => {
+    corner = samples.random_point(edit rng, 10_000)
+    (width, height) = (10_000 * (1 + rng.below(3)), 10_000 * (1 + rng.below(3)))
+    Field {
+      outline: rectangle(0, 0, width, height).moved(corner).moved(off_oulu(0.0)),
+      drift: match rng.below(8) {
+        0 => none
+        1 => east_1kn
+        else => north_1kn
+      },
+    }
+  })
+
+  samples.with_random_turns(Chart { fields }, seed, 10_000).fields
+}
+
+test "in each hour, a field goes as far as one sheet the size of its pack would go alone" (
+  seed: u64,
+) {
+  fields = scattered_fields(seed)
+  for hour in 0..6 {
+    steady = steady_as_at(fields, hour)
+    later = Forecast.of(Chart { fields }, hour + 1)
+    for i, field in steady {
+      corners = model.pack_of(steady, i).flat_map(member => fields[member].outline.corners)
+      Bounds { low, high } = Bounds.around(corners) else panic("a field is in its own pack")
+      sheet = Field { outline: rectangle(low.x, low.y, high.x, high.y), drift: field.drift }
+      step = Forecast.of(Chart { fields: [sheet] }, 1).offsets[0]
+      expect later.offsets[i] == later.past[hour][i].plus(step)
+    }
+  }
+}
+
+test "a field drifts the same without any field that no chain joins it to, and in any order" (
+  seed: u64,
+) {
+  var rng = random.new(seed)
+  fields = scattered_fields(seed)
+  for i, offset in Forecast.of(Chart { fields }, 6).offsets {
+    var kept = List<Size>()
+    for hour in 0..6 {
+      for member in model.pack_of(steady_as_at(fields, hour), i) { kept.push_unique(member) }
+    }
+
+    rng.shuffle(edit kept)
+    fewer = Forecast.of(Chart { fields: kept.map(member => fields[member]) }, 6)
+    expect fewer.offsets[kept.find(i) else panic("a field is in its own pack")] == offset
+  }
+}

@@ -43,6 +43,30 @@ pub fn field_beneath(fields: [Field], leg: Line, place: Fraction) -> Size? {
   none
 }
 
+// The fields that a chain joins to this one, where each has its drift and meets the next.
+pub fn pack_of(fields: [Field], first: Size) -> List<Size> {
+  var pack: List<Size> = [first], done = 0
+  while done < pack.size {
+    member = fields[pack[done]]
+    for index, other in fields {
+      (own, theirs) = (member.outline.corners, other.outline.corners)
+      if other.drift == member.drift and not is_beyond(own, theirs) and not is_beyond(theirs, own) {
+        pack.push_unique(index)
+      }
+    }
+
+    done += 1
+  }
+
+  pack
+}
+
+// Whether all of one polygon is east of another, or all of it is north.
+fn is_beyond(corners: [Point], others: [Point]) -> Bool {
+  corners.all(corner => others.all(other => corner.x > other.x))
+    or corners.all(corner => others.all(other => corner.y > other.y))
+}
+
 // A part of a leg that's all in one field or all in open water, and the field that it moves with.
 pub data Part { leg: Size, from: Fraction, to: Fraction, field: Size?, carrier: Size? = none }
 
