@@ -23,6 +23,8 @@
 10. A turn never changes where anything is, or what's usable, at or before its hour.
 11. A place in ice that another field had closed when either of them turned is never exported as usable
     afterward.
+12. A field's drift never depends on a field that no chain joins it to. In a chain, each field has the same
+    drift in that hour as the next, and its own starting rectangle meets the next one's.
 
 Rules 3, 4 and 6 hold whatever the turns. Rule 4 also holds for the radio list's legs as they're read out.
 The list has the same stretches and gaps as the CSV, in the same order, with a line for each waypoint.
@@ -73,11 +75,11 @@ The list has the same stretches and gaps as the CSV, in the same order, with a l
   be drawn across the 180th meridian. Positions are kept to a thousandth of a minute of longitude.
 - Any of a channel that's past the chart's edge, or within a shoal's margin of it, is an `uncharted`
   gap, since there's no telling what it's over.
-- Fields move as one in the hours when they have the same drift, if the rectangles round them meet at
-  the starting hour. Their miles are measured at the latitude halfway between their northern and southern
-  ends, at the starting hour, however far they drift. An hour's drift is rounded to the chart's unit,
+- In each hour, fields move as one pack just when a chain joins them, in whatever order they were
+  outlined. A pack's miles are measured at the latitude halfway between its northern and southern
+  ends, at the starting hour, however far it drifts. An hour's drift is rounded to the chart's unit,
   which at 65°N adds up to 0.6 m of error for each hour.
-- Fields whose rectangles don't meet each keep their own scale, even if they have the same drift and a
+- Fields that no chain joins each keep their own scale, even if they have the same drift and a
   channel joins them. So two at different latitudes creep apart or together, and the channel between
   them gets a small gap.
 - A typed position that has minutes needs its N or S and E or W. No number in it can begin with a point.

@@ -10,10 +10,11 @@ or depths but the shoals that you mark. Know these two limits:
   plotter that steers great circles is 14 m off halfway along 10 miles due east.
 - **A long drift is only rough.** A field keeps the chart's scale at its middle, as that was at the
   starting hour. At 65°N and 0.4 knots south, it's up to 60 m too far after a day, and 3 miles after ten.
-  Neighbors with the same drift share one scale. So the end of a field that's 90 miles long, or a small
-  field at the end of such a pack, is 0.2 to 0.3 miles off after a day. Two fields with the same drift
-  and open water between them each have their own scale, so if one is farther north, a channel from
-  one to the other can show a gap that isn't real. It's 28 m after 12 hours at 0.3 knots, if their
+  Fields with the same drift share one scale, as a **pack,** when a chain of such fields joins them, and
+  the rectangle round each meets the next one's at the starting hour. So the end of a field that's 90
+  miles long, or a small field at the end of such a pack, is 0.2 to 0.3 miles off after a day. Two fields
+  with the same drift that no chain joins each have their own scale, so if one is farther north, a channel
+  from one to the other can show a gap that isn't real. It's 28 m after 12 hours at 0.3 knots, if their
   middles are 6 miles apart.
 
 ## Running it
@@ -152,6 +153,8 @@ the keys and the screen. That includes that no key changes a shape at a later ho
 - The usable legs of random charts are searched for ice that came from outside their own fields, at
   that hour and at the turns before it.
 - Each hour of a random chart with turns is compared with a chart that always had that hour's drifts.
+- Random fields drift as a plain model of their packs does, and the same when they're shuffled, or when
+  the fields that no chain joins them to are taken away.
 - The CSV and the GPX are read back and compared with the routes, at 65°N and near 85°S. At the 180th
   meridian, the CSV is checked against a shoal on the other side.
 - The radio list is read back and compared with the CSV, and its legs are checked against the shoals.
@@ -167,7 +170,7 @@ the keys and the screen. That includes that no key changes a shape at a later ho
 |-|-|
 | spans, plane, outline, earth | Exact geometry, and the projection |
 | rays, proofs/ | What the claims mean by "inside", and the lemmas about geometry |
-| chart, stretch, forecast | What's drawn, how channels attach to it, and where it drifts |
+| chart, stretch, pack, forecast | What's drawn, how channels attach to it, what moves as one, and where it drifts |
 | survey, route, timeline | What's usable at an hour, the gaps, and undo |
 | export, radio, chart_json, chart_file | The files, and how many digits the radio list needs |
 | app, keys, sketch, typed | What the mate can do |

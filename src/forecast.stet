@@ -5,6 +5,7 @@ part proofs/forecast
 import ./chart { Chart, Drift, Field, Hour, TurnHour }
 import ./earth
 import ./outline { Outline }
+import ./pack
 import ./plane { Bounds, Point }
 import ./stretch { Segment }
 
@@ -254,17 +255,11 @@ fn hourly_steps(bounds: [Bounds], drifts: [Drift?]) -> List<Point> {
     if drifts[i] is none { step.x == 0 and step.y == 0 }
   }
 
+  // The chart's scale changes with latitude. The fields of a pack share one scale, or they would
+  // slowly shear a channel that runs between them.
+  packs = pack.extents(bounds, drifts)
   List.filled_by(bounds.size, i => {
     drift = drifts[i] else return Point { x: 0, y: 0 }
-
-    // The chart's scale changes with latitude. Neighbors that have the same drift share one scale,
-    // or they would slowly shear a channel that runs between them.
-    var alike = List<Bounds>()
-    for j, other in bounds {
-      if drifts[j] == drift { alike.push(other) }
-    }
-
-    pack = bounds[i].spread_over(alike)
-    earth.offset_by(F64(drift.speed) / 100.0, F64(drift.toward), pack.middle())
+    earth.offset_by(F64(drift.speed) / 100.0, F64(drift.toward), packs[i].middle())
   })
 }

@@ -167,7 +167,7 @@ pub fn Bounds.around(points: [Point]) -> Bounds? {
   bounds
 }
 
-fn Bounds.including(self, point: Point) -> Bounds {
+pub fn Bounds.including(self, point: Point) -> Bounds {
   Bounds {
     low: Point { x: min(@low.x, point.x), y: min(@low.y, point.y) },
     high: Point { x: max(@high.x, point.x), y: max(@high.y, point.y) },
@@ -186,19 +186,6 @@ pub fn Bounds.overlaps(self, other: Bounds) -> Bool {
     and other.low.x <= @high.x
     and @low.y <= other.high.y
     and other.low.y <= @high.y
-}
-
-// Grows to take in each of the others that it meets, until it meets no more.
-pub fn Bounds.spread_over(self, others: [Bounds]) -> Bounds {
-  var grown = self
-  loop {
-    before = grown
-    for other in others {
-      if grown.overlaps(other) { grown = grown.including(other.low).including(other.high) }
-    }
-
-    if grown == before { return grown }
-  }
 }
 
 pub fn Bounds.corners(self) -> [Point; 4] {
