@@ -81,3 +81,12 @@ pub fn parting_neighbors() -> Chart {
     channels: [channel_through([(65.05, 23.75), (65.2, 23.75)])],
   }
 }
+
+// By hour 6, the channel's bend is past the 180th meridian, and the line across it is on the shoal.
+pub fn at_the_edge() -> Chart {
+  Chart {
+    fields: [field_between(179.0, 179.9, toward(90, 100))],
+    shoals: [box(65.04, 65.06, 179.9, 180.0)],
+    channels: [channel_through([(65.01, 179.5), (65.01, 179.85), (65.09, 179.85), (65.09, 179.6)])],
+  }
+}

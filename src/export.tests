@@ -556,3 +556,32 @@ test "a field that joins a far one to a pack makes them all move as one" {
     "C2-S1 65.841043 24.500000",
   ]
 }
+
+test "a gap at the chart's edge warns of a shoal between its ends, in all three exports" {
+  (shoals, note) = each(
+    (
+      bay.at_the_edge().shoals,
+      "the channel is off the edge of the chart, with a SHOAL between the ends",
+    ),
+    (List<Outline>(), "the channel is off the edge of the chart"),
+  )
+
+  shown = at_hour(Chart { ..bay.at_the_edge(), shoals }, 6)
+  gap = csv.rows(to_csv(shown), ',').filter(row => row[1] == "C1-G1")
+  expect gap[0][6..] == ["000", "4.80", note] and gap[1][8] == note
+  expect to_gpx(shown).count("<desc>At +6 h: {note}</desc><type>gap</type>") == 2
+  expect to_text(shown, "bay").lines().has("C1-G1 gap: {note}")
+}
+
+test "a gap that has drifted past the 180th meridian warns of a shoal that it crosses there" {
+  drawn = Chart {
+    fields: [field_between(179.0, 179.9, toward(90, 100))],
+    shoals: [box(65.04, 65.06, -179.95, -179.85)],
+    channels: [channel_through([(65.01, 179.85), (65.09, 179.85)])],
+  }
+
+  off_chart = "the channel is off the edge of the chart"
+  expect exported(drawn, 6)
+    == ["gap 65.0100 -179.9129 to 65.0900 -179.9129: {off_chart}, with a SHOAL between the ends"]
+  expect exported(drawn, 12) == ["gap 65.0100 -179.6758 to 65.0900 -179.6758: {off_chart}"]
+}

@@ -127,6 +127,14 @@ test "advancing the hour shears the channel, and carries a stretch over the shoa
   expect bridge.press("nn").contains("C1-G2: the channel is over a SHOAL")
 }
 
+test "n and the side panel both warn of a shoal in a gap at the chart's edge" {
+  screen = open(bay.at_the_edge()).press("}n")
+  expect screen.contains("G1 4.8 nm SHOAL")
+  expect screen.contains(
+    "C1-G1: the channel is off the edge of the chart, with a SHOAL between the ends."
+  )
+}
+
 // A channel runs 20 miles east from a small field, through open water.
 fn with_open_water() -> Chart {
   Chart {
