@@ -585,3 +585,25 @@ test "a gap that has drifted past the 180th meridian warns of a shoal that it cr
     == ["gap 65.0100 -179.9129 to 65.0900 -179.9129: {off_chart}, with a SHOAL between the ends"]
   expect exported(drawn, 12) == ["gap 65.0100 -179.6758 to 65.0900 -179.6758: {off_chart}"]
 }
+
+test "a gap's note says SHOAL just if its line touches one or the channel is over one" (
+  seed: u64,
+  hour: u8,
+) {
+  // A random chart is a tenth of a degree wide. All but the first of these are at an edge, and some
+  // have more shoals just across the 180th meridian.
+  (latitude, longitude, far_side) =
+    each((65.0, 24.0, 24.1), (65.0, 179.9, -180.0), (0.0, -180.0, 179.95), (84.99, 24.0, 24.1))
+  var drawn = moved_to(samples.random_chart(seed), latitude, longitude)
+  drawn.shoals.append(moved_to(samples.random_chart(~seed), latitude, far_side).shoals)
+  shown = at_hour(drawn, Int(hour) % 12)
+  rows = csv.rows(to_csv(shown), ',')
+  for named in shown.outlook.gaps() {
+    is_aground = [-360, 0, 360].any(degrees => drawn.shoals.any(shoal => {
+      model.touches(shoal.corners, named.line.moved(Point { x: degrees * 60_000, y: 0 }))
+    }))
+
+    row = rows.first_where(row => row[1] == named.name) else panic("the gap isn't exported")
+    expect row[8].contains("SHOAL") == (is_aground or named.gap.cause is :shoal)
+  }
+}

@@ -31,6 +31,11 @@ pub fn is_in(corners: [Point], along: Line, place: Fraction) -> Bool {
   winding != 0
 }
 
+// Whether any place on a line is in a polygon or on its edge.
+pub fn touches(corners: [Point], along: Line) -> Bool {
+  (crossings(corners, along) + [spans.zero, spans.one]).any(place => is_in(corners, along, place))
+}
+
 // The last fixed field that's there, or else the last drifting one.
 pub fn field_beneath(fields: [Field], leg: Line, place: Fraction) -> Size? {
   there = fields.map(field => is_in(field.outline.corners, leg, place))

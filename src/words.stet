@@ -25,6 +25,8 @@ pub fn ice_until_turn(field: Field) -> Text {
 
 // What has happened at a gap, and what to do about it.
 pub fn advice(gap: Gap) -> Text {
+  claim if gap.crosses_shoal or gap.cause is :shoal { result.contains("SHOAL") }
+
   cause = match gap.cause {
     :sheared => "sheared apart"
     :closed => "closed by ice"
