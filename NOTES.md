@@ -25,6 +25,7 @@
     afterward.
 12. A field's drift never depends on a field that no chain joins it to. In a chain, each field has the same
     drift in that hour as the next, and its own starting rectangle meets the next one's.
+13. Wherever a gap's line touches a shoal, its note says SHOAL.
 
 Rules 3, 4 and 6 hold whatever the turns. Rule 4 also holds for the radio list's legs as they're read out.
 The list has the same stretches and gaps as the CSV, in the same order, with a line for each waypoint.
@@ -67,7 +68,8 @@ The list has the same stretches and gaps as the CSV, in the same order, with a l
   channel's end. It's listed even if it's all open water, or if ice has closed it to no length.
 - Ice or a shoal that blocks a channel makes a gap, however little of the channel it covers. A usable
   piece whose two ends round to the same position is left out.
-- A gap is marked SHOAL if the channel there is over one, or if that straight line crosses one.
+- A gap is marked SHOAL if the channel there is over one, or if that straight line touches one. That
+  includes a gap that's off the chart, and a shoal that its line meets across the 180th meridian.
 - The map marks every gap, however short it is. Only a graver mark or the cursor is drawn over that.
 - The slider ends at 240 hours. A speed is 0 to 10 knots in hundredths, and a direction is in whole
   degrees.

@@ -81,7 +81,7 @@ export replaces the other's. Give each its own folder with `--export-to`.
 - The CSV has a row for each waypoint, in the order that a ship meets them. It says whether the
   waypoint belongs to a `usable` stretch or a `gap`, and gives the course and nautical miles to the
   next. A gap's note says how much ice there is to break, that a shoal is in the way, or that the
-  channel is off the chart.
+  channel is off the chart. It says SHOAL whenever the line between the gap's ends touches one.
 - The GPX has a route for each usable stretch. A gap is only a pair of marks, so a plotter won't
   steer across it.
 - The text list is to read out on the radio. It has the CSV's stretches, gaps and waypoints, in degrees
@@ -123,8 +123,8 @@ export replaces the other's. Give each its own folder with `--export-to`.
   It's then always closed, unless it's over a shoal or off the chart.
 - **Gaps.** A channel's route has no jump, and has every usable piece in order. It has a gap wherever the
   channel is blocked or has come apart, and nowhere else. If the line across a gap touches a shoal, the
-  program finds that. **That the gap's note then says SHOAL is only tested,** and it doesn't if the note
-  says that the channel is off the chart.
+  program finds that, and its words for the gap say SHOAL. Finding a shoal across the 180th meridian is
+  only tested, and so is putting those words on the screen and in the files.
 - **Exports.** They're written from a list that has every leg of every route, in order, and calls just
   the usable ones usable. The names and notes, and writing the three files, are only tested.
 - **Saving.** A save only counts as done once its write has succeeded. Starting a save, what it writes,

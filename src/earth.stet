@@ -49,6 +49,21 @@ pub fn nearest_on_chart(point: Point) -> Point {
 // Adding this to a point goes once round the globe, to the same place.
 pub const round_the_globe = Point { x: 2 * max_x, y: 0 }
 
+// The line, and if it reaches the 180th meridian, the same line on each lap of the globe that could
+// put some of it on the chart. Fast ice near a pole can go round more than once.
+pub fn aliases(line: Line) -> List<Line> {
+  claim result.has(line)
+
+  laps = (max(line.from.x.abs(), line.to.x.abs()) + max_x) / round_the_globe.x
+  var found: List<Line> = [line]
+  for lap in 1..=laps {
+    way = Point { x: lap * round_the_globe.x, y: 0 }
+    found.extend([line.moved(way), line.moved(way.negated())])
+  }
+
+  found
+}
+
 // Ice can drift over the chart's edge, so this works for any point.
 pub fn position_of(point: Point) -> Position {
   Position {

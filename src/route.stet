@@ -155,7 +155,7 @@ fn gap(line: Line, cause: Cause, now: Forecast) -> Leg {
   is_head_on = cause is :sheared and line.from == line.to
   found = Gap {
     cause: if is_head_on { :closed } else { cause },
-    crosses_shoal: touches_any(now.shoals, line),
+    crosses_shoal: earth.aliases(line).any(alias => touches_any(now.shoals, alias)),
     ice_metres: metres_in_ice(line, now),
   }
 

@@ -153,6 +153,15 @@ test "a gap is blamed on a shoal if any of it is over one, and else on shear if 
   }
 }
 
+test "a gap finds a shoal however many times it has drifted round the globe" {
+  (lap, shoal) = (earth.round_the_globe.x * each(-2, -1, 1, 2), rectangle(0, 0, 100, 100))
+  now = Forecast.of(Chart { shoals: [shoal] }, 0)
+  for (east, crosses_shoal) in [(-1, false), (0, true), (100, true), (101, false)] {
+    expect gap(line((lap + east, -50), (lap + east, 50)), :uncharted, now).passage
+      == :gap(Gap { cause: :uncharted, crosses_shoal, ice_metres: 0 })
+  }
+}
+
 test "a channel is usable up to the chart's edge, and has a gap beyond it" {
   meridian = 180 * 60_000
   drawn = Chart {

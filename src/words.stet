@@ -23,6 +23,8 @@ pub fn ice_until_turn(field: Field) -> Text {
   "{ice(field)} until {hour(next.hour)}"
 }
 
+const off_chart = "the channel is off the edge of the chart"
+
 // What has happened at a gap, and what to do about it.
 pub fn advice(gap: Gap) -> Text {
   claim if gap.crosses_shoal or gap.cause is :shoal { result.contains("SHOAL") }
@@ -30,7 +32,8 @@ pub fn advice(gap: Gap) -> Text {
   cause = match gap.cause {
     :sheared => "sheared apart"
     :closed => "closed by ice"
-    :uncharted => return "the channel is off the edge of the chart"
+    :uncharted if gap.crosses_shoal => return "{off_chart}, with a SHOAL between the ends"
+    :uncharted => return off_chart
     :shoal => return "the channel is over a SHOAL, so find a way round"
   }
 
