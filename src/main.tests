@@ -28,6 +28,9 @@ fn has_put_terminal_back(program: HostProcess) -> Bool {
   program.terminal_output().contains("\x1b[?1049l")
 }
 
+// How many times a program that's still running has left the full screen.
+fn suspensions(program: HostProcess) -> Int { program.terminal_output().count("\x1b[?1049l") }
+
 fn launch(arguments: Str = "bay.json") -> HostProcess {
   program = start_command(arguments, has_terminal: true)
   press(program, "", "Start")
@@ -68,6 +71,47 @@ test "the chart is saved however the program is stopped" with scenarios {
     _ = tasks.sleep(500ms)
     killed.signal(:kill)
     expect saved_counts() == (1, 2)
+  })
+}
+
+// Keys that each finish a change to this chart, where the cursor starts in drifting ice.
+const changes = [ice, channel, "sL K\r", "dL K\r1 90\r", "x", "m1 0\r", "]w1 0\r", "]W1 0\r"]
+const before_changes = Chart { fields: [bay.west_field(toward(90))] }
+
+// Keys that leave the mate in the middle of something else.
+const distractions = ["", "?", "g", "cL", "p"]
+
+test "any change is in the file by the time it's suspended, whatever is on the screen"
+    with scenarios {
+  (change, distraction) = (each(changes), each(distractions))
+  scenarios.run(main, autostart: false, () => {
+    original = chart_json.encode(before_changes)
+    write_file("bay.json", original)
+    program = launch()
+
+    // With no shell here, it goes on at once. So this looks as soon as it has left the screen.
+    for earlier, keys in ["{change}{distraction}", "\x1b0u", "r"] {
+      program.type_text("{keys}\x1a")
+      for _ in 0..100 {
+        if suspensions(program) == earlier { _ = tasks.sleep(1ms) }
+      }
+
+      is_undone = keys.ends_with("u")
+      expect suspensions(program) == earlier + 1
+      expect (read_file("bay.json") == original) == is_undone
+    }
+  })
+}
+
+test "a save that fails at Ctrl-Z is reported on resuming, and is tried again" with scenarios {
+  scenarios.run(main, autostart: false, () => {
+    program = launch()
+    main_host().edit_disk(disk => disk.free_bytes = 0)
+    press(program, "{ice}\x1a", "NOT SAVED")
+    expect suspensions(program) == 1
+    main_host().edit_disk(disk => disk.free_bytes = 1 << 20)
+    expect becomes_true(1s, () => not screen(program).contains("NOT SAVED"))
+    expect saved_counts() == (1, 0)
   })
 }
 
