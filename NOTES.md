@@ -91,9 +91,9 @@ The list has the same stretches and gaps as the CSV, in the same order, with a l
   without `turns`. A turn's hour, like a direction, is written with no point, so `12.0` is refused.
 - A link in the working folder that leads out of it is refused, as a chart or as an export's folder.
   Name the real path.
-- Changes are saved within a quarter of a second, and at exit. A file that another program has
-  changed isn't written over. If the chart can't be saved, the screen says so, and at exit it's
-  printed and the exit code is 1.
+- Changes are saved within a quarter of a second, before Ctrl-Z suspends the program, and at exit. A file
+  that another program has changed isn't written over. If the chart can't be saved, the screen says so,
+  and at exit it's printed and the exit code is 1. Ctrl-Z still suspends, and he's told on resuming.
 - Any message on the bottom line pauses the play.
 - `q` waits for an unfinished shape to be finished or dropped. Ctrl-C drops it.
 - An export replaces an earlier one of the same hour and chart name, whatever folder that chart was in.

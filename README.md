@@ -23,8 +23,8 @@ or depths but the shoals that you mark. Know these two limits:
     tmp/main bay.json
 
 Press `}` twice to see the example twelve hours on, `n` to visit each gap, and `e` to export. Its
-ice and shoals are made up. The chart is saved as it changes, and a new file name starts an empty
-one. A terminal of 80 by 24 with Unicode is enough.
+ice and shoals are made up. The chart is saved as it changes, and before Ctrl-Z suspends the program.
+A new file name starts an empty chart. A terminal of 80 by 24 with Unicode is enough.
 
 | Keys | What they do |
 |-|-|
@@ -160,7 +160,8 @@ the keys and the screen. That includes that no key changes a shape at a later ho
 - The radio list is read back and compared with the CSV, and its legs are checked against the shoals.
 - Random maps are searched for each gap's mark, at many zooms.
 - Exporting is tested with a failing disk.
-- Saving is tested with a failing disk, a program that's killed, and two copies running at once.
+- Saving is tested with a failing disk, a program that's killed, and two copies running at once. Each kind
+  of change is followed by Ctrl-Z, and a script does that to the built program from a real shell.
 - One script checks the built program's exports for a chart of 300 fields, 200 shoals and 50
   channels, with and without turns. A step of the hour takes about 0.15 s there with a turn each day.
   Every earlier turn is looked at again, so if each field turns every hour, the last step can take 5 s.

@@ -31,13 +31,20 @@ type State { app: App, file: ChartFile }
 fn State.is_saved(self) -> Bool { @file.holds(@app.timeline.chart) }
 
 // After a failure the mate can go on working, and the save is tried again.
+fn State.save(edit self) {
+  @app.save_problem = none
+  @file.save(@app.timeline.chart) catch problem { @app.save_problem = problem.reason }
+}
+
 fn autosave(edit state: State) {
-  if not state.is_saved() and ui.every("save", save_interval) {
-    state.app.save_problem = none
-    state.file.save(state.app.timeline.chart) catch problem {
-      state.app.save_problem = problem.reason
-    }
-  }
+  if state.is_saved() { return }
+  if ui.every("save", save_interval) { state.save() }
+
+  // The timer stops while the program is suspended. The key goes on to do that once this has saved.
+  ui.intercept_keys(event => {
+    if event is :key(:char('z'), :ctrl) { state.save() }
+    false
+  })
 }
 
 // The chart bay.json at hour 6 is exported as bay-h006.csv, bay-h006.gpx and bay-h006.txt.

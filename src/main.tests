@@ -89,7 +89,7 @@ test "any change is in the file by the time it's suspended, whatever is on the s
     write_file("bay.json", original)
     program = launch()
 
-    // With no shell here, it goes on at once. So this looks as soon as it has left the screen.
+    // It isn't really stopped here, so this looks as soon as it has left the screen.
     for earlier, keys in ["{change}{distraction}", "\x1b0u", "r"] {
       program.type_text("{keys}\x1a")
       for _ in 0..100 {
@@ -99,6 +99,7 @@ test "any change is in the file by the time it's suspended, whatever is on the s
       is_undone = keys.ends_with("u")
       expect suspensions(program) == earlier + 1
       expect (read_file("bay.json") == original) == is_undone
+      program.signal(:cont)
     }
   })
 }

@@ -1,7 +1,7 @@
 #!/usr/bin/env python3
 """Suspends the built program, $PROGRAM, from a real shell, and reads its file while it's stopped.
 
-The simulated machine has no shell, so a program that's suspended there goes on at once.
+The simulated machine has no shell, so a program that's suspended there goes on after a second.
 """
 import fcntl
 import json
