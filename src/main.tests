@@ -11,8 +11,8 @@ import ./chart { Chart }
 const ice = "fL K\r"
 const channel = "cHH\r"
 
-fn screen(program: HostProcess) -> Text {
-  var pane = tui.Pane.new(80, 24, 0)
+fn screen(program: HostProcess, columns: Size = 80) -> Text {
+  var pane = tui.Pane.new(columns, 24, 0)
   _ = pane.push(program.terminal_output().bytes)
   pane.frame(0).text()
 }
@@ -224,6 +224,46 @@ test "e writes the radio list beside the other two files, and names all three" w
     write_file("bay.json", chart_json.encode(bay.parting_neighbors()))
     press(launch(), "}}}e", "Exported 2 usable stretches and 1 gap to bay-h018.csv, .gpx and .txt")
     expect read_file("bay-h018.txt") == list_at_18()
+  })
+}
+
+const example: [u8] = embed "../examples/bothnia.json"
+const counts_at_12 = "Exported 7 usable stretches and 4 gaps to "
+const endings_at_12 = "-h012.csv, .gpx and .txt"
+
+// Opens the example under this name at 80 columns, and exports hour 12.
+fn export_example(name: Str) -> HostProcess {
+  write_file("{name}.json", example)
+  program = launch("{name}.json")
+  press(program, "}}e", "Exported")
+  program
+}
+
+// The bottom line, once the terminal has been made this wide.
+fn message_at(program: HostProcess, columns: Size) -> Text {
+  program.resize(columns, 24)
+  _ = tasks.sleep(100ms)
+  screen(program, columns).lines()[23].trim_end()
+}
+
+test "a long chart name is shortened in the export's message, and not in the files' names"
+    with scenarios {
+  (name, shown) = each(
+    ("bothnia-2027-01-07", "bothnia-2027-…"),
+    ("a".repeat(100), "aaaaaaaaaaaaa…"),
+    ("bay", "bay"),
+  )
+
+  scenarios.run(main, autostart: false, () => {
+    expect message_at(export_example(name), 80) == "{counts_at_12}{shown}{endings_at_12}"
+    for kind in ["csv", "gpx", "txt"] { expect read_file("{name}-h012.{kind}") is not none }
+  })
+}
+
+test "at 100 columns, the export's message has all of a dated name" with scenarios {
+  scenarios.run(main, autostart: false, () => {
+    expect message_at(export_example("bothnia-2027-01-07"), 100)
+      == "{counts_at_12}bothnia-2027-01-07{endings_at_12}"
   })
 }
 
