@@ -267,6 +267,39 @@ test "at 100 columns, the export's message has all of a dated name" with scenari
   })
 }
 
+// Letters that take one to four bytes, and the columns that each fills.
+const letters: List<(Text, Size)> = [("a", 1), ("ä", 1), ("a\u{308}", 1), ("氷", 2), ("🚢", 2)]
+
+test "whatever the name, the counts and the width, the export's message loses only some of the name" (
+  choices: List<u8>,
+  channels: u8,
+  extra_columns: u8,
+) with scenarios {
+  spelling = [letters[0]] + choices.first_items(50).map(choice => letters[choice % letters.size])
+  name = spelling.map(letter => letter.0).join("")
+  drawn = Chart { channels: List.filled(2 + Int(channels) % 120, bay.inside_west()) }
+  counts = "Exported {drawn.channels.size} usable stretches and 0 gaps to "
+  endings = "-h000.csv, .gpx and .txt"
+  scenarios.run(main, autostart: false, () => {
+    write_file("{name}.json", chart_json.encode(drawn))
+    program = launch("{name}.json")
+    press(program, "e", "Exported")
+
+    // The terminal grows and shrinks while the message is on it.
+    for columns in [80 + Size(extra_columns) % 60, 80] {
+      room = columns - counts.size - endings.size
+      var kept = spelling.size
+      while spelling[..kept].sum(letter => letter.1) + Int(kept < spelling.size) > room {
+        kept -= 1
+      }
+
+      start = spelling[..kept].map(letter => letter.0).join("")
+      expect message_at(program, columns)
+        == "{counts}{start}{if kept < spelling.size { "…" } else { "" }}{endings}"
+    }
+  })
+}
+
 test "the radio list goes to the exports' folder, and replaces an earlier one whole"
     with scenarios {
   scenarios.run(main, autostart: false, () => {
