@@ -100,6 +100,8 @@ The list has the same stretches and gaps as the CSV, in the same order, with a l
   It has failed if any of its three files can't be written, and those before that one stay written.
   The screen then says so until that hour is exported. If it never is, that's said again at exit, and
   the exit code is 1.
+- At 80 columns or more, an export's message has both counts, the hour and all three endings. If it wouldn't
+  fit, the end of the chart's name gives way to `…`. If that isn't enough, the message is cut at its end.
 - The radio list gives a position to the nearest tenth of a minute, with a half rounded away from zero.
   A latitude counts as a half if it's the chart's nearest point to one. A position that rounds to the
   equator is N, and one that rounds to the prime meridian is E.

@@ -73,7 +73,8 @@ In the chart's file, a field's turns are beside its drift, with whole hours that
 ## Exports
 At hour 12, `e` writes bay-h012.csv, bay-h012.gpx and bay-h012.txt in the working folder, or in the one
 that `--export-to FOLDER` names. `C1-S2` is the first channel's second usable stretch, and `C1-G1` is
-its first gap.
+its first gap. A long chart name is shortened with `…` in the message on the screen, but never in the
+files' names.
 
 Charts with the same name share their exports' names, even if they're in different folders, so one's
 export replaces the other's. Give each its own folder with `--export-to`.

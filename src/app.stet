@@ -18,8 +18,9 @@ pub type Refusal = unreadable | turn_to_fixed | no_turn_to_remove
 
 pub data Prompt { question: Question, answer: Text = "", refusal: Refusal? = none }
 
-// A notice stays until the next key.
-pub data Notice { text: Text, is_warning: Bool }
+// A notice stays until the next key. Its text may go on with a name and an ending, and then it's
+// the name that's shortened to fit the screen.
+pub data Notice { text: Text, name: Text = "", ending: Text = "", is_warning: Bool }
 
 pub data App {
   timeline: Timeline,

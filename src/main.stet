@@ -8,7 +8,7 @@ import system { unquoted_line }
 import tasks
 import terminal
 import extra/term_ui as ui
-import ./app { App }
+import ./app { App, Notice }
 import ./chart_file { ChartFile }
 import ./chart_json
 import ./export
@@ -52,7 +52,8 @@ fn write_export(edit app: App, options: Options) {
   folder: Path = if options.export_to is some(given) { given.path() } else { "." }
   file_name = options.file.text().cut_last('/').1 else options.file.text()
   chart_name = file_name.trim_suffix(".json")
-  name = "{chart_name}-h{app.timeline.hour.zero_pad(3)}"
+  suffix = "-h{app.timeline.hour.zero_pad(3)}"
+  name = "{chart_name}{suffix}"
 
   // A panic would otherwise undo the whole key press, and leave no record of the failure.
   tasks.isolated(() => {
@@ -66,7 +67,12 @@ fn write_export(edit app: App, options: Options) {
   }
 
   _ = app.export_problems.swap_remove(app.timeline.hour)
-  app.tell("Exported {export.tally(app.timeline)} to {name}.csv, .gpx and .txt")
+  app.notice = Notice {
+    text: "Exported {export.tally(app.timeline)} to ",
+    name: chart_name,
+    ending: "{suffix}.csv, .gpx and .txt",
+    is_warning: false,
+  }
 }
 
 // Takes over the terminal, runs the view until it ends, and then puts the terminal back.

@@ -260,10 +260,12 @@ test "a long chart name is shortened in the export's message, and not in the fil
   })
 }
 
-test "at 100 columns, the export's message has all of a dated name" with scenarios {
+test "the export's message has all of a dated name at 100 columns, and still its counts at 60"
+    with scenarios {
   scenarios.run(main, autostart: false, () => {
-    expect message_at(export_example("bothnia-2027-01-07"), 100)
-      == "{counts_at_12}bothnia-2027-01-07{endings_at_12}"
+    program = export_example("bothnia-2027-01-07")
+    expect message_at(program, 100) == "{counts_at_12}bothnia-2027-01-07{endings_at_12}"
+    expect message_at(program, 60) == "{counts_at_12}…-h012.csv, .gpx …"
   })
 }
 

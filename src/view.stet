@@ -1,7 +1,7 @@
 // What the screen shows.
 import extra/term_ui as ui
 import extra/tui { Frame, Style }
-import ./app { App, Question, Refusal }
+import ./app { App, Notice, Question, Refusal }
 import ./chart { Field, Hour }
 import ./earth
 import ./help
@@ -57,7 +57,8 @@ fn draw_slider(edit frame: Frame, shown: Timeline) {
 
 fn hint_line(app: App) {
   if app.notice is some(notice) {
-    ui.label(notice.text, style: if notice.is_warning { warning } else { Style { color: :green } })
+    style = if notice.is_warning { warning } else { Style { color: :green } }
+    ui.with_size(height: :fit, (columns, _) => ui.label(fitted(notice, columns), style: style))
   } else if app.sketch is some(drawing) {
     ui.label("Drawing {drawing.tool.title}:  Space corner  Enter finish  Backspace back  Esc drop")
   } else {
@@ -66,6 +67,12 @@ fn hint_line(app: App) {
       style: muted,
     )
   }
+}
+
+// The name shrinks as far as a lone ellipsis. A notice that's still too long is cut at its end.
+fn fitted(notice: Notice, columns: Size) -> Text {
+  room = max(columns - tui.display_width(notice.ending), tui.display_width(notice.text) + 1)
+  tui.truncate(notice.text + notice.name, room) + notice.ending
 }
 
 // `refusal` is for an answer that can't be read.
