@@ -607,3 +607,19 @@ test "a gap's note says SHOAL just if its line touches one or the channel is ove
     expect row[8].contains("SHOAL") == (is_aground or named.gap.cause is :shoal)
   }
 }
+
+// The CSV's miles for a channel of one leg, which are the same from either end.
+fn miles_between(from: (F64, F64), to: (F64, F64)) -> Text {
+  drawn = Chart { channels: [channel_through([from, to]), channel_through([to, from])] }
+  rows = csv.rows(to_csv(at_hour(drawn, 0)), ',')
+  expect rows[1][7] == rows[3][7]
+  rows[1][7]
+}
+
+test miles_between {
+  (60.0, 20.0), (65.5, 20.0) => "330.00"
+  (70.0, 20.0), (82.0, 20.0) => "720.00"
+  (60.0, 20.0), (65.5, 24.0) => "347.70"
+  (64.0, 20.0), (65.0, 20.0) => "60.00"
+  (65.0, 20.0), (65.0, 25.0) => "126.79"
+}

@@ -135,6 +135,18 @@ test "n and the side panel both warn of a shoal in a gap at the chart's edge" {
   )
 }
 
+test "a long stretch, a long gap and its ice to break have their full miles on the screen" {
+  // In an hour the field is over all of the channel along 20°E, and none of the other.
+  var bridge = open(Chart {
+    fields: [Field { outline: bay.box(69.0, 83.0, 19.0, 19.9), drift: toward(90, 300) }],
+    channels: [20.0, 30.0].map(east => bay.channel_through([(70.0, east), (82.0, east)])),
+  })
+
+  screen = bridge.press("]n")
+  expect screen.contains("C2 720.0 nm whole") and screen.contains("G1 720.0 nm closed")
+  expect screen.contains("C1-G1: closed by ice, with 720.0 nm of ice to break.")
+}
+
 // A channel runs 20 miles east from a small field, through open water.
 fn with_open_water() -> Chart {
   Chart {
