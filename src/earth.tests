@@ -1,3 +1,5 @@
+import random
+
 fn at(latitude: F64, longitude: F64) -> Point {
   point_at(Position { latitude, longitude }) else panic("it's off the chart")
 }
@@ -68,4 +70,43 @@ test "the longest reading leads back to the very same point" (x: u32, y: u32) {
     point = Point { x: Int(x) % (2 * max_x + 1) - max_x, y: each(1, -1) * north }
     expect Reading.of(point, most_places).point() == point
   }
+}
+
+test "a leg due north or south is as many miles as the minutes of latitude between its ends" (
+  from: u32,
+  to: u32,
+) {
+  [first, last] = [from, to].map(n => Int(n) % (2 * 85 * 60 + 1) - 85 * 60) else panic("it has two")
+  leg = Line { from: at(F64(first) / 60.0, 20.0), to: at(F64(last) / 60.0, 20.0) }
+
+  // Each end is kept to half a unit, which is under a metre.
+  expect (metres(leg) - 1852 * (last - first).abs()).abs() <= 2
+}
+
+// Sails the line in short steps, each at the chart's scale there, and adds them by Simpson's rule.
+fn metres_sailed(line: Line) -> F64 {
+  (east, north, steps) = (F64(line.to.x - line.from.x), F64(line.to.y - line.from.y), 2000)
+  var total = 0.0
+  for step in 0..=steps {
+    y = F64(line.from.y) + north * F64(step) / F64(steps)
+    metres_per_unit = 1.852 / (y / 60_000.0).to_radians().cosh()
+    weight = if step == 0 or step == steps { 1.0 } else { F64(2 + 2 * (step % 2)) }
+    total += weight * metres_per_unit
+  }
+
+  total / 3.0 * east.hypot(north) / F64(steps)
+}
+
+test "any line is as long as the steady course along it, to the metre and from either end" (
+  seed: u64,
+) {
+  var rng = random.new(seed)
+
+  // Ice can drift far past the chart's edge. Some lines are short, or almost due east or north.
+  from = Point { x: rng.below(2 * max_x) - max_x, y: rng.below(4 * max_y) - 2 * max_y }
+  (east, north) = (each(1, 10_000, 2 * max_x), each(1, 10_000, 2 * max_y))
+  to = from.plus(Point { x: rng.below(2 * east + 1) - east, y: rng.below(2 * north + 1) - north })
+
+  expect (F64(metres(Line { from, to })) - metres_sailed(Line { from, to })).abs() <= 0.501
+  expect metres(Line { from: to, to: from }) == metres(Line { from, to })
 }
