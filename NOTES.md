@@ -26,6 +26,7 @@
 12. A field's drift never depends on a field that no chain joins it to. In a chain, each field has the same
     drift in that hour as the next, and its own starting rectangle meets the next one's.
 13. Wherever a gap's line touches a shoal, its note says SHOAL.
+14. A leg due north or south is as many miles as the minutes of latitude between its ends.
 
 Rules 3, 4 and 6 hold whatever the turns. Rule 4 also holds for the radio list's legs as they're read out.
 The list has the same stretches and gaps as the CSV, in the same order, with a line for each waypoint.
@@ -70,6 +71,8 @@ The list has the same stretches and gaps as the CSV, in the same order, with a l
   piece whose two ends round to the same position is left out.
 - A gap is marked SHOAL if the channel there is over one, or if that straight line touches one. That
   includes a gap that's off the chart, and a shoal that its line meets across the 180th meridian.
+- Every length is the distance along the steady course, with a minute of latitude as a mile. That includes
+  a gap and its ice to break. The map's scale bar is for the latitude at the middle of the map.
 - The map marks every gap, however short it is. Only a graver mark or the cursor is drawn over that.
 - The slider ends at 240 hours. A speed is 0 to 10 knots in hundredths, and a direction is in whole
   degrees.

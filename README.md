@@ -80,8 +80,8 @@ Charts with the same name share their exports' names, even if they're in differe
 export replaces the other's. Give each its own folder with `--export-to`.
 
 - The CSV has a row for each waypoint, in the order that a ship meets them. It says whether the
-  waypoint belongs to a `usable` stretch or a `gap`, and gives the course and nautical miles to the
-  next. A gap's note says how much ice there is to break, that a shoal is in the way, or that the
+  waypoint belongs to a `usable` stretch or a `gap`, and gives the steady course to the next, and the
+  nautical miles along it. A gap's note says how much ice there is to break, that a shoal is in the way, or that the
   channel is off the chart. It says SHOAL whenever the line between the gap's ends touches one.
 - The GPX has a route for each usable stretch. A gap is only a pair of marks, so a plotter won't
   steer across it.
@@ -158,6 +158,7 @@ the keys and the screen. That includes that no key changes a shape at a later ho
   the fields that no chain joins them to are taken away.
 - The CSV and the GPX are read back and compared with the routes, at 65°N and near 85°S. At the 180th
   meridian, the CSV is checked against a shoal on the other side.
+- Lengths are compared with the sum of short steps along the line, and with minutes of latitude.
 - The radio list is read back and compared with the CSV, and its legs are checked against the shoals.
 - Random maps are searched for each gap's mark, at many zooms.
 - Exporting is tested with a failing disk.

@@ -95,11 +95,27 @@ pub fn offset_by(miles: F64, bearing: F64, near: Point) -> Point {
   }
 }
 
-// The length of a line, at the scale of the chart halfway along it.
+// The distance along a line, which is a steady course.
 pub fn metres(line: Line) -> Int {
-  units = F64(line.to.x - line.from.x).hypot(F64(line.to.y - line.from.y))
-  miles = units / units_per_mile(line.bounds().middle())
+  (east, north) = (F64(line.to.x - line.from.x), F64(line.to.y - line.from.y))
+
+  // A steady course gains the same latitude in each mile, unless it's due east or west.
+  miles_per_unit = if line.from.y == line.to.y {
+    1.0 / units_per_mile(line.from)
+  } else {
+    minutes_north(line) / north
+  }
+
+  miles = east.hypot(north) * miles_per_unit
   (miles * F64(metres_per_mile)).round().to_int() else panic("the length is finite")
+}
+
+// The latitude of a line's end, less that of its start. Subtracting the two would lose most of the
+// digits on a line that's almost due east or west.
+fn minutes_north(line: Line) -> F64 {
+  half_rise = (F64(line.to.y - line.from.y) / F64(2 * units_per_degree)).to_radians()
+  middle = (F64(line.to.y + line.from.y) / F64(2 * units_per_degree)).to_radians()
+  2.0 * 60.0 * (half_rise.sinh() / middle.cosh()).atan().to_degrees()
 }
 
 // The true course along a line, in whole degrees from 0 to 359.

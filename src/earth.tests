@@ -110,3 +110,11 @@ test "any line is as long as the steady course along it, to the metre and from e
   expect (F64(metres(Line { from, to })) - metres_sailed(Line { from, to })).abs() <= 0.501
   expect metres(Line { from: to, to: from }) == metres(Line { from, to })
 }
+
+test "a line right across the chart that's only a unit off due east keeps its length" {
+  for degrees in -84..=84 {
+    from = at(F64(degrees), -180.0)
+    line = Line { from, to: Point { x: max_x, y: from.y + 1 } }
+    expect (F64(metres(line)) - metres_sailed(line)).abs() <= 0.501
+  }
+}
