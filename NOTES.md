@@ -1,13 +1,7 @@
 # Notes
 
 ## Open questions
-- **Are extra digits the right way to keep the radio list off a shoal?** A tenth of a minute can move a
-  waypoint by 100 m, and a usable leg may be 3 m from a shoal, so the ticket's usual form can break
-  rule 4. For now, just those waypoints get more decimals. The other way is to keep tenths and move them
-  away from the shoal, which takes a ship farther from the channel, and can't thread a narrow passage.
-- **Should the list also get extra digits beside closed ice?** For now it doesn't. Rules 1, 8 and 11 are
-  taken to be about the channel before it's rounded, as in the CSV, which keeps no margin from ice. So a
-  stretch as it's read out can end up to 100 m inside the gap that follows it.
+None.
 
 ## Rules that must always hold
 1. A channel is split exactly where it crosses from one field into another, and none of it is lost.
@@ -111,3 +105,5 @@ The list has the same stretches and gaps as the CSV, in the same order, with a l
 - If that would put a usable leg on a shoal, or within a thousandth of a minute of longitude of one, its
   ends get the fewest extra decimals that keep it off, up to five in all. So do those of a gap, unless
   it's marked SHOAL or is off the chart. A place reads the same wherever it's in the list.
+- The list has no extra decimals for closed ice. Rules 1, 8 and 11 are about the channel before it's
+  rounded, so a stretch as it's read out can end up to 100 m inside the gap that follows it.

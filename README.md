@@ -4,7 +4,7 @@ channels that you've opened, and slide the hour forward to see where drift shear
 carries it over a shoal. Then export what's still usable as waypoints, with the gaps to break again.
 
 It's a planning aid. Fields slide as rigid sheets at the drifts that you give, and the chart knows no land
-or depths but the shoals that you mark. Know these two limits:
+or depths but the shoals that you mark. Know these two limits, and the [others](#other-limits) below:
 - **A usable leg may be only 3 m from a shoal** (at 65°N). That allows for rounding and nothing else, so
   outline each shoal with the berth that you want to give it. **Steer each leg as a steady course.** A
   plotter that steers great circles is 14 m off halfway along 10 miles due east.
@@ -95,6 +95,22 @@ export replaces the other's. Give each its own folder with `--export-to`.
   **Read out every digit.** A tenth of a minute can be 100 m off, so a waypoint has more decimals, as in
   `65°03.04'N 023°36.00'E`, where tenths would put a usable leg on a shoal, or a gap whose note doesn't
   warn of one. A leg as it's read out may still pass right beside a shoal, or end in closed ice.
+
+## Other limits
+- **Outline a floe after the field round it.** Otherwise it's hidden under that field, and breaks no channel.
+- **A channel that passes right through other ice comes back** on the far side, unless one of the two fields
+  turned while it was in there.
+- **A crack counts as open water, however narrow it is.** A gap that runs down one has little ice to break,
+  though no ship would fit.
+- **Even a small floe carries all the open water that's attached to it,** so miles of channel can move to
+  water that you never sailed.
+- **A gap's length is the line between its ends,** and not the length of channel that's lost. A round trip
+  that's all closed is a gap of no length.
+- **Ice that's outlined after `W` doesn't get that turn.** Give it the turn with `w`.
+- **A change to the chart's file from outside is only noticed at your next edit.** Until then, the screen and
+  the exports have the chart as it was.
+- **A shape that's drawn across the 180th meridian goes the long way round** the globe. Draw a part on each
+  side instead.
 
 ## What's proved, and what isn't
 **Proved,** for every chart and hour that the program works out without stopping:

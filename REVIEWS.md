@@ -1,4 +1,5 @@
 # Reviews
+The five bugs below are fixed. The owner has settled all thirteen questions: the program stays as it is.
 
 ## 2027-01-07, of 9bc6c1e
 I found two small bugs, and neither makes a stretch usable when it shouldn't be. Positions below are
