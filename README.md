@@ -118,12 +118,12 @@ export replaces the other's. Give each its own folder with `--export-to`.
   and each stretch belongs to the top field there. That a channel running along a field's edge counts as
   inside the field is only tested.
 - **Drift.** Shore-fixed ice and shoals never move. A drifting field keeps its shape. How far it goes in
-  an hour depends only on where the fields began, and on their drifts in that hour. That it goes at the
-  speed and in the direction that you typed is only tested.
+  an hour depends only on its drift then, and on the starting rectangle round its pack. That pack has every
+  field that a chain joins to it in that hour, and no other. Finding each field's own rectangle, and whether
+  two of those meet, is only tested. So is that it goes at the speed and in the direction that you typed.
 - **Stretches.** A stretch moves just as its field does. One in open water moves with the upper of the
   fields at its ends, or stays still if the channel is in no field. A channel keeps its shape if all of
-  its fields have moved by the same amount. That it then has no gap is only tested, and so is which fields
-  move as one.
+  its fields have moved by the same amount. That it then has no gap is only tested.
 - **The hour.** At the starting hour, the fields and stretches are where they were drawn. Sliding the
   hour never changes the chart, and what an hour holds doesn't depend on the hours seen before it.
 - **Turns.** A turn never changes where any field is at or before its hour. That it doesn't change what's

@@ -255,11 +255,24 @@ fn hourly_steps(bounds: [Bounds], drifts: [Drift?]) -> List<Point> {
     if drifts[i] is none { step.x == 0 and step.y == 0 }
   }
 
+  // A field's step depends on nothing but its drift and the rectangle round its own pack.
+  claim every i, step in result {
+    if drifts[i] is some(drift) {
+      any extent: Bounds {
+        pack.is_extent(extent, bounds, drifts, i) and step == hourly_step(drift, extent)
+      }
+    }
+  }
+
   // The chart's scale changes with latitude. The fields of a pack share one scale, or they would
   // slowly shear a channel that runs between them.
   packs = pack.extents(bounds, drifts)
   List.filled_by(bounds.size, i => {
     drift = drifts[i] else return Point { x: 0, y: 0 }
-    earth.offset_by(F64(drift.speed) / 100.0, F64(drift.toward), packs[i].middle())
+    hourly_step(drift, packs[i])
   })
+}
+
+fn hourly_step(drift: Drift, extent: Bounds) -> Point {
+  earth.offset_by(F64(drift.speed) / 100.0, F64(drift.toward), extent.middle())
 }
