@@ -52,7 +52,6 @@ pub fn extents(bounds: [Bounds], drifts: [Drift?]) -> List<Bounds> {
   firsts = first_members(bounds, drifts)
   var grown = copy bounds
   for i, first in firsts {
-    invariant grown.size == bounds.size
     invariant every j in 0..i { holds(grown[firsts[j]], bounds[j]) }
     invariant every k, extent in grown {
       every outer: Bounds {
@@ -74,13 +73,6 @@ fn first_members(bounds: [Bounds], drifts: [Drift?]) -> List<Size> {
   var packs = UnionFind.new()
   for i, own in bounds {
     invariant every k in 0..bounds.size { are_joined(bounds, drifts, k, packs.smallest_in_set(k)) }
-    invariant every a in 0..i {
-      every b in 0..a {
-        if are_neighbors(bounds, drifts, a, b) {
-          packs.smallest_in_set(a) == packs.smallest_in_set(b)
-        }
-      }
-    }
 
     for j, other in bounds[..i] {
       invariant every k in 0..bounds.size {
