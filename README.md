@@ -98,6 +98,7 @@ export replaces the other's. Give each its own folder with `--export-to`.
 
 ## Other limits
 - **Outline a floe after the field round it.** Otherwise it's hidden under that field, and breaks no channel.
+  Shore-fixed ice hides a floe whichever came first.
 - **A channel that passes right through other ice comes back** on the far side, unless one of the two fields
   turned while it was in there.
 - **A crack counts as open water, however narrow it is.** A gap that runs down one has little ice to break,
