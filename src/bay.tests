@@ -7,6 +7,8 @@ import ./outline { Outline }
 import ./plane { Point }
 import ./timeline { Timeline }
 
+pub const example: [u8] = embed "../examples/bothnia.json"
+
 pub fn at_hour(drawn: Chart, hour: Hour) -> Timeline {
   var shown = Timeline.new(drawn)
   shown.go_to(hour)

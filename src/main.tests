@@ -227,13 +227,12 @@ test "e writes the radio list beside the other two files, and names all three" w
   })
 }
 
-const example: [u8] = embed "../examples/bothnia.json"
 const counts_at_12 = "Exported 7 usable stretches and 4 gaps to "
 const endings_at_12 = "-h012.csv, .gpx and .txt"
 
 // Opens the example under this name at 80 columns, and exports hour 12.
 fn export_example(name: Str) -> HostProcess {
-  write_file("{name}.json", example)
+  write_file("{name}.json", bay.example)
   program = launch("{name}.json")
   press(program, "}}e", "Exported")
   program

@@ -1,4 +1,6 @@
+import ./bay
 import ./chart { Chart, Drift, Field, Hour, Turn }
+import ./export
 import ./model { carry, line }
 import ./outline { Outline }
 import ./plane { Point }
@@ -320,4 +322,25 @@ test "open water that's carried into ice and out again isn't crushed" {
   expect reaches_at(drawn, 1).map(reach => reach.condition) == [:closed, :closed]
   expect reaches_at(drawn, 2).map(reach => (reach.field, reach.condition))
     == [(none, :usable), (1, :closed)]
+}
+
+test "a channel that passes right through fixed ice comes back, unless it turned in there" {
+  south = bay.toward(180, 50)
+  var drawn = Chart {
+    fields: [
+      Field { outline: bay.box(64.9, 64.95, 23.4, 24.1) },
+      Field { outline: bay.box(65.0, 65.05, 23.5, 24.0), drift: south },
+    ],
+    channels: [bay.channel_through([(65.025, 23.6), (65.025, 23.9)])],
+  }
+
+  expect bay.exported(drawn, 12)
+    == ["gap 64.9248 23.6000 to 64.9248 23.9000: closed by ice, with 7.6 nm of ice to break"]
+  expect bay.exported(drawn, 24)
+    == ["usable 64.8243 23.6000 to 64.8243 23.9000: ice drifting 0.50 kn toward 180°"]
+  expect export.to_csv(bay.at_hour(drawn, 24)).count(",64.824284,") == 2
+
+  drawn.fields[1] = bay.turning_at_12(drawn.fields[1], south)
+  expect bay.exported(drawn, 24)
+    == ["gap 64.8243 23.6000 to 64.8243 23.9000: closed by ice, with 7.7 nm of ice to break"]
 }

@@ -2,11 +2,13 @@
 import ./bay { against_the_shore, toward, west_field }
 import ./chart { Chart, Drift, Field, Turn }
 import ./chart_json
+import ./export
 import ./plane { Point }
 import ./samples { channel, east_1kn, north_1kn, rectangle, two_fields }
 
 const escape = "\x1b"
 const backspace = "\x7f"
+const delete = "\x1b[3~"
 
 type Bridge { app: App, session: ui.Session }
 
@@ -94,6 +96,26 @@ test "a shape isn't lost to a stray key, but Esc drops it" {
   expect bridge.app.sketch is none and bridge.app.timeline.chart.value == Chart {}
 }
 
+// Returns the bottom line after a key is typed in the middle of a shape, which it leaves as it was.
+fn while_drawing(key: Str) -> Text {
+  var bridge = open()
+  _ = bridge.press("cL")
+  drawing = bridge.app.sketch else panic("c starts a channel")
+  screen = bridge.press(key)
+  expect bridge.app.timeline.hour == 0 and bridge.app.sketch == drawing
+  screen.lines()[23].trim_end()
+}
+
+test "while a shape is being drawn, some of the keys that have to wait say so, and some don't" {
+  for key in "fdscmwWxureq[],.pt".chars {
+    expect while_drawing("{key}") == "Finish this shape with Enter first, or drop it with Esc."
+  }
+
+  for key in ["}", "\{", ">", "<", "0", "n", delete] {
+    expect while_drawing(key).starts_with("Drawing a channel:")
+  }
+}
+
 test "a drift that can't be read is asked for again, and Esc goes back to the outline" {
   var bridge = open()
   expect bridge.press("dL K\r40 135\r").contains("The speed is 0 to 10")
@@ -133,6 +155,18 @@ test "n and the side panel both warn of a shoal in a gap at the chart's edge" {
   expect screen.contains(
     "C1-G1: the channel is off the edge of the chart, with a SHOAL between the ends."
   )
+}
+
+test "the side panel calls a gap at the chart's edge uncharted, if there's no shoal in it" {
+  expect open(Chart { ..bay.at_the_edge(), shoals: [] }).press("}").contains("G1 4.8 nm uncharted")
+}
+
+test "the side panel is shown at 78 columns, and not at 77" {
+  var bridge = open(chart_json.decode(bay.example))
+  bridge.session.resize((78, 24))
+  expect bridge.press("").contains("Channels")
+  bridge.session.resize((77, 24))
+  expect not bridge.press("").contains("Channels")
 }
 
 test "a long stretch, a long gap and its ice to break have their full miles on the screen" {
@@ -183,6 +217,12 @@ test "going back to the starting hour restores the screen" {
   expect bridge.press("0[") == original
 }
 
+test ". and , go an hour at a time, and > and < go six" {
+  var bridge = open(chart_json.decode(bay.example))
+  expect slider(bridge.press("..>,")).starts_with("+7 h")
+  expect slider(bridge.press("<")).starts_with("+1 h")
+}
+
 test "p plays the hours until it's pressed again" {
   var bridge = open(with_shoal())
   _ = bridge.press("p")
@@ -222,6 +262,13 @@ test "x erases the channel, then the shoal, then the ice, one at a time" {
   expect bridge.press("xx").contains("nothing under the cursor")
 }
 
+test "Delete erases a channel, as x does" {
+  var bridge = open()
+  _ = bridge.press("g-0.00002 -0.00002\rcg0.1 0.1\r\r")
+  expect bridge.press(each("x", delete)).contains("Erased channel C1")
+  expect bridge.drawn() == Chart {}
+}
+
 test "u undoes each change and r redoes it, until something else is changed" {
   var bridge = open(with_shoal())
   _ = bridge.press("xm1 90\rsL K\r")
@@ -245,6 +292,13 @@ test "g puts a corner at an exact position" {
   expect drawn.channels[0].corners.map(earth.describe)
     == ["60°10.00'N 025°00.00'E", "59°55.25'N 024°58.00'E"]
   expect open().press("gOulu\r").contains("isn't a position")
+}
+
+test "just south and west of 0° 0°, the cursor's line says S and W, and the radio list N and E" {
+  var bridge = open()
+  expect bridge.press("g-0.00002 -0.00002\r").lines()[22].starts_with("00°00.00'S 000°00.00'W")
+  _ = bridge.press("cg0.1 0.1\r\r")
+  expect export.to_text(bridge.app.timeline, "bay").lines()[3] == "1. 00°00.0'N 000°00.0'E"
 }
 
 test "? lists all the keys, and q closes the list without quitting" {
