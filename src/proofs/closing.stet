@@ -1,5 +1,5 @@
-// Why survey.stet's claims hold.
-part of survey
+// Why closing.stet's claims hold.
+part of closing
 
 proof fn closing_is_remembered(
   then: Track,
