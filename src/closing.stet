@@ -1,9 +1,16 @@
 // Where other ice has closed a channel.
+//
+// A field closes a place that it's over, unless the two have overlapped from the start: the place
+// was drawn inside that field, and the spot of ice that's over it began inside the place's own
+// field. A channel in shore-fixed ice is never closed.
+//
+// `add_closed_by` is that rule, for any one hour. It's asked about the hour that's shown, and about
+// each earlier hour when either field turned, since what was closed then is crushed for good.
 part proofs/closing
 
 import ./chart { Chart, Hour, TurnHour }
 import ./forecast { Forecast }
-import ./outline { Outline }
+import ./outline
 import ./plane { Line, Point }
 import ./spans { Fraction, Layer }
 import ./stretch { Segment }
@@ -11,8 +18,9 @@ import ./stretch { Segment }
 // A segment at the starting hour and at a later one, with the forecast for each.
 pub data Track { before: Segment, after: Segment, start: read Forecast, now: read Forecast }
 
-pub fn Track.closed_spans(self) -> Layer {
-  proved require @after.span.is_part_of_line()
+// Returns the spans that are closed now, or were crushed at a turn.
+pub fn Track.closed_or_crushed_spans(self) -> Layer {
+  proved require @after.span.is_part_of_line(), @now.has_slid_from(@start)
   claim every place: Fraction {
     if spans.holds(@after.span, place) { spans.covers(result, place) == @is_closed(place) }
   }
@@ -22,39 +30,55 @@ pub fn Track.closed_spans(self) -> Layer {
 
   var closed = @crushed_spans()
   spec crushed = closed
-  for index, field in @now.fields {
+  for field in 0..@now.fields.size {
     // It has just the places that were crushed, or that the fields so far have closed.
     invariant every place: Fraction {
       if spans.holds(@after.span, place) {
         spans.covers(closed, place)
-          == (spans.covers(crushed, place) or any done in 0..index { @is_closed_by(done, place) })
+          == (spans.covers(crushed, place) or any done in 0..field { @is_closed_by(done, place) })
       }
     }
 
-    if @after.field == some(index) { continue }
-    is_in = field.outline.cover(@after.leg)
-    if is_in.is_empty() { continue }
-    was_in = @start.fields[index].outline.cover(@before.leg)
-    spans.add_difference(edit closed, @after.span, is_in, was_in)
-    if was_in.is_empty() { continue }
-    spans.add_difference(edit closed, @after.span, is_in, @own_spans(index))
+    if @after.field == some(field) or not @now.fields[field].outline.may_cover(@after.leg) {
+      continue
+    }
+
+    began = @after.leg.moved(@now.offsets[field].negated())
+    proof closing_shows_on_starting_chart(self, field, began)
+    @add_closed_by(edit closed, field, began)
   }
 
   closed
 }
 
-// The spans where a field's ice, if it's there, began inside the segment's own field.
-fn Track.own_spans(self, field: Size) -> Layer {
+// Adds the spans that another field closes at some hour. This works on the starting chart, where
+// the ice that's over the leg at that hour lay along `began`.
+fn Track.add_closed_by(self, edit closed: Layer, field: Size, began: Line) {
+  proved require @after.span.is_part_of_line()
   claim every place: Fraction {
-    if place.is_on_line() {
-      spans.covers(result, place) == @began_in_own_field(field, place)
+    if spans.holds(@after.span, place) {
+      spans.covers(closed, place)
+        == (spans.covers(old closed, place) or @is_closed_by_ice_from(began, field, place))
     }
   }
 
-  own = @after.field else return []
-  @start.fields[own].outline.cover(@after.leg.moved(@now.offsets[field].negated()))
+  other = @start.fields[field].outline
+  under_ice = other.cover(began)
+  if under_ice.is_empty() { return }
+  in_doubt = spans.difference(@after.span, under_ice, closed)
+  if in_doubt.is_empty() { return }
+
+  // A place is closed if it wasn't drawn inside the other field.
+  drawn_inside = other.cover(@before.leg)
+  if drawn_inside.is_empty() { return closed.append(in_doubt) }
+  spans.add_difference(edit closed, @after.span, in_doubt, drawn_inside)
+
+  // It's also closed if the ice over it didn't begin inside its own field. Open water has none.
+  began_inside = @after.field.map(own => @start.fields[own].outline.cover(began)) else []
+  spans.add_difference(edit closed, @after.span, in_doubt, began_inside)
 }
 
+// Returns the spans that were closed at an earlier turn. Open water is never crushed.
 fn Track.crushed_spans(self) -> Layer {
   proved require @after.span.is_part_of_line()
   claim every place: Fraction {
@@ -68,21 +92,21 @@ fn Track.crushed_spans(self) -> Layer {
   if @now.turned.is_empty() { return [] }
 
   var crushed = Layer()
-  for index in 0..@now.fields.size {
+  for field in 0..@now.fields.size {
     invariant every place: Fraction {
       if spans.holds(@after.span, place) {
-        spans.covers(crushed, place) == any done in 0..index { @is_crushed_by(done, place) }
+        spans.covers(crushed, place) == any done in 0..field { @is_crushed_by(done, place) }
       }
     }
 
-    if index != own and crushed != [@after.span] { @add_crushed(edit crushed, own, index) }
+    if field != own and crushed != [@after.span] { @add_crushed_by(edit crushed, own, field) }
   }
 
   crushed
 }
 
 // Adds the spans that a field closed at each earlier hour when it or the segment's own turned.
-fn Track.add_crushed(self, edit crushed: Layer, own: Size, field: Size) {
+fn Track.add_crushed_by(self, edit crushed: Layer, own: Size, field: Size) {
   proved require @after.span.is_part_of_line(), @after.field == own, field != own
   claim every place: Fraction {
     if spans.holds(@after.span, place) {
@@ -104,8 +128,7 @@ fn Track.add_crushed(self, edit crushed: Layer, own: Size, field: Size) {
 
     invariant if judged is some(last) {
       every place: Fraction {
-        if spans.holds(@after.span, place)
-            and closes(other.outline, mine.outline, @before.leg, last, place) {
+        if spans.holds(@after.span, place) and @is_closed_by_ice_from(last, field, place) {
           spans.covers(crushed, place)
         }
       }
@@ -115,51 +138,21 @@ fn Track.add_crushed(self, edit crushed: Layer, own: Size, field: Size) {
     prove every place: Fraction {
       @was_crushed_at(hour, field, place)
         == ((mine.turns_at(hour) or other.turns_at(hour))
-          and closes(other.outline, mine.outline, @before.leg, began, place))
+          and @is_closed_by_ice_from(began, field, place))
     }
 
     // Fields that have moved as one since their last turn close nothing new.
-    if began == judged { continue }
-    is_in = other.outline.cover(began)
-    if is_in.is_empty() or not (mine.turns_at(hour) or other.turns_at(hour)) { continue }
+    if began == judged or not other.outline.may_cover(began) { continue }
+    if not (mine.turns_at(hour) or other.turns_at(hour)) { continue }
 
     judged = began
-    @add_closed(edit crushed, other.outline, mine.outline, began, is_in)
+    known = crushed.size
+    @add_closed_by(edit crushed, field, began)
+
+    // Joining the spans that meet keeps the list short, however many turns there are.
+    if crushed.size > known { crushed = spans.difference(@after.span, crushed, []) }
     if crushed == [@after.span] { return }
   }
-}
-
-fn Track.add_closed(
-  self,
-  edit crushed: Layer,
-  other: Outline,
-  own: Outline,
-  began: Line,
-  is_in: Layer,
-) {
-  proved require @after.span.is_part_of_line()
-  proved require every place: Fraction {
-    if place.is_on_line() { spans.covers(is_in, place) == other.is_beneath(began, place) }
-  }
-
-  claim every place: Fraction {
-    if spans.holds(@after.span, place) {
-      spans.covers(crushed, place)
-        == (spans.covers(old crushed, place) or closes(other, own, @before.leg, began, place))
-    }
-  }
-
-  var fresh = Layer()
-  spans.add_difference(edit fresh, @after.span, is_in, crushed)
-  if fresh.is_empty() { return }
-
-  spans.add_difference(edit crushed, @after.span, fresh, other.cover(@before.leg))
-  spans.add_difference(edit crushed, @after.span, fresh, own.cover(began))
-
-  // Joining the spans that meet keeps the list short, however many turns there are.
-  var joined = Layer()
-  spans.add_difference(edit joined, @after.span, crushed, [])
-  crushed = joined
 }
 
 // The rest says what the claims above mean by "closed", one place at a time. None of it runs.
@@ -213,21 +206,19 @@ spec fn Track.was_crushed_at(self, hour: Int, field: Int, place: Fraction) -> Bo
     and (@start.fields[own].turns_at(hour) or @start.fields[field].turns_at(hour))
     and any began: Line {
       has_slipped(@before.leg, began, offsets[own], offsets[field])
-        and closes(
-          @start.fields[field].outline,
-          @start.fields[own].outline,
-          @before.leg,
-          began,
-          place,
-        )
+        and @is_closed_by_ice_from(began, field, place)
     }
 }
 
-// This is `is_closed_by` as it looks on the starting chart, where the ice over a leg was at
-// `began`.
-spec fn closes(other: Outline, own: Outline, leg: Line, began: Line, place: Fraction) -> Bool {
-  other.is_beneath(began, place)
-    and not (other.is_beneath(leg, place) and own.is_beneath(began, place))
+// This is `is_closed_by` as it looks on the starting chart, where the field's ice over the leg was
+// at `began`.
+spec fn Track.is_closed_by_ice_from(self, began: Line, field: Int, place: Fraction) -> Bool {
+  other = @start.fields.get(field) else return false
+  began_inside = @after.field is some(own)
+    and own < @start.fields.size
+    and @start.fields[own].outline.is_beneath(began, place)
+  other.outline.is_beneath(began, place)
+    and not (other.outline.is_beneath(@before.leg, place) and began_inside)
 }
 
 // Whether a line has gone forward by one offset, and back by another.

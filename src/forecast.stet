@@ -164,6 +164,15 @@ spec fn keeps_its_shape(before: [Segment], after: [Segment]) -> Bool {
   }
 }
 
+// Whether each field is the one in another forecast, moved by its offset.
+pub spec fn Forecast.has_slid_from(self, start: Forecast) -> Bool {
+  @fields.size == start.fields.size
+    and @offsets.size == @fields.size
+    and every i, moved in @offsets {
+      has_slid(start.fields[i].outline, @fields[i].outline, moved.x, moved.y)
+    }
+}
+
 pub spec fn has_slid(before: Outline, after: Outline, east: Int, north: Int) -> Bool {
   after.corners.size == before.corners.size
     and every i, corner in before.corners { is_shifted(corner, after.corners[i], east, north) }

@@ -204,19 +204,24 @@ pub proof fn sliding_both_changes_nothing(
   )
 }
 
+// A quick test, by the rectangles round the two. If it's false, none of the line is inside.
+pub fn Outline.may_cover(self, line: Line) -> Bool {
+  claim every place: Fraction {
+    if place.is_on_line() and not result { not @is_beneath(line, place) }
+  } by {
+    is_outside_bounds(self, line, place)
+  }
+
+  @bounds.overlaps(line.bounds())
+}
+
 // Returns the spans of the line that are inside. They may reach past its ends.
 pub fn Outline.cover(self, line: Line) -> Layer {
   claim every place: Fraction {
     if place.is_on_line() { spans.covers(result, place) == @is_beneath(line, place) }
   }
 
-  prove every place: Fraction {
-    if place.is_on_line() and not @bounds.overlaps(line.bounds()) { not @is_beneath(line, place) }
-  } by {
-    is_outside_bounds(self, line, place)
-  }
-
-  if not @bounds.overlaps(line.bounds()) { return [] }
+  if not @may_cover(line) { return [] }
   cover_of(@corners, line)
 }
 

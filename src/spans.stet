@@ -154,6 +154,20 @@ pub fn divide(span: Span, layers: [Layer]) -> List<Piece> {
   pieces
 }
 
+// Returns the places of a span that `wanted` covers and `unwanted` doesn't. No two of its spans
+// meet.
+pub fn difference(span: Span, take wanted: Layer, take unwanted: Layer) -> Layer {
+  claim every place: Fraction {
+    if holds(span, place) {
+      covers(result, place) == (covers(old wanted, place) and not covers(old unwanted, place))
+    }
+  }
+
+  var layer = Layer()
+  add_difference(edit layer, span, wanted, unwanted)
+  layer
+}
+
 // Adds the places of a span that `wanted` covers and `unwanted` doesn't.
 pub fn add_difference(edit layer: Layer, span: Span, take wanted: Layer, take unwanted: Layer) {
   claim every place: Fraction {

@@ -28,7 +28,7 @@ data Finding { span: Span, reach: Reach }
 
 // Returns each channel's reaches in order. Both forecasts have to be of the same chart.
 pub fn survey(start: Forecast, now: Forecast) -> List<List<Reach>> {
-  proved require start.channels.size == now.channels.size
+  proved require now.has_slid_from(start), start.channels.size == now.channels.size
   proved require every c, segments in now.channels {
     start.channels[c].size == segments.size and stretch.are_on_legs(segments)
   }
@@ -102,7 +102,7 @@ fn survey_channel(
   start: Forecast,
   now: Forecast,
 ) -> List<Reach> {
-  proved require before.size == after.size, stretch.are_on_legs(after)
+  proved require before.size == after.size, stretch.are_on_legs(after), now.has_slid_from(start)
   claim is_surveyed(result, before, after, start, now)
 
   var reaches = List<Reach>()
@@ -120,7 +120,7 @@ fn survey_channel(
 }
 
 fn segment_reaches(track: Track) -> List<Reach> {
-  proved require track.after.span.is_part_of_line()
+  proved require track.after.span.is_part_of_line(), track.now.has_slid_from(track.start)
   claim is_made_up_of(track, result)
 
   // A piece can be so short that both of its ends round to the same point. There's then nothing to
@@ -131,11 +131,15 @@ fn segment_reaches(track: Track) -> List<Reach> {
 }
 
 fn findings_of(track: Track) -> List<Finding> {
-  proved require track.after.span.is_part_of_line()
+  proved require track.after.span.is_part_of_line(), track.now.has_slid_from(track.start)
   claim spans.fills(result.map(found => found.span), track.after.span)
   claim result.all(found => bears_out(track, found))
 
-  layers = [shoal_spans(track.after.leg, track.now), uncharted_spans(track), track.closed_spans()]
+  layers = [
+    shoal_spans(track.after.leg, track.now),
+    uncharted_spans(track),
+    track.closed_or_crushed_spans(),
+  ]
   pieces = spans.divide(track.after.span, layers)
   prove every piece in pieces { is_all(track, condition_under(piece.layer), piece.span) } by {
     prove every place: Fraction {
@@ -177,12 +181,5 @@ fn uncharted_spans(track: Track) -> Layer {
     }
   }
 
-  var beyond = Layer()
-  spans.add_difference(
-    edit beyond,
-    track.after.span,
-    [track.after.span],
-    charted.cover(track.after.leg),
-  )
-  beyond
+  spans.difference(track.after.span, [track.after.span], charted.cover(track.after.leg))
 }

@@ -1,6 +1,24 @@
 // Why closing.stet's claims hold.
 part of closing
 
+proof fn closing_shows_on_starting_chart(track: Track, field: Size, began: Line) {
+  require track.now.has_slid_from(track.start), field < track.now.offsets.size
+  require began.slides_to(track.after.leg, track.now.offsets[field])
+  claim every place: Fraction {
+    track.is_closed_by(field, place)
+      == (track.after.field != some(field) and track.is_closed_by_ice_from(began, field, place))
+  } by {
+    outline.sliding_both_changes_nothing(
+      track.start.fields[field].outline,
+      track.now.fields[field].outline,
+      began,
+      track.after.leg,
+      track.now.offsets[field],
+      place,
+    )
+  }
+}
+
 proof fn closing_is_remembered(
   then: Track,
   now: Track,
@@ -14,31 +32,12 @@ proof fn closing_is_remembered(
     then.before == now.before,
     then.after.field == own,
     now.after.field == own
-  require max(own, other) < then.start.fields.size,
-    then.now.fields.size == then.start.fields.size,
-    then.now.offsets.size == then.start.fields.size
+  require then.now.has_slid_from(then.start), max(own, other) < then.start.fields.size
   require 0 <= turn < now.now.past.size, now.now.past[turn] == then.now.offsets
   require then.start.fields[own].turns_at(turn) or then.start.fields[other].turns_at(turn)
   require then.before.leg.slides_to(then.after.leg, then.now.offsets[own])
-
-  spec offset = then.now.offsets[other]
-
-  require forecast.has_slid(
-    then.start.fields[other].outline,
-    then.now.fields[other].outline,
-    offset.x,
-    offset.y,
-  )
-  require began.slides_to(then.after.leg, offset), then.is_closed_by(other, place)
-
+  require began.slides_to(then.after.leg, then.now.offsets[other]), then.is_closed_by(other, place)
   claim now.was_crushed_at(turn, other, place)
 
-  outline.sliding_both_changes_nothing(
-    then.start.fields[other].outline,
-    then.now.fields[other].outline,
-    began,
-    then.after.leg,
-    offset,
-    place,
-  )
+  closing_shows_on_starting_chart(then, other, began)
 }
