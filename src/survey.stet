@@ -4,7 +4,7 @@ import ./earth
 import ./forecast { Forecast }
 import ./outline { Outline }
 import ./plane { Line }
-import ./spans { Fraction, Layer, Span }
+import ./spans { Fraction, Layer, Piece, Span }
 import ./stretch { Segment }
 
 // A channel this many units from a shoal counts as over it. That's a few metres, so that rounding
@@ -135,13 +135,9 @@ fn findings_of(track: Track) -> List<Finding> {
   claim spans.fills(result.map(found => found.span), track.after.span)
   claim result.all(found => bears_out(track, found))
 
-  layers = [
-    shoal_spans(track.after.leg, track.now),
-    uncharted_spans(track),
-    track.closed_or_crushed_spans(),
-  ]
-  pieces = spans.divide(track.after.span, layers)
-  prove every piece in pieces { is_all(track, condition_under(piece.layer), piece.span) } by {
+  obstacles = obstacles_to(track)
+  pieces = spans.divide(track.after.span, obstacles.map(obstacle => obstacle.layer))
+  prove every piece in pieces { is_all(track, condition_of(piece, obstacles), piece.span) } by {
     prove every place: Fraction {
       if spans.holds(piece.span, place) {
         place.is_on_line() and spans.holds(track.after.span, place)
@@ -151,16 +147,27 @@ fn findings_of(track: Track) -> List<Finding> {
 
   pieces.map(piece => {
     line = Segment { ..track.after, span: piece.span }.line()
-    reach = Reach { line, field: track.after.field, condition: condition_under(piece.layer) }
+    reach = Reach { line, field: track.after.field, condition: condition_of(piece, obstacles) }
     Finding { span: piece.span, reach }
   })
 }
 
-table condition_under(layer: Size?) -> Condition {
-  some(0) => :over_shoal
-  some(1) => :uncharted
-  some(_) => :closed
-  none    => :usable
+// Something that keeps a ship out, and the spans of a leg where it does.
+data Obstacle { condition: Condition, layer: Layer }
+
+// Where several are in the way, a place has the condition of the first.
+fn obstacles_to(track: Track) -> [Obstacle; 3] {
+  proved require track.after.span.is_part_of_line(), track.now.has_slid_from(track.start)
+
+  [
+    Obstacle { condition: :over_shoal, layer: shoal_spans(track.after.leg, track.now) },
+    Obstacle { condition: :uncharted, layer: uncharted_spans(track) },
+    Obstacle { condition: :closed, layer: track.closed_or_crushed_spans() },
+  ]
+}
+
+fn condition_of(piece: Piece, obstacles: [Obstacle]) -> Condition {
+  piece.layer.map(index => obstacles[index].condition) else :usable
 }
 
 fn shoal_spans(leg: Line, now: Forecast) -> Layer {
