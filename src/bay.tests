@@ -4,7 +4,7 @@ import ./chart { Channel, Chart, Drift, Field, Hour, Turn }
 import ./earth { Position }
 import ./export
 import ./outline { Outline }
-import ./plane { Point }
+import ./plane { Line, Point }
 import ./timeline { Timeline }
 
 pub const example: [u8] = embed "../examples/bothnia.json"
@@ -13,12 +13,6 @@ pub fn at_hour(drawn: Chart, hour: Hour) -> Timeline {
   var shown = Timeline.new(drawn)
   shown.go_to(hour)
   shown
-}
-
-pub fn point_in(row: [Text]) -> Point {
-  (some(latitude), some(longitude)) =
-    (row[4].to_float(), row[5].to_float()) else panic("they aren't numbers")
-  earth.point_at(Position { latitude, longitude }) else panic("it's off the chart")
 }
 
 pub fn points_at(positions: [(F64, F64)]) -> List<Point> {
@@ -42,16 +36,51 @@ pub fn field_between(west: F64, east: F64, drift: Drift?) -> Field {
   Field { outline: box(65.0, 65.1, west, east), drift }
 }
 
+// A waypoint, as the CSV has it.
+pub data Row {
+  hour: Text,
+  section: Text,
+  status: Text,
+  waypoint: Text,
+  latitude: Text,
+  longitude: Text,
+  course: Text,
+  miles: Text,
+  note: Text,
+}
+
+pub fn Row.point(self) -> Point {
+  (some(latitude), some(longitude)) =
+    (@latitude.to_float(), @longitude.to_float()) else panic("they aren't numbers")
+  earth.point_at(Position { latitude, longitude }) else panic("it's off the chart")
+}
+
+// Exports the CSV, and reads back the rows below its header.
+pub fn csv_rows(shown: Timeline) -> List<Row> {
+  rows = csv.rows(export.to_csv(shown), ',') catch _ { panic("it isn't CSV") }
+  rows[1..].map(cells => {
+    [hour, section, status, waypoint, latitude, longitude, course, miles, note] =
+      cells else panic("a row has nine cells")
+    Row { hour, section, status, waypoint, latitude, longitude, course, miles, note }
+  })
+}
+
+// The line from each row to the next in its section, with that section's status.
+pub fn legs_in(rows: [Row]) -> List<(Line, Text)> {
+  rows.chunks_by(row => row.section).flat_map(section => {
+    plane.lines_through(section.map(row => row.point())).map(leg => (leg, section[0].status))
+  })
+}
+
 // Reads each section back from the CSV, as its status, its waypoints to four places and its note.
 pub fn exported(drawn: Chart, hour: Hour) -> List<Text> {
-  rows = csv.rows(export.to_csv(at_hour(drawn, hour)), ',') catch _ { panic("it isn't CSV") }
-  rows[1..].chunks_by(row => row[1]).map(section => {
+  csv_rows(at_hour(drawn, hour)).chunks_by(row => row.section).map(section => {
     waypoints = section.map(row => {
-      position = earth.position_of(point_in(row))
+      position = earth.position_of(row.point())
       "{position.latitude.to_fixed(4)} {position.longitude.to_fixed(4)}"
     })
 
-    "{section[0][2]} {waypoints.join(" to ")}: {section[0][8]}"
+    "{section[0].status} {waypoints.join(" to ")}: {section[0].note}"
   })
 }
 

@@ -1,6 +1,6 @@
 import ./bay {
-  at_hour, box, channel_through, exported, field_between, inside_west, parting_neighbors, point_in,
-  points_at, toward, turning_at_12, west_field,
+  at_hour, box, channel_through, csv_rows, exported, field_between, inside_west, legs_in,
+  parting_neighbors, points_at, toward, turning_at_12, west_field,
 }
 import ./chart { Channel, Chart, Drift, Field, Hour, Turn }
 import ./earth { Position }
@@ -55,18 +55,18 @@ test "read back, no usable leg is on a shoal, and no channel jumps without a gap
   hour: u8,
 ) {
   drawn = samples.random_chart(seed)
-  rows = csv.rows(to_csv(at_hour(drawn, Int(hour) % 6)), ',')
-  for index in 2..rows.size {
-    (before, row) = (rows[index - 1], rows[index])
-    leg = Line { from: point_in(before), to: point_in(row) }
-    if row[1] != before[1] {
-      is_same_channel = row[1].cut('-').0 == before[1].cut('-').0
-      expect not is_same_channel or leg.from == leg.to
-    } else if row[2] == "usable" {
-      for place in model.sample_places() + [spans.zero, spans.one] {
-        expect not drawn.shoals.any(shoal => model.is_in(shoal.corners, leg, place))
-      }
+  rows = csv_rows(at_hour(drawn, Int(hour) % 6))
+  for (leg, status) in legs_in(rows) {
+    if status != "usable" { continue }
+    for place in model.sample_places() + [spans.zero, spans.one] {
+      expect not drawn.shoals.any(shoal => model.is_in(shoal.corners, leg, place))
     }
+  }
+
+  for index in 1..rows.size {
+    (before, row) = (rows[index - 1], rows[index])
+    is_same_channel = row.section.cut('-').0 == before.section.cut('-').0
+    if is_same_channel and row.section != before.section { expect row.point() == before.point() }
   }
 }
 
@@ -88,27 +88,21 @@ test "the CSV reads back as each channel's route, and the GPX has the same waypo
 ) {
   drawn = samples.random_chart(seed, each(1000, samples.fine_spacing))
   shown = at_hour(moved_to(drawn, each(65.0, -84.9)), Int(hour) % 6)
-  rows = csv.rows(to_csv(shown), ',')
+  rows = csv_rows(shown)
   for index, way in shown.outlook.routes {
-    own = rows.filter(row => row[1].starts_with("C{index + 1}-"))
-    var steps = List<(Line, Str)>()
-    for i in 1..own.size {
-      if own[i][1] == own[i - 1][1] {
-        steps.push((Line { from: point_in(own[i - 1]), to: point_in(own[i]) }, own[i][2]))
-      }
-    }
-
-    expect steps
-      == way.legs.map(leg => (leg.line, if leg.passage is :gap(_) { "gap" } else { "usable" }))
+    wanted: List<(Line, Text)> =
+      way.legs.map(leg => (leg.line, if leg.passage is :gap(_) { "gap" } else { "usable" }))
+    expect legs_in(rows.filter(row => row.section.starts_with("C{index + 1}-"))) == wanted
   }
 
   gpx = to_gpx(shown)
-  expect gpx.count(" lat=") == rows.size - 1
+  expect gpx.count(" lat=") == rows.size
   marks_and_routes = gpx.split_text("<rte>").list()
-  for row in rows[1..] {
-    place = "lat=\"{row[4]}\" lon=\"{row[5]}\"><name>{row[1]}-{row[3]}</name>"
-    if row[2] == "usable" {
-      plotted = marks_and_routes[1..].filter(text => text.contains("<name>{row[1]}</name>"))
+  for row in rows {
+    place =
+      "lat=\"{row.latitude}\" lon=\"{row.longitude}\"><name>{row.section}-{row.waypoint}</name>"
+    if row.status == "usable" {
+      plotted = marks_and_routes[1..].filter(text => text.contains("<name>{row.section}</name>"))
       expect plotted.size == 1 and plotted[0].contains("<rtept {place}")
     } else {
       expect marks_and_routes[0].contains("<wpt {place}")
@@ -136,12 +130,8 @@ test "read back, no usable leg is on a shoal, even one at the far side of the ch
   latitude = each(0.0, 65.0)
   shoals = moved_to(Chart { shoals: [rectangle(0, 0, 6000, 6000)] }, latitude, shoal_side).shoals
   drawn = Chart { ..moved_to(samples.random_chart(seed), latitude, ice_side), shoals }
-  rows = csv.rows(to_csv(at_hour(drawn, Int(hour) % 6)), ',')
-  for index in 2..rows.size {
-    (before, row) = (rows[index - 1], rows[index])
-    if row[1] != before[1] or row[2] != "usable" { continue }
-
-    leg = Line { from: point_in(before), to: point_in(row) }
+  for (leg, status) in legs_in(csv_rows(at_hour(drawn, Int(hour) % 6))) {
+    if status != "usable" { continue }
     for place in model.sample_places() + [spans.zero, spans.one] {
       expect not model.is_in(shoals[0].corners, leg, place)
     }
@@ -467,21 +457,21 @@ test "read back, the radio list matches the CSV, and no leg that's given as clea
   drawn =
     moved_to(samples.random_chart(seed, each(1000, 130, samples.fine_spacing)), each(65.0, -84.9))
   shown = at_hour(drawn, Int(hour) % 6)
-  sections = csv.rows(to_csv(shown), ',')[1..].chunks_by(row => row[1]).map(rows => copy rows)
+  sections = csv_rows(shown).chunks_by(row => row.section).map(rows => copy rows)
   list = to_text(shown, "bay")
   blocks = list.split_text("\n\n").list()[1..].map(block => block.lines())
   expect blocks.size == sections.size
   for at, rows in sections {
-    (name, status, note) = (rows[0][1], rows[0][2], rows[0][8])
+    (name, status, note) = (rows[0].section, rows[0].status, rows[0].note)
     expect blocks[at][0] == "{name} {status}: {note}" and blocks[at].size == 1 + rows.size
 
     var heard = List<Point>()
     for index, row in rows {
       [number, north, east] = blocks[at][index + 1].words().list() else panic("it isn't a waypoint")
       ((latitude, step), (longitude, _)) = (angle_in(north), angle_in(east))
-      exact = earth.position_of(point_in(row))
+      exact = earth.position_of(row.point())
       half_unit = 0.5 / 60_000.0
-      expect number == "{row[3]}."
+      expect number == "{row.waypoint}."
       expect (latitude - exact.latitude).abs() <= step / 2.0 + half_unit
       expect (longitude - exact.longitude).abs() <= step / 2.0 + 1e-12
       expect step > 0.09 / 60.0 or not drawn.shoals.is_empty()
@@ -516,7 +506,7 @@ fn l_shaped_pack_and_far_field(drift: Drift) -> Chart {
 
 // Each waypoint's section and position, as the CSV has them.
 fn waypoints_at(drawn: Chart, hour: Hour) -> List<Text> {
-  csv.rows(to_csv(at_hour(drawn, hour)), ',')[1..].map(row => "{row[1]} {row[4]} {row[5]}")
+  csv_rows(at_hour(drawn, hour)).map(row => "{row.section} {row.latitude} {row.longitude}")
 }
 
 const pack_on_shoal_and_far_field: List<Text> = [
@@ -567,8 +557,9 @@ test "a gap at the chart's edge warns of a shoal between its ends, in all three 
   )
 
   shown = at_hour(Chart { ..bay.at_the_edge(), shoals }, 6)
-  gap = csv.rows(to_csv(shown), ',').filter(row => row[1] == "C1-G1")
-  expect gap[0][6..] == ["000", "4.80", note] and gap[1][8] == note
+  gap = csv_rows(shown).filter(row => row.section == "C1-G1")
+  expect (gap[0].course, gap[0].miles) == ("000", "4.80")
+  expect gap.map(row => row.note) == [note, note]
   expect to_gpx(shown).count("<desc>At +6 h: {note}</desc><type>gap</type>") == 2
   expect to_text(shown, "bay").lines().has("C1-G1 gap: {note}")
 }
@@ -597,23 +588,23 @@ test "a gap's note says SHOAL just if its line touches one or the channel is ove
   var drawn = moved_to(samples.random_chart(seed), latitude, longitude)
   drawn.shoals.append(moved_to(samples.random_chart(~seed), latitude, far_side).shoals)
   shown = at_hour(drawn, Int(hour) % 12)
-  rows = csv.rows(to_csv(shown), ',')
+  rows = csv_rows(shown)
   for named in shown.outlook.gaps() {
     is_aground = [-360, 0, 360].any(degrees => drawn.shoals.any(shoal => {
       model.touches(shoal.corners, named.line.moved(Point { x: degrees * 60_000, y: 0 }))
     }))
 
-    row = rows.first_where(row => row[1] == named.name) else panic("the gap isn't exported")
-    expect row[8].contains("SHOAL") == (is_aground or named.gap.cause is :shoal)
+    row = rows.first_where(row => row.section == named.name) else panic("the gap isn't exported")
+    expect row.note.contains("SHOAL") == (is_aground or named.gap.cause is :shoal)
   }
 }
 
 // The CSV's miles for a channel of one leg, which are the same from either end.
 fn miles_between(from: (F64, F64), to: (F64, F64)) -> Text {
   drawn = Chart { channels: [channel_through([from, to]), channel_through([to, from])] }
-  rows = csv.rows(to_csv(at_hour(drawn, 0)), ',')
-  expect rows[1][7] == rows[3][7]
-  rows[1][7]
+  rows = csv_rows(at_hour(drawn, 0))
+  expect rows[0].miles == rows[2].miles
+  rows[0].miles
 }
 
 test miles_between {

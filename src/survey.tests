@@ -1,6 +1,5 @@
 import ./bay
 import ./chart { Chart, Drift, Field, Hour, Turn }
-import ./export
 import ./model { carry, line }
 import ./outline { Outline }
 import ./plane { Point }
@@ -338,7 +337,7 @@ test "a channel that passes right through fixed ice comes back, unless it turned
     == ["gap 64.9248 23.6000 to 64.9248 23.9000: closed by ice, with 7.6 nm of ice to break"]
   expect bay.exported(drawn, 24)
     == ["usable 64.8243 23.6000 to 64.8243 23.9000: ice drifting 0.50 kn toward 180°"]
-  expect export.to_csv(bay.at_hour(drawn, 24)).count(",64.824284,") == 2
+  expect bay.csv_rows(bay.at_hour(drawn, 24)).all(row => row.latitude == "64.824284")
 
   drawn.fields[1] = bay.turning_at_12(drawn.fields[1], south)
   expect bay.exported(drawn, 24)

@@ -1,11 +1,10 @@
-import csv
-import ./bay { at_hour, box, channel_through, field_between, toward }
+import ./bay { Row, at_hour, box, channel_through, csv_rows, field_between, toward }
 import ./chart { Chart }
 import ./export
 
 // The CSV's rows for the first gap at hour 12.
-fn first_gap(drawn: Chart) -> List<List<Text>> {
-  csv.rows(export.to_csv(at_hour(drawn, 12)), ',').filter(row => row[1] == "C1-G1")
+fn first_gap(drawn: Chart) -> List<Row> {
+  csv_rows(at_hour(drawn, 12)).filter(row => row.section == "C1-G1")
 }
 
 test "a sheared gap's note says that it's open water, unless a shoal is between its ends" {
@@ -14,12 +13,12 @@ test "a sheared gap's note says that it's open water, unless a shoal is between 
     channels: [channel_through([(65.05, 23.8), (65.05, 24.2)])],
   }
 
-  expect first_gap(drawn)[0][8] == "sheared apart, across open water"
+  expect first_gap(drawn)[0].note == "sheared apart, across open water"
 
   drawn.shoals = [box(65.04, 65.06, 24.05, 24.06)]
   [from, to] = first_gap(drawn) else panic("a gap has two ends")
-  expect (from[5], to[5], from[7]) == ("24.000000", "24.142200", "3.60")
-  expect from[8] == "sheared apart, with a SHOAL between the ends, so find a way round"
+  expect (from.longitude, to.longitude, from.miles) == ("24.000000", "24.142200", "3.60")
+  expect from.note == "sheared apart, with a SHOAL between the ends, so find a way round"
 }
 
 test "a closed gap's note warns of a shoal between its ends, though the channel went round it" {
@@ -30,6 +29,7 @@ test "a closed gap's note warns of a shoal between its ends, though the channel 
   }
 
   expect export.tally(at_hour(drawn, 12)) == "0 usable stretches and 1 gap"
-  expect first_gap(drawn)[0][6..]
-    == ["090", "5.07", "closed by ice, with a SHOAL between the ends, so find a way round"]
+  from = first_gap(drawn)[0]
+  expect (from.course, from.miles) == ("090", "5.07")
+  expect from.note == "closed by ice, with a SHOAL between the ends, so find a way round"
 }
