@@ -15,10 +15,12 @@ pub fn at_hour(drawn: Chart, hour: Hour) -> Timeline {
   shown
 }
 
+pub fn at(latitude: F64, longitude: F64) -> Point {
+  earth.point_at(Position { latitude, longitude }) else panic("it's off the chart")
+}
+
 pub fn points_at(positions: [(F64, F64)]) -> List<Point> {
-  positions.map(((latitude, longitude)) => {
-    earth.point_at(Position { latitude, longitude }) else panic("it's on the chart")
-  })
+  positions.map(((latitude, longitude)) => at(latitude, longitude))
 }
 
 pub fn channel_through(positions: [(F64, F64)]) -> Channel {
@@ -52,7 +54,7 @@ pub data Row {
 pub fn Row.point(self) -> Point {
   (some(latitude), some(longitude)) =
     (@latitude.to_float(), @longitude.to_float()) else panic("they aren't numbers")
-  earth.point_at(Position { latitude, longitude }) else panic("it's off the chart")
+  at(latitude, longitude)
 }
 
 // Exports the CSV, and reads back the rows below its header.

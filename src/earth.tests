@@ -1,8 +1,5 @@
 import random
-
-fn at(latitude: F64, longitude: F64) -> Point {
-  point_at(Position { latitude, longitude }) else panic("it's off the chart")
-}
+import ./bay { at }
 
 test "latitudes are spaced as in a table of meridional parts for the sphere" {
   expect at(0.0, 0.0) == Point { x: 0, y: 0 }

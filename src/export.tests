@@ -3,11 +3,9 @@ import ./bay {
   parting_neighbors, points_at, toward, turning_at_12, west_field,
 }
 import ./chart { Channel, Chart, Drift, Field, Hour, Turn }
-import ./earth { Position }
 import ./model
 import ./outline { Outline }
-import ./samples { channel, east_1kn, north_1kn, rectangle, two_fields }
-import ./spans
+import ./samples { channel, east_1kn, meridian_180, north_1kn, rectangle, two_fields }
 
 test "the CSV lists stretches and gaps in the order that a ship meets them" {
   drawn = Chart {
@@ -39,12 +37,7 @@ test "the GPX has a route for each stretch, and only marks for a gap" {
 }
 
 test "a point of ice that's too thin to measure is still exported as a gap" {
-  needle = Outline.new(model.points([(1990, -9000), (2010, -9000), (2000, -900)]))
-  drawn = Chart {
-    fields: [Field { outline: needle, drift: north_1kn }],
-    channels: [channel([(0, 0), (4000, 0)])],
-  }
-
+  drawn = samples.needle_of_ice()
   expect tally(at_hour(drawn, 1)) == "2 usable stretches and 1 gap"
   expect to_csv(at_hour(drawn, 1))
     .contains(`1,C1-G1,gap,1,0.000000,0.033333,,0.00,"closed by ice, so expect a ridge"`)
@@ -57,10 +50,7 @@ test "read back, no usable leg is on a shoal, and no channel jumps without a gap
   drawn = samples.random_chart(seed)
   rows = csv_rows(at_hour(drawn, Int(hour) % 6))
   for (leg, status) in legs_in(rows) {
-    if status != "usable" { continue }
-    for place in model.sample_places() + [spans.zero, spans.one] {
-      expect not drawn.shoals.any(shoal => model.is_in(shoal.corners, leg, place))
-    }
+    if status == "usable" { expect not model.runs_aground(leg, drawn.shoals) }
   }
 
   for index in 1..rows.size {
@@ -72,7 +62,7 @@ test "read back, no usable leg is on a shoal, and no channel jumps without a gap
 
 // The same chart, with its origin at a position.
 fn moved_to(drawn: Chart, latitude: F64, longitude: F64 = -24.0) -> Chart {
-  origin = earth.point_at(Position { latitude, longitude }) else panic("it's on the chart")
+  origin = bay.at(latitude, longitude)
   Chart {
     fields: drawn.fields.map(field => field.moved(origin)),
     shoals: drawn.shoals.map(shoal => shoal.moved(origin)),
@@ -111,11 +101,12 @@ test "the CSV reads back as each channel's route, and the GPX has the same waypo
 }
 
 test "a stretch that drifts across the 180th meridian onto a shoal isn't exported as usable" {
-  meridian = 180 * 60_000
   drawn = Chart {
-    fields: [Field { outline: rectangle(meridian - 3000, -900, meridian, 900), drift: east_1kn }],
-    shoals: [rectangle(-meridian + 100, -900, -meridian + 3000, 900)],
-    channels: [channel([(meridian - 2000, 0), (meridian - 1000, 0)])],
+    fields: [
+      Field { outline: rectangle(meridian_180 - 3000, -900, meridian_180, 900), drift: east_1kn },
+    ],
+    shoals: [rectangle(-meridian_180 + 100, -900, -meridian_180 + 3000, 900)],
+    channels: [channel([(meridian_180 - 2000, 0), (meridian_180 - 1000, 0)])],
   }
 
   expect tally(at_hour(drawn, 3)) == "0 usable stretches and 1 gap"
@@ -131,10 +122,7 @@ test "read back, no usable leg is on a shoal, even one at the far side of the ch
   shoals = moved_to(Chart { shoals: [rectangle(0, 0, 6000, 6000)] }, latitude, shoal_side).shoals
   drawn = Chart { ..moved_to(samples.random_chart(seed), latitude, ice_side), shoals }
   for (leg, status) in legs_in(csv_rows(at_hour(drawn, Int(hour) % 6))) {
-    if status != "usable" { continue }
-    for place in model.sample_places() + [spans.zero, spans.one] {
-      expect not model.is_in(shoals[0].corners, leg, place)
-    }
+    if status == "usable" { expect not model.runs_aground(leg, shoals) }
   }
 }
 
@@ -479,11 +467,7 @@ test "read back, the radio list matches the CSV, and no leg that's given as clea
     }
 
     if note.contains("SHOAL") or note.contains("off the edge") { continue }
-    for leg in plane.lines_through(heard) {
-      for place in model.sample_places() + [spans.zero, spans.one] {
-        expect not drawn.shoals.any(shoal => model.is_in(shoal.corners, leg, place))
-      }
-    }
+    for leg in plane.lines_through(heard) { expect not model.runs_aground(leg, drawn.shoals) }
   }
 }
 

@@ -1,6 +1,6 @@
 import random
+import ./bay
 import ./chart { Drift, Turn }
-import ./earth { Position }
 import ./model { line }
 import ./plane { Line }
 import ./samples { channel, east_1kn, north_1kn, rectangle, two_fields }
@@ -13,10 +13,7 @@ test "a drifting field shears its stretch away from the one in fixed ice" {
     == [line((-4000, 0), (0, 0)), line((0, 3000), (4000, 3000))]
 }
 
-fn off_oulu(minutes_north: F64) -> Point {
-  earth.point_at(Position { latitude: 65.0 + minutes_north / 60.0, longitude: 24.0 })
-    else panic("it's on the chart")
-}
+fn off_oulu(minutes_north: F64) -> Point { bay.at(65.0 + minutes_north / 60.0, 24.0) }
 
 fn square_at(middle: Point, drift: Drift) -> Field {
   Field { outline: rectangle(-900, -900, 900, 900).moved(middle), drift }
@@ -40,10 +37,7 @@ test "a field goes its speed times the hours, at any latitude and whatever other
   latitude: Latitude,
   other_latitude: Latitude,
 ) {
-  start = earth.point_at(Position { latitude: F64(latitude), longitude: 24.0 })
-    else panic("it's on the chart")
-  elsewhere = earth.point_at(Position { latitude: F64(other_latitude), longitude: 25.0 })
-    else panic("it's on the chart")
+  (start, elsewhere) = (bay.at(F64(latitude), 24.0), bay.at(F64(other_latitude), 25.0))
   other = square_at(elsewhere, Drift { ..drift, toward: (drift.toward + each(0, 1)) % 360 })
   end = Forecast.of(
     Chart { fields: [other, square_at(start, drift)] },

@@ -1,25 +1,20 @@
 import extra/tui { Frame }
-import ./chart { Chart, Hour }
+import ./bay { at_hour }
+import ./chart { Chart }
 import ./samples { channel, east_1kn, rectangle, two_fields }
 import ./timeline { Timeline }
 
 // A column is about a mile wide.
 const overview = Viewport { center: Point { x: 0, y: 0 }, zoom: 17, columns: 40, rows: 12 }
 
-fn outlook_at(drawn: Chart, hour: Hour) -> Outlook {
-  var shown = Timeline.new(drawn)
-  shown.go_to(hour)
-  shown.outlook.value
-}
-
-fn painted(outlook: Outlook, viewport: Viewport) -> Text {
+fn painted(shown: Timeline, viewport: Viewport) -> Text {
   var frame = Frame.new((viewport.columns, viewport.rows))
-  paint(outlook, viewport).copy_to(edit frame)
+  paint(shown.outlook.value, viewport).copy_to(edit frame)
   frame.text()
 }
 
 test "a gap of a mile shows, though it's only a column wide" {
-  expect painted(outlook_at(two_fields(east_1kn), 1), overview).contains("×")
+  expect painted(at_hour(two_fields(east_1kn), 1), overview).contains("×")
 }
 
 test "one channel's name doesn't hide that another is over a shoal" {
@@ -28,7 +23,7 @@ test "one channel's name doesn't hide that another is over a shoal" {
     channels: [channel([(-9000, 0), (9000, 0)]), channel([(0, 0), (5000, 5000)])],
   }
 
-  expect painted(outlook_at(drawn, 0), overview).contains("!")
+  expect painted(at_hour(drawn, 0), overview).contains("!")
 }
 
 test "at any zoom, every gap and every blocked piece that's in view has a mark" (
@@ -36,11 +31,11 @@ test "at any zoom, every gap and every blocked piece that's in view has a mark" 
   hour: u8,
   zoom: u8,
 ) {
-  outlook = outlook_at(samples.random_chart(seed), Int(hour) % 6)
+  shown = at_hour(samples.random_chart(seed), Int(hour) % 6)
   viewport = Viewport { ..overview, center: Point { x: 3000, y: 3000 }, zoom: 9 + Int(zoom) % 14 }
-  rows = painted(outlook, viewport).lines().map(row => row.char_list())
-  var wanted = outlook.gaps().map(gap => (gap.line.bounds().middle(), "×#!"))
-  for reach in outlook.reaches.flat_map(reaches => reaches) {
+  rows = painted(shown, viewport).lines().map(row => row.char_list())
+  var wanted = shown.outlook.gaps().map(gap => (gap.line.bounds().middle(), "×#!"))
+  for reach in shown.outlook.reaches.flat_map(reaches => reaches) {
     for end in [reach.line.from, reach.line.to] {
       if reach.condition is :closed { wanted.push((end, "#!")) }
       if reach.condition is :over_shoal { wanted.push((end, "!")) }

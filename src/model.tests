@@ -1,5 +1,6 @@
 // A slow, plain geometry for the tests to compare with. It calls none of the program's.
 import ./chart { Field }
+import ./outline { Outline }
 import ./plane { Line, Point }
 import ./spans { Fraction }
 
@@ -34,6 +35,13 @@ pub fn is_in(corners: [Point], along: Line, place: Fraction) -> Bool {
 // Whether any place on a line is in a polygon or on its edge.
 pub fn touches(corners: [Point], along: Line) -> Bool {
   (crossings(corners, along) + [spans.zero, spans.one]).any(place => is_in(corners, along, place))
+}
+
+// Whether a search of a leg's ends and sample places finds one that's on a shoal.
+pub fn runs_aground(leg: Line, shoals: [Outline]) -> Bool {
+  (sample_places() + [spans.zero, spans.one]).any(
+    place => shoals.any(shoal => is_in(shoal.corners, leg, place))
+  )
 }
 
 // The last fixed field that's there, or else the last drifting one.
@@ -174,7 +182,7 @@ pub fn share_in_ice(fields: [Field], along: Line) -> (F64, Int) {
 }
 
 // The places where a line passes from one side of an edge to the other, if the edges were endless.
-pub fn crossings(corners: [Point], along: Line) -> List<Fraction> {
+fn crossings(corners: [Point], along: Line) -> List<Fraction> {
   var places = List<Fraction>()
   for i, a in corners {
     b = corners[(i + 1) % corners.size]

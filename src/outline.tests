@@ -37,8 +37,7 @@ test "a line touches an outline just if the model finds an end or a crossing on 
   for _ in 0..20 {
     outline = random_outline(edit rng, 1)
     along = Line { from: random_point(edit rng, 1), to: random_point(edit rng, 1) }
-    places = model.crossings(outline.corners, along) + [spans.zero, spans.one]
-    expect outline.touches(along) == places.any(place => model.is_in(outline.corners, along, place))
+    expect outline.touches(along) == model.touches(outline.corners, along)
   }
 }
 

@@ -1,6 +1,6 @@
 import ./chart { Channel, Chart, Drift, Field, Hour }
 import ./model { line }
-import ./samples { channel, east_1kn, north_1kn, rectangle, two_fields, west_1kn }
+import ./samples { channel, east_1kn, meridian_180, north_1kn, rectangle, two_fields, west_1kn }
 
 fn route_at(drawn: Chart, hour: Hour) -> Route {
   now = Forecast.of(drawn, hour)
@@ -163,16 +163,15 @@ test "a gap finds a shoal however many times it has drifted round the globe" {
 }
 
 test "a channel is usable up to the chart's edge, and has a gap beyond it" {
-  meridian = 180 * 60_000
   drawn = Chart {
-    fields: [Field { outline: rectangle(0, -900, meridian, 900), drift: east_1kn }],
-    channels: [channel([(meridian - 3000, 0), (meridian - 1000, 0)])],
+    fields: [Field { outline: rectangle(0, -900, meridian_180, 900), drift: east_1kn }],
+    channels: [channel([(meridian_180 - 3000, 0), (meridian_180 - 1000, 0)])],
   }
 
   legs = route_at(drawn, 2).legs
   expect legs.map(leg => leg.line) == [
-    line((meridian - 1000, 0), (meridian - 4, 0)),
-    line((meridian - 4, 0), (meridian + 1000, 0)),
+    line((meridian_180 - 1000, 0), (meridian_180 - 4, 0)),
+    line((meridian_180 - 4, 0), (meridian_180 + 1000, 0)),
   ]
   expect legs[0].passage == :usable(0) and legs[1].passage is :gap(Gap { cause: :uncharted, .. })
 }

@@ -9,6 +9,9 @@ pub const north_1kn = Drift { speed: 100, toward: 0 }
 pub const east_1kn = Drift { speed: 100, toward: 90 }
 pub const west_1kn = Drift { speed: 100, toward: 270 }
 
+// The chart's eastern edge.
+pub const meridian_180 = 180 * 60_000
+
 pub fn rectangle(west: Int, south: Int, east: Int, north: Int) -> Outline {
   corners = points([(west, south), (east, south), (east, north), (west, north)])
   Outline.new(corners) catch _ { panic("it isn't a rectangle") }
@@ -26,6 +29,18 @@ pub fn two_fields(drift: Drift) -> Chart {
       Field { outline: rectangle(0, -9000, 5000, 9000), drift },
     ],
     channels: [channel([(-4000, 0), (4000, 0)])],
+  }
+}
+
+// At hour 1, a point of ice that's under a unit wide is across the channel at x = 2000.
+pub fn needle_of_ice() -> Chart {
+  needle = Outline.new(points([(1990, -9000), (2010, -9000), (2000, -900)])) catch _ {
+    panic("it isn't a triangle")
+  }
+
+  Chart {
+    fields: [Field { outline: needle, drift: north_1kn }],
+    channels: [channel([(0, 0), (4000, 0)])],
   }
 }
 

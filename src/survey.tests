@@ -1,10 +1,9 @@
 import ./bay
 import ./chart { Chart, Drift, Field, Hour, Turn }
 import ./model { carry, line }
-import ./outline { Outline }
 import ./plane { Point }
 import ./spans { Fraction }
-import ./samples { channel, east_1kn, north_1kn, rectangle, two_fields, west_1kn }
+import ./samples { channel, east_1kn, meridian_180, north_1kn, rectangle, two_fields, west_1kn }
 
 fn reaches_at(drawn: Chart, hour: Hour) -> List<Reach> {
   survey(Forecast.of(drawn, 0), Forecast.of(drawn, hour)).flat_map(reaches => reaches)
@@ -90,14 +89,15 @@ test "a field that a channel touches at just one point doesn't carry it" {
 }
 
 test "open water can be carried off the chart" {
-  meridian = 180 * 60_000
   drawn = Chart {
-    fields: [Field { outline: rectangle(0, -900, meridian - 3000, 900), drift: east_1kn }],
-    channels: [channel([(meridian - 4000, 0), (meridian - 1000, 0)])],
+    fields: [Field { outline: rectangle(0, -900, meridian_180 - 3000, 900), drift: east_1kn }],
+    channels: [channel([(meridian_180 - 4000, 0), (meridian_180 - 1000, 0)])],
   }
 
-  expect conditions(drawn, 2)[1..]
-    == [(meridian - 1000, meridian - 4, :usable), (meridian - 4, meridian + 1000, :uncharted)]
+  expect conditions(drawn, 2)[1..] == [
+    (meridian_180 - 1000, meridian_180 - 4, :usable),
+    (meridian_180 - 4, meridian_180 + 1000, :uncharted),
+  ]
 }
 
 test "where two drifting fields meet, both stretches are closed" {
@@ -124,9 +124,7 @@ test "nothing is closed at the starting hour" (seed: u64) {
 test "the model finds no usable reach on a shoal" (seed: u64, hour: u8) {
   drawn = samples.random_chart(seed)
   for reach in reaches_at(drawn, Int(hour) % 6).filter(reach => reach.condition is :usable) {
-    for place in model.sample_places() + [spans.zero, spans.one] {
-      expect not drawn.shoals.any(shoal => model.is_in(shoal.corners, reach.line, place))
-    }
+    expect not model.runs_aground(reach.line, drawn.shoals)
   }
 }
 
@@ -245,12 +243,7 @@ test "the reaches make up the whole channel, and each is in the condition that t
 }
 
 test "a point of ice closes a channel, however thin it is" {
-  needle = Outline.new(model.points([(1990, -9000), (2010, -9000), (2000, -900)]))
-  drawn = Chart {
-    fields: [Field { outline: needle, drift: north_1kn }],
-    channels: [channel([(0, 0), (4000, 0)])],
-  }
-
+  drawn = samples.needle_of_ice()
   expect conditions(drawn, 1) == [(0, 2000, :usable), (2000, 2000, :closed), (2000, 4000, :usable)]
 }
 

@@ -35,8 +35,6 @@ test "whatever the turns, fixed ice and shoals stay still, and no usable leg is 
   }
 
   for leg in outlook.routes.flat_map(way => way.legs).filter(leg => leg.passage is :usable(_)) {
-    for place in model.sample_places() {
-      expect not drawn.shoals.any(shoal => model.is_in(shoal.corners, leg.line, place))
-    }
+    expect not model.runs_aground(leg.line, drawn.shoals)
   }
 }
