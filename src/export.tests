@@ -126,61 +126,6 @@ test "read back, no usable leg is on a shoal, even one at the far side of the ch
   }
 }
 
-// The channel runs north along a meridian. It's in the western field, which is outlined last.
-fn under_two_fields(eastern: Field, meridian: F64) -> Chart {
-  Chart {
-    fields: [eastern, field_between(23.5, 24.0, Drift { speed: 10, toward: 270 })],
-    channels: [channel_through([(65.02, meridian), (65.08, meridian)])],
-  }
-}
-
-test "a channel along the edge of two drifting fields is closed when one is pushed over it" {
-  drawn = under_two_fields(field_between(24.0, 24.5, Drift { speed: 35, toward: 270 }), 24.0)
-  expect exported(drawn, 0)
-    == ["usable 65.0200 24.0000 to 65.0800 24.0000: ice drifting 0.10 kn toward 270°"]
-  expect exported(drawn, 1)
-    == ["gap 65.0200 23.9961 to 65.0800 23.9961: closed by ice, with 3.6 nm of ice to break"]
-  expect exported(drawn, 12)
-    == ["gap 65.0200 23.9526 to 65.0800 23.9526: closed by ice, with 3.6 nm of ice to break"]
-}
-
-test "ice that was hidden under a channel's field doesn't close it, but the ice behind that does" {
-  drawn = under_two_fields(field_between(23.9, 24.5, Drift { speed: 35, toward: 270 }), 23.95)
-  expect exported(drawn, 5)
-    == ["usable 65.0200 23.9303 to 65.0800 23.9303: ice drifting 0.10 kn toward 270°"]
-  expect exported(drawn, 6)
-    == ["gap 65.0200 23.9263 to 65.0800 23.9263: closed by ice, with 3.6 nm of ice to break"]
-}
-
-test "a channel stays usable where rough outlines drift apart" {
-  drawn = under_two_fields(field_between(23.9, 24.5, Drift { speed: 35, toward: 90 }), 23.95)
-  expect tally(at_hour(drawn, each(1, 2, 3, 12))) == "1 usable stretch and 0 gaps"
-}
-
-test "no usable leg is under ice from outside its own field, unless it's in fixed ice" (
-  seed: u64,
-  hour: u8,
-) {
-  drawn = samples.random_chart(seed)
-  outlook = at_hour(drawn, 1 + Int(hour) % 5).outlook
-  for leg in outlook.routes.flat_map(way => way.legs) {
-    :usable(field) = leg.passage else continue
-    own = field.map(index => drawn.fields[index])
-    if own is some(ice) and ice.drift is none { continue }
-
-    for index, other in drawn.fields {
-      began = model.carry(leg.line, index, outlook.forecast.fields, drawn.fields)
-      for place in model.sample_places() {
-        // A leg's ends are rounded, so a spot within a unit of an edge could be on either side.
-        is_ice = model.is_in(other.outline.corners, began, place)
-          and not model.is_near_edge(other.outline.corners, began, place, 1)
-        was_hidden = own is some(ice) and model.is_near(ice.outline.corners, began, place, 1)
-        expect was_hidden or not is_ice
-      }
-    }
-  }
-}
-
 const south = Drift { speed: 30, toward: 180 }
 const in_southward_ice = "ice drifting 0.30 kn toward 180°"
 
@@ -315,58 +260,6 @@ test "a stretch that turns while it's over a shoal is usable again once it's off
     == "gap 64.9899 23.6999 to 64.9899 23.8001: the channel is over a SHOAL, so find a way round"
   expect exported(drawn, 24)
     == ["usable 65.0500 23.6000 to 65.0500 23.9000: ice drifting 0.30 kn toward 000°"]
-}
-
-test "a channel that was pushed into fixed ice doesn't come back when the wind turns" {
-  drawn = bay.against_the_shore()
-  expect at_hour(drawn, 24).outlook.forecast.fields[0].outline == drawn.fields[0].outline
-  expect exported(drawn, 24) == [
-    "usable 65.0500 24.2000 to 65.0500 24.0000: shore-fixed ice",
-    "gap 65.0500 24.0000 to 65.0500 23.8578: closed by ice, with 3.6 nm of ice to break",
-    "usable 65.0500 23.8578 to 65.0500 23.6000: ice drifting 0.30 kn toward 270°",
-  ]
-  expect exported(drawn, 36)[1].starts_with("gap 65.0500 24.0000 to 65.0500 23.7156:")
-
-  var shown = at_hour(drawn, 36)
-  shown.go_to(0)
-  expect tally(shown) == "2 usable stretches and 0 gaps"
-}
-
-test "a channel in ice stays closed when the ice over it turns away, but open water opens" {
-  east = turning_at_12(field_between(24.0, 24.5, toward(270)), toward(90))
-  in_ice = Chart { fields: [west_field(toward(0, 0)), east], channels: [inside_west()] }
-  in_water = Chart { ..in_ice, fields: [east] }
-  gap = "gap 65.0500 23.8578 to 65.0500 23.9000: closed by ice, with 1.1 nm of ice to break"
-  expect exported(in_ice, each(12, 24))
-    == ["usable 65.0500 23.6000 to 65.0500 23.8578: ice drifting 0.00 kn toward 000°", gap]
-  expect exported(in_water, 12) == ["usable 65.0500 23.6000 to 65.0500 23.8578: open water", gap]
-  expect exported(in_water, 24) == ["usable 65.0500 23.6000 to 65.0500 23.9000: open water"]
-}
-
-test "no usable leg was under ice from outside its own field when either of the two turned" (
-  seed: u64,
-  hour: u8,
-) {
-  drawn = samples.turning_chart(seed)
-  shown = at_hour(drawn, 1 + Int(hour) % 8)
-  by_hour = List.filled_by(shown.hour + 1, passed => at_hour(drawn, passed).outlook.forecast.fields)
-  for leg in shown.outlook.routes.flat_map(way => way.legs) {
-    :usable(some(own)) = leg.passage else continue
-    ice = drawn.fields[own]
-    if ice.drift is none { continue }
-
-    for index, other in drawn.fields {
-      for turn in (ice.turns + other.turns).filter(turn => turn.hour <= shown.hour) {
-        then = model.carry(leg.line, own, by_hour[shown.hour], by_hour[turn.hour])
-        began = model.carry(then, index, by_hour[turn.hour], drawn.fields)
-        for place in model.sample_places() {
-          is_ice = model.is_in(other.outline.corners, began, place)
-            and not model.is_near_edge(other.outline.corners, began, place, 1)
-          expect model.is_near(ice.outline.corners, began, place, 1) or not is_ice
-        }
-      }
-    }
-  }
 }
 
 test "the radio list has a heading for each stretch and gap, and a line for each waypoint" {

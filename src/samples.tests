@@ -1,9 +1,11 @@
-// Charts for the tests. They're on the equator, where a mile is 1,000 units.
+// Charts for the tests, and their reaches. They're on the equator, where a mile is 1,000 units.
 import random
-import ./chart { Channel, Chart, Drift, Field, Turn }
+import ./chart { Channel, Chart, Drift, Field, Hour, Turn }
+import ./forecast { Forecast }
 import ./model { points }
 import ./outline { Outline }
 import ./plane { Point }
+import ./survey { Condition, Reach }
 
 pub const north_1kn = Drift { speed: 100, toward: 0 }
 pub const east_1kn = Drift { speed: 100, toward: 90 }
@@ -104,4 +106,13 @@ pub fn with_random_turns(take drawn: Chart, seed: u64, spacing: Int = 1000) -> C
 
 pub fn turning_chart(seed: u64, spacing: Int = 1000) -> Chart {
   with_random_turns(random_chart(seed, spacing), seed, spacing)
+}
+
+pub fn reaches_at(drawn: Chart, hour: Hour) -> List<Reach> {
+  survey.survey(Forecast.of(drawn, 0), Forecast.of(drawn, hour)).flat_map(reaches => reaches)
+}
+
+// For a channel that runs east: where each reach begins and ends, and its condition.
+pub fn conditions(drawn: Chart, hour: Hour) -> List<(Int, Int, Condition)> {
+  reaches_at(drawn, hour).map(reach => (reach.line.from.x, reach.line.to.x, reach.condition))
 }

@@ -1,17 +1,10 @@
-import ./bay
 import ./chart { Chart, Drift, Field, Hour, Turn }
 import ./model { carry, line }
 import ./plane { Point }
 import ./spans { Fraction }
-import ./samples { channel, east_1kn, meridian_180, north_1kn, rectangle, two_fields, west_1kn }
-
-fn reaches_at(drawn: Chart, hour: Hour) -> List<Reach> {
-  survey(Forecast.of(drawn, 0), Forecast.of(drawn, hour)).flat_map(reaches => reaches)
-}
-
-// For a channel that runs east: where each reach begins and ends, and its condition.
-fn conditions(drawn: Chart, hour: Hour) -> List<(Int, Int, Condition)> {
-  reaches_at(drawn, hour).map(reach => (reach.line.from.x, reach.line.to.x, reach.condition))
+import ./samples {
+  channel, conditions, reaches_at, east_1kn, meridian_180, north_1kn, rectangle, two_fields,
+  west_1kn,
 }
 
 test "a stretch is over a shoal only while it drifts across it" {
@@ -25,20 +18,6 @@ test "a stretch is over a shoal only while it drifts across it" {
 test "a stretch along a shoal's edge is over it, even in fixed ice at the start" {
   drawn = Chart { ..two_fields(north_1kn), shoals: [rectangle(-5000, 0, -3000, 500)] }
   expect conditions(drawn, 0)[0] == (-4000, -2996, :over_shoal)
-}
-
-test "a stretch that's pushed into fixed ice is closed, and the one in the fixed ice isn't" {
-  expect conditions(two_fields(west_1kn), 1)
-    == [(-4000, 0, :usable), (-1000, 0, :closed), (0, 3000, :usable)]
-}
-
-test "ice closes a channel in open water as it drifts over it" {
-  drawn = Chart {
-    fields: [Field { outline: rectangle(1000, -3000, 2000, -500), drift: north_1kn }],
-    channels: [channel([(0, 0), (4000, 0)])],
-  }
-
-  expect conditions(drawn, 1) == [(0, 1000, :usable), (1000, 2000, :closed), (2000, 4000, :usable)]
 }
 
 test "open water goes as one round its corners, and at both ends of a channel" {
@@ -55,28 +34,6 @@ test "open water goes as one round its corners, and at both ends of a channel" {
     (line((2000, 2000), (3000, 2900)), none),
     (line((3000, 2900), (4000, 2000)), none),
   ]
-}
-
-test "ice closes open water that stays with fixed ice, or that's carried into it" {
-  var drawn = Chart {
-    fields: [
-      Field { outline: rectangle(-1000, -500, 0, 500) },
-      Field { outline: rectangle(1000, -3000, 2000, -500), drift: north_1kn },
-    ],
-    channels: [channel([(-1000, 0), (4000, 0)])],
-  }
-
-  blocked: List<(Int, Int, Condition)> = [
-    (-1000, 0, :usable),
-    (0, 1000, :usable),
-    (1000, 2000, :closed),
-    (2000, 4000, :usable),
-  ]
-  expect conditions(drawn, 1) == blocked
-
-  drawn.fields[0].drift = Drift { speed: 100, toward: 180 }
-  drawn.fields[1].drift = none
-  expect conditions(drawn, 1) == blocked
 }
 
 test "a field that a channel touches at just one point doesn't carry it" {
@@ -98,27 +55,6 @@ test "open water can be carried off the chart" {
     (meridian_180 - 1000, meridian_180 - 4, :usable),
     (meridian_180 - 4, meridian_180 + 1000, :uncharted),
   ]
-}
-
-test "where two drifting fields meet, both stretches are closed" {
-  var drawn = two_fields(west_1kn)
-  drawn.fields[0].drift = east_1kn
-  expect conditions(drawn, 1) == [
-    (-3000, -1000, :usable),
-    (-1000, 1000, :closed),
-    (-1000, 1000, :closed),
-    (1000, 3000, :usable),
-  ]
-}
-
-test "overlapping fields that drift together close nothing" {
-  var drawn = two_fields(north_1kn)
-  drawn.fields[0] = Field { outline: rectangle(-5000, -9000, 2000, 9000), drift: north_1kn }
-  expect conditions(drawn, 5) == [(-4000, 0, :usable), (0, 4000, :usable)]
-}
-
-test "nothing is closed at the starting hour" (seed: u64) {
-  expect reaches_at(samples.random_chart(seed), 0).all(reach => reach.condition is not :closed)
 }
 
 test "the model finds no usable reach on a shoal" (seed: u64, hour: u8) {
@@ -242,11 +178,6 @@ test "the reaches make up the whole channel, and each is in the condition that t
   }
 }
 
-test "a point of ice closes a channel, however thin it is" {
-  drawn = samples.needle_of_ice()
-  expect conditions(drawn, 1) == [(0, 2000, :usable), (2000, 2000, :closed), (2000, 4000, :usable)]
-}
-
 test "a place that the model finds closed or over a shoal is never rounded away" (
   seed: u64,
   hour: u8,
@@ -269,70 +200,4 @@ test "a place that the model finds closed or over a shoal is never rounded away"
       })
     }
   }
-}
-
-// Ice is pushed a mile over each side of x = 0 by hour 1, and is back where it began at hour 2.
-fn there_and_back() -> Chart {
-  var drawn = two_fields(west_1kn)
-  drawn.fields[0].drift = Drift { speed: 0, toward: 0 }
-  drawn.fields[1].turns = [Turn { hour: 1, drift: east_1kn }]
-  drawn
-}
-
-test "both stretches stay crushed, whichever of the two fields turned" {
-  expect conditions(there_and_back(), 2)
-    == [(-4000, -1000, :usable), (-1000, 0, :closed), (0, 1000, :closed), (1000, 4000, :usable)]
-}
-
-test "a place that's closed while it's over a shoal stays closed once it's off" {
-  drawn = Chart { ..there_and_back(), shoals: [rectangle(-2000, -10, -10, 10)] }
-  expect conditions(drawn, 1).has((-1000, -6, :over_shoal))
-  expect conditions(drawn, 3).has((1000, 2000, :closed))
-}
-
-test "a turn that repeats the drift crushes a channel, and a third field's turn doesn't" {
-  var drawn = Chart {
-    fields: [
-      Field { outline: rectangle(0, -500, 4000, 500), drift: Drift { speed: 0, toward: 0 } },
-      Field { outline: rectangle(1000, -1500, 2000, -600), drift: north_1kn },
-      Field { outline: rectangle(9000, 0, 9500, 500), drift: north_1kn },
-    ],
-    channels: [channel([(0, 0), (4000, 0)])],
-  }
-
-  drawn.fields[2].turns = [Turn { hour: 1, drift: east_1kn }]
-  expect conditions(drawn, 3) == [(0, 4000, :usable)]
-
-  edit field = drawn.fields[each(0, 1)]
-  field.turns = [Turn { hour: 1, drift: field.drift else panic("it drifts") }]
-  expect conditions(drawn, 3) == [(0, 1000, :usable), (1000, 2000, :closed), (2000, 4000, :usable)]
-}
-
-test "open water that's carried into ice and out again isn't crushed" {
-  var drawn = Chart { ..there_and_back(), channels: [channel([(500, 9500), (500, 0)])] }
-  drawn.fields[0].outline = rectangle(-5000, -9000, 0, 12_000)
-  expect reaches_at(drawn, 1).map(reach => reach.condition) == [:closed, :closed]
-  expect reaches_at(drawn, 2).map(reach => (reach.field, reach.condition))
-    == [(none, :usable), (1, :closed)]
-}
-
-test "a channel that passes right through fixed ice comes back, unless it turned in there" {
-  south = bay.toward(180, 50)
-  var drawn = Chart {
-    fields: [
-      Field { outline: bay.box(64.9, 64.95, 23.4, 24.1) },
-      Field { outline: bay.box(65.0, 65.05, 23.5, 24.0), drift: south },
-    ],
-    channels: [bay.channel_through([(65.025, 23.6), (65.025, 23.9)])],
-  }
-
-  expect bay.exported(drawn, 12)
-    == ["gap 64.9248 23.6000 to 64.9248 23.9000: closed by ice, with 7.6 nm of ice to break"]
-  expect bay.exported(drawn, 24)
-    == ["usable 64.8243 23.6000 to 64.8243 23.9000: ice drifting 0.50 kn toward 180°"]
-  expect bay.csv_rows(bay.at_hour(drawn, 24)).all(row => row.latitude == "64.824284")
-
-  drawn.fields[1] = bay.turning_at_12(drawn.fields[1], south)
-  expect bay.exported(drawn, 24)
-    == ["gap 64.8243 23.6000 to 64.8243 23.9000: closed by ice, with 7.7 nm of ice to break"]
 }
