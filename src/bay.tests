@@ -5,6 +5,7 @@ import ./earth { Position }
 import ./export
 import ./outline { Outline }
 import ./plane { Line, Point }
+import ./samples { rectangle }
 import ./timeline { Timeline }
 
 pub const example: [u8] = embed "../examples/bothnia.json"
@@ -21,6 +22,12 @@ pub fn at(latitude: F64, longitude: F64) -> Point {
 
 pub fn points_at(positions: [(F64, F64)]) -> List<Point> {
   positions.map(((latitude, longitude)) => at(latitude, longitude))
+}
+
+pub fn off_oulu(minutes_north: F64) -> Point { at(65.0 + minutes_north / 60.0, 24.0) }
+
+pub fn square_at(middle: Point, drift: Drift) -> Field {
+  Field { outline: rectangle(-900, -900, 900, 900).moved(middle), drift }
 }
 
 pub fn channel_through(positions: [(F64, F64)]) -> Channel {

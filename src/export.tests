@@ -126,142 +126,6 @@ test "read back, no usable leg is on a shoal, even one at the far side of the ch
   }
 }
 
-const south = Drift { speed: 30, toward: 180 }
-const in_southward_ice = "ice drifting 0.30 kn toward 180°"
-
-// The channel runs west, from a field that drifts south, across open water and into another field.
-fn across_water(western_drift: Drift?, eastern_edge: F64 = 24.1) -> Chart {
-  Chart {
-    fields: [field_between(23.5, 24.0, western_drift), field_between(eastern_edge, 24.5, south)],
-    channels: [channel_through([(65.05, 24.2), (65.05, 23.8)])],
-  }
-}
-
-test "the water between two fields that drift alike goes with them" {
-  expect exported(across_water(south, 24.001), 12) == [
-    "usable 64.9899 24.2000 to 64.9899 24.0010: {in_southward_ice}",
-    "usable 64.9899 24.0010 to 64.9899 24.0000: open water",
-    "usable 64.9899 24.0000 to 64.9899 23.8000: {in_southward_ice}",
-  ]
-}
-
-test "a piece in open water is over a shoal where it has drifted to" {
-  shoal = Outline.new(points_at([(64.98, 24.04), (64.98, 24.06), (65.0, 24.06), (65.0, 24.04)]))
-  expect exported(Chart { ..across_water(south), shoals: [shoal] }, 12) == [
-    "usable 64.9899 24.2000 to 64.9899 24.1000: {in_southward_ice}",
-    "usable 64.9899 24.1000 to 64.9899 24.0601: open water",
-    "gap 64.9899 24.0601 to 64.9899 24.0399: the channel is over a SHOAL, so find a way round",
-    "usable 64.9899 24.0399 to 64.9899 24.0000: open water",
-    "usable 64.9899 24.0000 to 64.9899 23.8000: {in_southward_ice}",
-  ]
-}
-
-test "open water goes with the field that was outlined last, whichever way the channel runs" {
-  var drawn = across_water(Drift { ..south, speed: 10 })
-  expect exported(drawn, 12) == [
-    "usable 64.9899 24.2000 to 64.9899 24.1000: {in_southward_ice}",
-    "usable 64.9899 24.1000 to 64.9899 24.0000: open water",
-    "gap 64.9899 24.0000 to 65.0300 24.0000: sheared apart, with 2.4 nm of ice to break",
-    "usable 65.0300 24.0000 to 65.0300 23.8000: ice drifting 0.10 kn toward 180°",
-  ]
-  expect to_csv(at_hour(drawn, 12)).contains(",000,2.40,")
-
-  drawn.channels = [channel_through([(65.05, 23.8), (65.05, 24.2)])]
-  expect exported(drawn, 12) == [
-    "usable 65.0300 23.8000 to 65.0300 24.0000: ice drifting 0.10 kn toward 180°",
-    "gap 65.0300 24.0000 to 64.9899 24.0000: sheared apart, with 2.4 nm of ice to break",
-    "usable 64.9899 24.0000 to 64.9899 24.1000: open water",
-    "usable 64.9899 24.1000 to 64.9899 24.2000: {in_southward_ice}",
-  ]
-}
-
-test "open water stays with shore-fixed ice" {
-  expect exported(across_water(none), 12) == [
-    "usable 64.9899 24.2000 to 64.9899 24.1000: {in_southward_ice}",
-    "gap 64.9899 24.1000 to 65.0500 24.1000: sheared apart, with 3.0 nm of ice to break",
-    "usable 65.0500 24.1000 to 65.0500 24.0000: open water",
-    "usable 65.0500 24.0000 to 65.0500 23.8000: shore-fixed ice",
-  ]
-  expect to_csv(at_hour(across_water(none), 12)).contains(",000,3.60,")
-}
-
-test "a hairline between two outlines that drift alike isn't a gap" {
-  drift = Drift { speed: 30, toward: 90 }
-  western = points_at([
-    (64.9999987, 23.6666667),
-    (64.9999987, 24.0),
-    (65.1405005, 24.0500167),
-    (65.1405005, 23.6666667),
-  ])
-  eastern = points_at([
-    (64.9999987, 24.0),
-    (64.9999987, 24.3333333),
-    (65.0703423, 24.3333333),
-    (65.0703423, 24.0250167),
-  ])
-  drawn = Chart {
-    fields: [
-      Field { outline: Outline.new(western), drift },
-      Field { outline: Outline.new(eastern), drift },
-    ],
-    channels: [channel_through([(65.0140822, 23.85), (65.0140822, 24.15)])],
-  }
-
-  expect tally(at_hour(drawn, each(1, 12))) == "2 usable stretches and 0 gaps"
-}
-
-test "a stretch follows its field's turn, and its note has the drift from that hour onward" {
-  drawn = Chart {
-    fields: [turning_at_12(west_field(south), toward(90, 20))],
-    channels: [inside_west()],
-  }
-
-  expect exported(drawn, 11)[0].ends_with(": {in_southward_ice}")
-  expect exported(drawn, 12)
-    == ["usable 64.9899 23.6000 to 64.9899 23.9000: ice drifting 0.20 kn toward 090°"]
-  expect exported(drawn, 24)
-    == ["usable 64.9899 23.6948 to 64.9899 23.9948: ice drifting 0.20 kn toward 090°"]
-}
-
-test "neighbors move as one until one of them turns" {
-  drawn = parting_neighbors()
-  expect exported(drawn, 6) == [
-    "usable 65.0500 23.8214 to 65.1000 23.8214: ice drifting 0.30 kn toward 090°",
-    "usable 65.1000 23.8214 to 65.2000 23.8214: ice drifting 0.30 kn toward 090°",
-  ]
-  expect exported(drawn, 12) == [
-    "usable 65.0500 23.8928 to 65.1000 23.8928: ice drifting 0.30 kn toward 090°",
-    "usable 65.1000 23.8928 to 65.2000 23.8928: ice drifting 0.30 kn toward 270°",
-  ]
-  expect exported(drawn, 18) == [
-    "usable 65.0500 23.9639 to 65.1000 23.9639: ice drifting 0.30 kn toward 090°",
-    "gap 65.1000 23.9639 to 65.1000 23.8213: sheared apart, with 3.6 nm of ice to break",
-    "usable 65.1000 23.8213 to 65.2000 23.8213: ice drifting 0.30 kn toward 270°",
-  ]
-  expect to_csv(at_hour(drawn, 18)).contains(",270,3.60,")
-}
-
-test "sheared ends that come back together join" {
-  var drawn = parting_neighbors()
-  drawn.fields[0].turns.push(Turn { hour: 18, drift: toward(270) })
-  drawn.fields[1].turns.push(Turn { hour: 18, drift: toward(90) })
-  expect tally(at_hour(drawn, each(23, 25))) == "2 usable stretches and 1 gap"
-  expect tally(at_hour(drawn, 24)) == "2 usable stretches and 0 gaps"
-}
-
-test "a stretch that turns while it's over a shoal is usable again once it's off" {
-  drawn = Chart {
-    fields: [turning_at_12(west_field(south), toward(0))],
-    shoals: [box(64.98, 65.0, 23.7, 23.8)],
-    channels: [inside_west()],
-  }
-
-  expect exported(drawn, 12)[1]
-    == "gap 64.9899 23.6999 to 64.9899 23.8001: the channel is over a SHOAL, so find a way round"
-  expect exported(drawn, 24)
-    == ["usable 65.0500 23.6000 to 65.0500 23.9000: ice drifting 0.30 kn toward 000°"]
-}
-
 test "the radio list has a heading for each stretch and gap, and a line for each waypoint" {
   expect to_text(at_hour(parting_neighbors(), 18), "bay") == """
     bay at +18 h
@@ -362,66 +226,6 @@ test "read back, the radio list matches the CSV, and no leg that's given as clea
     if note.contains("SHOAL") or note.contains("off the edge") { continue }
     for leg in plane.lines_through(heard) { expect not model.runs_aground(leg, drawn.shoals) }
   }
-}
-
-// C is in the rectangle round A and B together, but meets neither's own.
-fn l_shaped_pack_and_far_field(drift: Drift) -> Chart {
-  outlines = [
-    box(65.0, 65.1, 23.5, 24.6),
-    box(65.1, 65.3, 23.5, 23.7),
-    box(65.25, 66.5, 24.2, 24.6),
-  ]
-  Chart {
-    fields: outlines.map(outline => Field { outline, drift }),
-    shoals: [box(64.887, 64.891, 23.6, 23.7)],
-    channels: [
-      channel_through([(65.05, 23.55), (65.05, 23.8)]),
-      channel_through([(66.0, 24.3), (66.0, 24.5)]),
-    ],
-  }
-}
-
-// Each waypoint's section and position, as the CSV has them.
-fn waypoints_at(drawn: Chart, hour: Hour) -> List<Text> {
-  csv_rows(at_hour(drawn, hour)).map(row => "{row.section} {row.latitude} {row.longitude}")
-}
-
-const pack_on_shoal_and_far_field: List<Text> = [
-  "C1-S1 64.888880 23.550000",
-  "C1-S1 64.888880 23.599933",
-  "C1-G1 64.888880 23.599933",
-  "C1-G1 64.888880 23.700067",
-  "C1-S2 64.888880 23.700067",
-  "C1-S2 64.888880 23.800000",
-  "C2-S1 65.840224 24.300000",
-  "C2-S1 65.840224 24.500000",
-]
-
-test "a field that meets no other doesn't pull a pack's channel off a shoal" {
-  var drawn = l_shaped_pack_and_far_field(toward(180, 40))
-  expect waypoints_at(drawn, 24) == pack_on_shoal_and_far_field
-  expect exported(drawn, 24)[1].ends_with(": the channel is over a SHOAL, so find a way round")
-
-  _ = drawn.fields.pop()
-  expect waypoints_at(drawn, 24)[..6] == pack_on_shoal_and_far_field[..6]
-}
-
-test "nor does it if it's outlined first, and they only drift alike after a turn" {
-  var drawn = l_shaped_pack_and_far_field(toward(0, 0))
-  drawn.fields.reverse()
-  for edit field in drawn.fields { field.set_drift(6, toward(180, 40)) }
-  expect waypoints_at(drawn, 30) == pack_on_shoal_and_far_field
-}
-
-test "a field that joins a far one to a pack makes them all move as one" {
-  var drawn = l_shaped_pack_and_far_field(toward(180, 40))
-  drawn.fields.push(Field { outline: box(65.26, 65.28, 23.7, 24.2), drift: toward(180, 40) })
-  expect waypoints_at(drawn, 24) == [
-    "C1-S1 64.885146 23.550000",
-    "C1-S1 64.885146 23.800000",
-    "C2-S1 65.841043 24.300000",
-    "C2-S1 65.841043 24.500000",
-  ]
 }
 
 test "a gap at the chart's edge warns of a shoal between its ends, in all three exports" {

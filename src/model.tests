@@ -1,5 +1,5 @@
 // A slow, plain geometry for the tests to compare with. It calls none of the program's.
-import ./chart { Field }
+import ./chart { Field, Hour }
 import ./outline { Outline }
 import ./plane { Line, Point }
 import ./spans { Fraction }
@@ -54,6 +54,18 @@ pub fn field_beneath(fields: [Field], leg: Line, place: Fraction) -> Size? {
   }
 
   none
+}
+
+// The same fields, as if each had had its drift at this hour from the start.
+pub fn steady_as_at(fields: [Field], hour: Hour) -> List<Field> {
+  fields.map(field => {
+    var drift = field.drift
+    for turn in field.turns {
+      if turn.hour <= hour { drift = turn.drift }
+    }
+
+    Field { outline: field.outline, drift }
+  })
 }
 
 // The fields that a chain joins to this one, where each has its drift and meets the next.

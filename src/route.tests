@@ -1,4 +1,6 @@
-import ./chart { Channel, Chart, Drift, Field, Hour }
+import ./bay { at_hour, toward }
+import ./chart { Channel, Chart, Drift, Field, Hour, Turn }
+import ./export
 import ./model { line }
 import ./samples { channel, east_1kn, meridian_180, north_1kn, rectangle, two_fields, west_1kn }
 
@@ -31,6 +33,14 @@ test "ice that closes head on leaves a gap, though the ends meet" {
 
 test "a gap is sheared if its ends have slid apart, even if some of it has closed too" {
   expect route_at(two_fields(Drift { speed: 100, toward: 350 }), 3).gaps()[0].1.cause == :sheared
+}
+
+test "sheared ends that come back together join" {
+  var drawn = bay.parting_neighbors()
+  drawn.fields[0].turns.push(Turn { hour: 18, drift: toward(270) })
+  drawn.fields[1].turns.push(Turn { hour: 18, drift: toward(90) })
+  expect export.tally(at_hour(drawn, each(23, 25))) == "2 usable stretches and 1 gap"
+  expect export.tally(at_hour(drawn, 24)) == "2 usable stretches and 0 gaps"
 }
 
 test "a sheared gap says if a shoal lies between its ends" {

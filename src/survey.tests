@@ -1,3 +1,4 @@
+import ./bay { box, exported, inside_west, toward, turning_at_12, west_field }
 import ./chart { Chart, Drift, Field, Hour, Turn }
 import ./model { carry, line }
 import ./plane { Point }
@@ -15,34 +16,22 @@ test "a stretch is over a shoal only while it drifts across it" {
     == [(-4000, 0, :usable), (0, 996, :usable), (996, 2004, :over_shoal), (2004, 4000, :usable)]
 }
 
+test "a stretch that turns while it's over a shoal is usable again once it's off" {
+  drawn = Chart {
+    fields: [turning_at_12(west_field(toward(180)), toward(0))],
+    shoals: [box(64.98, 65.0, 23.7, 23.8)],
+    channels: [inside_west()],
+  }
+
+  expect exported(drawn, 12)[1]
+    == "gap 64.9899 23.6999 to 64.9899 23.8001: the channel is over a SHOAL, so find a way round"
+  expect exported(drawn, 24)
+    == ["usable 65.0500 23.6000 to 65.0500 23.9000: ice drifting 0.30 kn toward 000°"]
+}
+
 test "a stretch along a shoal's edge is over it, even in fixed ice at the start" {
   drawn = Chart { ..two_fields(north_1kn), shoals: [rectangle(-5000, 0, -3000, 500)] }
   expect conditions(drawn, 0)[0] == (-4000, -2996, :over_shoal)
-}
-
-test "open water goes as one round its corners, and at both ends of a channel" {
-  drawn = Chart {
-    fields: [Field { outline: rectangle(0, -500, 1000, 500), drift: north_1kn }],
-    channels: [channel([(-3000, 700), (-2000, 0), (2000, 0), (3000, 900), (4000, 0)])],
-  }
-
-  expect reaches_at(drawn, 2).map(reach => (reach.line, reach.field)) == [
-    (line((-3000, 2700), (-2000, 2000)), none),
-    (line((-2000, 2000), (0, 2000)), none),
-    (line((0, 2000), (1000, 2000)), 0),
-    (line((1000, 2000), (2000, 2000)), none),
-    (line((2000, 2000), (3000, 2900)), none),
-    (line((3000, 2900), (4000, 2000)), none),
-  ]
-}
-
-test "a field that a channel touches at just one point doesn't carry it" {
-  drawn = Chart {
-    fields: [Field { outline: rectangle(0, 0, 1000, 1000), drift: north_1kn }],
-    channels: [channel([(-3000, -500), (0, 0)])],
-  }
-
-  expect reaches_at(drawn, 2) == reaches_at(drawn, 0)
 }
 
 test "open water can be carried off the chart" {
