@@ -5,7 +5,7 @@ import ./earth { Position }
 import ./export
 import ./outline { Outline }
 import ./plane { Line, Point }
-import ./samples { rectangle }
+import ./samples { channel, rectangle }
 import ./timeline { Timeline }
 
 pub const example: [u8] = embed "../examples/bothnia.json"
@@ -43,6 +43,18 @@ pub fn box(south_edge: F64, north_edge: F64, west: F64, east: F64) -> Outline {
 // A rectangle of ice from 65.0 to 65.1°N.
 pub fn field_between(west: F64, east: F64, drift: Drift?) -> Field {
   Field { outline: box(65.0, 65.1, west, east), drift }
+}
+
+// The same chart, with its origin at a position.
+pub fn moved_to(drawn: Chart, latitude: F64, longitude: F64 = -24.0) -> Chart {
+  origin = at(latitude, longitude)
+  Chart {
+    fields: drawn.fields.map(field => field.moved(origin)),
+    shoals: drawn.shoals.map(shoal => shoal.moved(origin)),
+    channels: drawn.channels.map(
+      way => channel(way.corners.map(corner => (corner.x + origin.x, corner.y + origin.y)))
+    ),
+  }
 }
 
 // A waypoint, as the CSV has it.

@@ -1,11 +1,9 @@
 import ./bay { box, exported, inside_west, toward, turning_at_12, west_field }
-import ./chart { Chart, Drift, Field, Hour, Turn }
-import ./model { carry, line }
+import ./chart { Chart, Field, Hour }
+import ./model { carry }
 import ./plane { Point }
-import ./spans { Fraction }
 import ./samples {
-  channel, conditions, reaches_at, east_1kn, meridian_180, north_1kn, rectangle, two_fields,
-  west_1kn,
+  channel, conditions, east_1kn, meridian_180, north_1kn, reaches_at, rectangle, two_fields,
 }
 
 test "a stretch is over a shoal only while it drifts across it" {
@@ -80,7 +78,7 @@ fn closers(
   })
 }
 
-// The field and the condition that NOTES.md gives a place on a leg, at the last of these hours.
+// The field and the condition that the rules give a place on a leg, at the last of these hours.
 fn modeled(
   drawn: Chart,
   hours: [List<Field>],
