@@ -36,9 +36,8 @@ fn summary(outlook: Outlook) -> List<Run> {
     })
 
     for index, (line, gap) in gaps {
-      cause = if gap.needs_detour() { "SHOAL" } else { gap.cause.name }
       lines.push(Run {
-        text: " G{index + 1} {words.distance(earth.metres(line))} {cause}",
+        text: " G{index + 1} {words.distance(earth.metres(line))} {words.label(gap)}",
         style: Style { color: if gap.needs_detour() { :red } else { :yellow } },
       })
     }

@@ -1,7 +1,7 @@
-// How the screen words the chart's numbers.
+// How distances, hours, ice and gaps are worded, both on the screen and in the exports.
 import ./chart { Field, Hour }
 import ./earth { metres_per_mile }
-import ./route { Gap }
+import ./route { Cause, Gap }
 
 // Anything under a cable, which is a tenth of a mile, is given in metres.
 pub fn distance(metres: Int) -> Text {
@@ -23,29 +23,35 @@ pub fn ice_until_turn(field: Field) -> Text {
   "{ice(field)} until {hour(next.hour)}"
 }
 
-const off_chart = "the channel is off the edge of the chart"
+// The one word for a gap in the side panel.
+pub fn label(gap: Gap) -> Str {
+  label_of(if gap.needs_detour() { :shoal } else { gap.cause })
+}
+
+table label_of(cause: Cause) -> Str {
+  :closed    => "closed"
+  :sheared   => "sheared"
+  :uncharted => "uncharted"
+  :shoal     => "SHOAL"
+}
 
 // What has happened at a gap, and what to do about it.
 pub fn advice(gap: Gap) -> Text {
   claim if gap.crosses_shoal or gap.cause is :shoal { result.contains("SHOAL") }
 
-  cause = match gap.cause {
-    :sheared => "sheared apart"
-    :closed => "closed by ice"
-    :uncharted if gap.crosses_shoal => return "{off_chart}, with a SHOAL between the ends"
-    :uncharted => return off_chart
-    :shoal => return "the channel is over a SHOAL, so find a way round"
-  }
+  advice_for(gap.cause, gap.crosses_shoal, gap.ice_metres)
+}
 
-  if gap.crosses_shoal {
-    return "{cause}, with a SHOAL between the ends, so find a way round"
-  }
-
-  if gap.ice_metres > 0 {
-    return "{cause}, with {distance(gap.ice_metres)} of ice to break"
-  }
-
-  if gap.cause is :closed { "{cause}, so expect a ridge" } else { "{cause}, across open water" }
+table advice_for(cause: Cause, crosses_shoal: Bool, ice_metres: Int) -> Text {
+  :closed    | true  | _ => "closed by ice, with a SHOAL between the ends, so find a way round"
+  :closed    | false | 0 => "closed by ice, so expect a ridge"
+  :closed    | false | _ => "closed by ice, with {distance(ice_metres)} of ice to break"
+  :sheared   | true  | _ => "sheared apart, with a SHOAL between the ends, so find a way round"
+  :sheared   | false | 0 => "sheared apart, across open water"
+  :sheared   | false | _ => "sheared apart, with {distance(ice_metres)} of ice to break"
+  :uncharted | true  | _ => "the channel is off the edge of the chart, with a SHOAL between the ends"
+  :uncharted | false | _ => "the channel is off the edge of the chart"
+  :shoal     | _     | _ => "the channel is over a SHOAL, so find a way round"
 }
 
 test distance {
