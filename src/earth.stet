@@ -46,18 +46,18 @@ pub fn nearest_on_chart(point: Point) -> Point {
   Point { x: point.x.clamp(-max_x, max_x), y: point.y.clamp(-max_y, max_y) }
 }
 
-// Adding this to a point goes once round the globe, to the same place.
-pub const round_the_globe = Point { x: 2 * max_x, y: 0 }
+// Going this far east is going once round the globe, to the same place.
+pub const round_the_globe = 2 * max_x
 
-// The line, and if it reaches the 180th meridian, the same line on each lap of the globe that could
-// put some of it on the chart. Fast ice near a pole can go round more than once.
-pub fn aliases(line: Line) -> List<Line> {
+// The line, and the same line on each other lap of the globe that could bring it within `margin` of
+// the chart. Ice that drifts quickly near a pole can go round more than once.
+pub fn aliases(line: Line, margin: Size = 0) -> List<Line> {
   claim result.has(line)
 
-  laps = (max(line.from.x.abs(), line.to.x.abs()) + max_x) / round_the_globe.x
+  laps = (max(line.from.x.abs(), line.to.x.abs()) + margin + max_x) / round_the_globe
   var found: List<Line> = [line]
   for lap in 1..=laps {
-    way = Point { x: lap * round_the_globe.x, y: 0 }
+    way = Point { x: lap * round_the_globe, y: 0 }
     found.extend([line.moved(way), line.moved(way.negated())])
   }
 

@@ -25,6 +25,14 @@ test "longitude carries on past the 180th meridian" {
   expect position_of(Point { x: 181 * 60_000, y: 0 }).longitude == -179.0
 }
 
+test "a line has aliases once it's within the margin of the 180th meridian" {
+  (side, margin) = (each(1, -1), each(0, 1))
+  for (short_by, count) in [(margin + 1, 1), (margin, 3)] {
+    line = Line { from: Point { x: 0, y: 0 }, to: Point { x: side * (max_x - short_by), y: 0 } }
+    expect aliases(line, margin).size == count
+  }
+}
+
 test "a minute of latitude is a mile, and so are two of longitude at 60°" {
   expect metres(Line { from: at(65.0, 24.0), to: at(65.0 + 1.0 / 60.0, 24.0) }) == 1852
   expect metres(Line { from: at(60.0, 24.0), to: at(60.0, 24.0 + 2.0 / 60.0) }) == 1852

@@ -2,7 +2,7 @@
 //
 // A tenth of a minute can move a waypoint by 100 m, and a usable leg may be only 3 m from a shoal.
 // So a waypoint gets more decimals where the ships that steer by it would otherwise go aground.
-import ./earth { Places, Reading, most_places, round_the_globe }
+import ./earth { Places, Reading, most_places }
 import ./outline { Outline }
 import ./plane { Line, Point }
 import ./route { Leg }
@@ -10,7 +10,7 @@ import ./route { Leg }
 const usual_places: Places = 1
 
 // A reading and a shoal's corner can each be half a unit from the point that stands for it.
-const shoal_margin = 1
+const rounding_error = 1
 
 // This goes by position, so where one stretch or gap ends and the next begins, both read the same.
 pub type Rounding { longer: Map<Point, Places> }
@@ -83,9 +83,9 @@ fn stays_clear(line: Line, from: Places, to: Places, shoals: [Outline]) -> Bool 
   steered = Line { from: rounded(line.from, from), to: rounded(line.to, to) }
 
   // An end can round to the 180th meridian, and so to the edge of a shoal at the chart's far side.
-  aliases = [steered, steered.moved(round_the_globe), steered.moved(round_the_globe.negated())]
   steered == line
-    or not aliases.any(alias => shoals.any(shoal => shoal.is_near(alias, shoal_margin)))
+    or not earth.aliases(steered, rounding_error)
+      .any(alias => shoals.any(shoal => shoal.is_near(alias, rounding_error)))
 }
 
 fn rounded(point: Point, places: Places) -> Point {

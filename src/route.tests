@@ -164,7 +164,7 @@ test "a gap is blamed on a shoal if any of it is over one, and else on shear if 
 }
 
 test "a gap finds a shoal however many times it has drifted round the globe" {
-  (lap, shoal) = (earth.round_the_globe.x * each(-2, -1, 1, 2), rectangle(0, 0, 100, 100))
+  (lap, shoal) = (earth.round_the_globe * each(-2, -1, 1, 2), rectangle(0, 0, 100, 100))
   now = Forecast.of(Chart { shoals: [shoal] }, 0)
   for (east, crosses_shoal) in [(-1, false), (0, true), (100, true), (101, false)] {
     expect gap(line((lap + east, -50), (lap + east, 50)), :uncharted, now).passage
