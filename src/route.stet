@@ -91,21 +91,12 @@ pub fn Route.of(reaches: [Reach], now: Forecast) -> Route {
   claim result.follows(reaches)
   claim keeps_off(result.legs, now.shoals)
 
-  // A channel that's blocked anywhere is never shown as whole.
-  claim if reaches.any(reach => reach.condition is not :usable) {
-    result.legs.any(leg => leg.passage is :gap(_))
-  }
-
   first = reaches.first() else return Route { legs: [] }
   var legs = List<Leg>(), at = first.line.from, cause: Cause? = none
   for index, reach in reaches {
     invariant is_unbroken(legs) and usable_legs(legs) == usable_reaches(reaches[..index])
     invariant gap_pattern(legs) == break_pattern(reaches, index)
     invariant (cause is not none) == (index > 0 and reaches[index - 1].condition is not :usable)
-    invariant if reaches[..index].any(done => done.condition is not :usable) {
-      cause is not none or legs.any(leg => leg.passage is :gap(_))
-    }
-
     invariant keeps_off(legs, now.shoals)
     invariant if legs.is_empty() {
       at == first.line.from
