@@ -1,3 +1,4 @@
+import ./reading
 import ./samples
 
 const corners = `"corners":[{"lat":65,"lon":24},{"lat":65.1,"lon":24},{"lat":65,"lon":24.2}]`
@@ -22,7 +23,7 @@ test "a corner reads back exactly, anywhere on the chart" (x: i32, y: i32) {
 test "a chart can be written by hand" {
   drawn = decode("\{\"fields\":[\{\"drift\":\{\"knots\":0.4,\"toward\":135},{corners}}]}")
   expect drawn.fields[0].drift == Drift { speed: 40, toward: 135 }
-  expect earth.describe(drawn.fields[0].outline.corners[1]) == "65°06.00'N 024°00.00'E"
+  expect reading.describe(drawn.fields[0].outline.corners[1]) == "65°06.00'N 024°00.00'E"
 }
 
 test "a mistake in a file is refused, and named" {

@@ -7,12 +7,12 @@ import ./plane { Bounds, Line, Point }
 pub const metres_per_mile = 1852
 
 const units_per_minute = 1000
-const units_per_degree = 60 * units_per_minute
+pub const units_per_degree = 60 * units_per_minute
 
 // The projection can't reach the poles.
 const max_latitude = 85.0
 const max_x = 180 * units_per_degree
-const max_y = to_units(northing(max_latitude))
+const max_y = y_at(max_latitude)
 
 pub const chart_bounds = Bounds {
   low: Point { x: -max_x, y: -max_y },
@@ -22,8 +22,8 @@ pub const chart_bounds = Bounds {
 // In degrees north and east.
 pub data Position { latitude: F64, longitude: F64 }
 
-// How far above the equator a latitude is drawn, in degrees of longitude.
-fn northing(latitude: F64) -> F64 { latitude.to_radians().tan().asinh().to_degrees() }
+// How far above the equator a latitude is drawn, to the nearest unit.
+pub fn y_at(latitude: F64) -> Int { to_units(latitude.to_radians().tan().asinh().to_degrees()) }
 
 fn to_units(degrees: F64) -> Int {
   (degrees * F64(units_per_degree)).round().to_int() else panic("the angle is finite")
@@ -35,7 +35,7 @@ pub fn point_at(position: Position) -> Point? {
     return none
   }
 
-  Point { x: to_units(position.longitude), y: to_units(northing(position.latitude)) }
+  Point { x: to_units(position.longitude), y: y_at(position.latitude) }
 }
 
 pub fn is_on_chart(point: Point) -> Bool {
@@ -72,11 +72,12 @@ pub fn position_of(point: Point) -> Position {
   }
 }
 
-fn wrapped(x: Int) -> Int {
+// Brings an x that has drifted past the 180th meridian back onto the chart.
+pub fn wrapped(x: Int) -> Int {
   if x.abs() <= max_x { x } else { (x + max_x).floor_mod(2 * max_x) - max_x }
 }
 
-fn latitude_at(y: Int) -> F64 {
+pub fn latitude_at(y: Int) -> F64 {
   (F64(y) / F64(units_per_degree)).to_radians().sinh().atan().to_degrees()
 }
 
@@ -125,72 +126,3 @@ pub fn course(line: Line) -> Int {
 }
 
 pub fn to_miles(length_in_metres: Int) -> F64 { F64(length_in_metres) / F64(metres_per_mile) }
-
-// Writes a position as a mate would, in degrees and minutes.
-pub fn describe(point: Point) -> Text {
-  position = position_of(point)
-  hundredths = Reading {
-    latitude: to_whole(position.latitude * 6000.0),
-    longitude: to_whole(position.longitude * 6000.0),
-    places: 2,
-  }
-
-  hundredths.on_sides(position.latitude < 0.0, position.longitude < 0.0)
-}
-
-// Five decimals of a minute are finer than the chart's unit at any latitude.
-pub const most_places = 5
-
-pub type Places = Int where 1 <= it <= most_places
-
-// A position as it's read out, with `places` decimals of a minute. The angles count the last of
-// those decimals, north and east.
-pub type Reading { latitude: Int, longitude: Int, places: Places }
-
-fn steps_per_degree(places: Places) -> Int { 60 * 10.pow(places) }
-
-fn to_whole(steps: F64) -> Int {
-  steps.round().to_int() else panic("an angle is at most 180°")
-}
-
-// Returns the nearest reading, with a half rounded away from zero.
-pub fn Reading.of(point: Point, places: Places) -> Reading {
-  per_degree = steps_per_degree(places)
-
-  // This is in whole numbers, since a float can fall just short of a half.
-  longitude = wrapped(point.x).mul_div(per_degree, units_per_degree, :half_up)
-    else panic("a longitude is at most 180°")
-  Reading { latitude: point.y.sign() * steps_north(point.y.abs(), per_degree), longitude, places }
-}
-
-// A latitude such as 65°03.05' is kept as the nearest point, which may be just short of it. That
-// point still counts as the half, unless the steps are as fine as the points themselves.
-fn steps_north(y: Int, per_degree: Int) -> Int {
-  steps = latitude_at(y) * F64(per_degree)
-  half = steps.floor() + 0.5
-  is_half = per_degree < units_per_degree and to_units(northing(half / F64(per_degree))) == y
-  to_whole(if is_half { half } else { steps })
-}
-
-// Where a ship that's given this reading steers for. Returns none if that's off the chart.
-pub fn Reading.point(self) -> Point? {
-  per_degree = F64(steps_per_degree(@places))
-  point_at(Position {
-    latitude: F64(@latitude) / per_degree,
-    longitude: F64(@longitude) / per_degree,
-  })
-}
-
-pub fn Reading.text(self) -> Text { @on_sides(@latitude < 0, @longitude < 0) }
-
-fn Reading.on_sides(self, is_south: Bool, is_west: Bool) -> Text {
-  latitude = degrees_and_minutes(@latitude.abs(), 2, @places)
-  longitude = degrees_and_minutes(@longitude.abs(), 3, @places)
-  "{latitude}{if is_south { "S" } else { "N" }} {longitude}{if is_west { "W" } else { "E" }}"
-}
-
-fn degrees_and_minutes(steps: Int, digits: Size, places: Places) -> Text {
-  per_minute = 10.pow(places)
-  minutes = "{(steps / per_minute % 60).zero_pad(2)}.{(steps % per_minute).zero_pad(places)}"
-  "{(steps / per_minute / 60).zero_pad(digits)}°{minutes}'"
-}

@@ -2,9 +2,10 @@
 //
 // A tenth of a minute can move a waypoint by 100 m, and a usable leg may be only 3 m from a shoal.
 // So a waypoint gets more decimals where the ships that steer by it would otherwise go aground.
-import ./earth { Places, Reading, most_places }
+import ./earth
 import ./outline { Outline }
 import ./plane { Line, Point }
+import ./reading { Places, Reading, most_places }
 import ./route { Leg }
 
 const usual_places: Places = 1

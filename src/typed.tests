@@ -1,3 +1,5 @@
+import ./reading { describe }
+
 test drift {
   "0.4 135"    => Drift { speed: 40, toward: 135 }
   " 0,45  NW " => Drift { speed: 45, toward: 315 }
@@ -23,11 +25,11 @@ test "a position can be typed in minutes or in degrees, or as the screen shows i
     "65,025 24,5",
     "65°01.50'N 024°30.00'E",
   ] {
-    expect position(text).map(earth.describe) == "65°01.50'N 024°30.00'E"
+    expect position(text).map(describe) == "65°01.50'N 024°30.00'E"
   }
 
   for text in ["60 30S 0 15W", "60 30S,0 15W", "-60.5 -0.25"] {
-    expect position(text).map(earth.describe) == "60°30.00'S 000°15.00'W"
+    expect position(text).map(describe) == "60°30.00'S 000°15.00'W"
   }
 }
 
@@ -41,7 +43,7 @@ test "a position that's incomplete, ambiguous or off the chart is refused" {
 }
 
 test "a comma or a minute mark doesn't turn a position into another" {
-  expect position("65N,24E").map(earth.describe) == "65°00.00'N 024°00.00'E"
+  expect position("65N,24E").map(describe) == "65°00.00'N 024°00.00'E"
   expect position("65°30'") is none
 }
 

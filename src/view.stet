@@ -3,10 +3,10 @@ import extra/term_ui as ui
 import extra/tui { Frame, Style }
 import ./app { App, Notice, Question, Refusal }
 import ./chart { Field, Hour }
-import ./earth
 import ./help
 import ./keys
 import ./map
+import ./reading
 import ./sidebar
 import ./timeline { Timeline }
 import ./words
@@ -24,7 +24,7 @@ pub fn show(edit app: App) {
   }))
 
   ui.canvas(height: :fixed(1), (edit frame) => draw_slider(edit frame, app.timeline))
-  ui.label("{earth.describe(app.cursor)}  {beneath_cursor(app)}")
+  ui.label("{reading.describe(app.cursor)}  {beneath_cursor(app)}")
   hint_line(app)
   keys.handle(edit app)
   prompt_dialog(edit app)

@@ -2,6 +2,7 @@
 import ./bay { against_the_shore, toward, west_field }
 import ./chart { Chart, Drift, Field, Turn }
 import ./chart_json
+import ./earth
 import ./export
 import ./plane { Point }
 import ./samples { channel, east_1kn, north_1kn, rectangle, two_fields }
@@ -289,7 +290,7 @@ test "at a later hour, u doesn't erase a channel and r doesn't draw one" {
 
 test "g puts a corner at an exact position" {
   drawn = chart_after("g60 10N 25 00E\rcg59 55.25N 24 58E\r\r")
-  expect drawn.channels[0].corners.map(earth.describe)
+  expect drawn.channels[0].corners.map(reading.describe)
     == ["60°10.00'N 025°00.00'E", "59°55.25'N 024°58.00'E"]
   expect open().press("gOulu\r").contains("isn't a position")
 }
