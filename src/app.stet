@@ -1,6 +1,7 @@
 // The state of the interface, and what the mate can do to it.
 import ./chart { Channel, Chart, Drift, Field, Hour, last_hour }
 import ./earth { Position }
+import ./export
 import ./outline { Outline }
 import ./plane { Bounds, Point }
 import ./sketch { Sketch, Tool }
@@ -18,9 +19,11 @@ pub type Refusal = unreadable | turn_to_fixed | no_turn_to_remove
 
 pub data Prompt { question: Question, answer: Text = "", refusal: Refusal? = none }
 
-// A notice stays until the next key. Its text may go on with a name and an ending, and then it's
-// the name that's shortened to fit the screen.
-pub data Notice { text: Text, name: Text = "", ending: Text = "", is_warning: Bool }
+// A notice stays on the bottom line until the next key.
+pub type Notice = info(Text) | warning(Text) | exported(Exported)
+
+// `tally` is such words as "2 usable stretches and 1 gap".
+pub data Exported { chart_name: Text, hour: Hour, tally: Text }
 
 pub data App {
   timeline: Timeline,
@@ -43,9 +46,9 @@ pub data App {
 
 pub fn App.new(take drawn: Chart) -> App { App { timeline: Timeline.new(drawn) } }
 
-pub fn App.tell(edit self, take text: Text) { @notice = Notice { text, is_warning: false } }
+pub fn App.tell(edit self, take text: Text) { @notice = :info(text) }
 
-pub fn App.warn(edit self, take text: Text) { @notice = Notice { text, is_warning: true } }
+pub fn App.warn(edit self, take text: Text) { @notice = :warning(text) }
 
 pub fn App.resize(edit self, columns: Size, rows: Size) {
   if (columns, rows) == (@viewport.columns, @viewport.rows) { return }
@@ -124,6 +127,13 @@ pub fn App.request_export(edit self) {
   if @timeline.chart.channels.is_empty() { return @warn("There's no channel to export.") }
   (@wants_export, @is_playing) = (true, false)
 }
+
+pub fn App.export_succeeded(edit self, take chart_name: Text) {
+  _ = @export_problems.swap_remove(@timeline.hour)
+  @notice = :exported(Exported { chart_name, hour: @timeline.hour, tally: export.tally(@timeline) })
+}
+
+pub fn App.export_failed(edit self, take reason: Text) { @export_problems[@timeline.hour] = reason }
 
 pub fn App.begin_sketch(edit self, tool: Tool) {
   if @timeline.hour > 0 {

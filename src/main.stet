@@ -8,10 +8,10 @@ import system { unquoted_line }
 import tasks
 import terminal
 import extra/term_ui as ui
-import ./app { App, Notice }
+import ./app { App }
 import ./chart_file { ChartFile }
 import ./chart_json
-import ./export
+import ./export_files { ExportFiles }
 import ./view
 
 // Charts drifting ice and the channels broken through it. Press ? in the program for its keys.
@@ -47,41 +47,19 @@ fn autosave(edit state: State) {
   })
 }
 
-// The chart bay.json at hour 6 is exported as bay-h006.csv, bay-h006.gpx and bay-h006.txt.
-fn write_export(edit app: App, options: Options) {
-  folder: Path = if options.export_to is some(given) { given.path() } else { "." }
-  file_name = options.file.text().cut_last('/').1 else options.file.text()
-  chart_name = file_name.trim_suffix(".json")
-  suffix = "-h{app.timeline.hour.zero_pad(3)}"
-  name = "{chart_name}{suffix}"
-
+fn export_hour(edit app: App, files: ExportFiles) {
   // A panic would otherwise undo the whole key press, and leave no record of the failure.
-  tasks.isolated(() => {
-    io.make_folders(folder)
-    io.save("{folder}/{name}.csv", export.to_csv(app.timeline))
-    io.save("{folder}/{name}.gpx", export.to_gpx(app.timeline))
-    io.save("{folder}/{name}.txt", export.to_text(app.timeline, chart_name))
-  }) catch e {
-    app.export_problems[app.timeline.hour] = "{e}"
-    return
-  }
-
-  _ = app.export_problems.swap_remove(app.timeline.hour)
-  app.notice = Notice {
-    text: "Exported {export.tally(app.timeline)} to ",
-    name: chart_name,
-    ending: "{suffix}.csv, .gpx and .txt",
-    is_warning: false,
-  }
+  tasks.isolated(() => files.write(app.timeline)) catch e { return app.export_failed("{e}") }
+  app.export_succeeded(files.chart_name)
 }
 
 // Takes over the terminal, runs the view until it ends, and then puts the terminal back.
-fn run_on_screen(edit state: State, options: Options) -> ui.Ending {
+fn run_on_screen(edit state: State, exports: ExportFiles) -> ui.Ending {
   screen_options = ui.Options { uses_mouse: false, uses_alt: false }
   (ending, received) = terminal.full_screen(time_to_stop, screen => with ScreenIo = screen.io() {
     ui.run(edit state, screen_options, (edit draft, edit provider) => with ui.View = edit provider {
       view.show(edit draft.app)
-      if replace(edit draft.app.wants_export, false) { write_export(edit draft.app, options) }
+      if replace(edit draft.app.wants_export, false) { export_hour(edit draft.app, exports) }
       autosave(edit draft)
     })
   })
@@ -97,8 +75,10 @@ fn main() -> u8 {
     return io.report(1, "icechart: can't open the chart: {unquoted_line(problem.reason)}")
   }
 
+  folder: Path = if options.export_to is some(given) { given.path() } else { "." }
+  exports = ExportFiles.new(folder, options.file.text())
   var state = State { app: App.new(drawn), file }
-  var exit_code: u8 = match run_on_screen(edit state, options) {
+  var exit_code: u8 = match run_on_screen(edit state, exports) {
     :quit => 0
     :interrupted => 130  // as a shell reports Ctrl-C
   } catch e {

@@ -6,6 +6,7 @@ import server/scenarios {
 }
 import ./bay { toward }
 import ./chart { Chart }
+import ./export
 
 // The keys that draw a triangle of fixed ice, and a channel.
 const ice = "fL K\r"

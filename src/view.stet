@@ -1,8 +1,9 @@
 // What the screen shows.
 import extra/term_ui as ui
 import extra/tui { Frame, Style }
-import ./app { App, Notice, Question, Refusal }
+import ./app { App, Exported, Notice, Question, Refusal }
 import ./chart { Field, Hour }
+import ./export_files
 import ./help
 import ./keys
 import ./map
@@ -12,6 +13,7 @@ import ./timeline { Timeline }
 import ./words
 
 const warning = Style { color: :red, bold: true }
+const success = Style { color: :green }
 const muted = Style { dim: true }
 
 pub fn show(edit app: App) {
@@ -57,8 +59,7 @@ fn draw_slider(edit frame: Frame, shown: Timeline) {
 
 fn hint_line(app: App) {
   if app.notice is some(notice) {
-    style = if notice.is_warning { warning } else { Style { color: :green } }
-    ui.with_size(height: :fit, (columns, _) => ui.label(fitted(notice, columns), style: style))
+    notice_line(notice)
   } else if app.sketch is some(drawing) {
     ui.label("Drawing {drawing.tool.title}:  Space corner  Enter finish  Backspace back  Esc drop")
   } else {
@@ -69,10 +70,22 @@ fn hint_line(app: App) {
   }
 }
 
-// The name shrinks as far as a lone ellipsis. A notice that's still too long is cut at its end.
-fn fitted(notice: Notice, columns: Size) -> Text {
-  room = max(columns - tui.display_width(notice.ending), tui.display_width(notice.text) + 1)
-  tui.truncate(notice.text + notice.name, room) + notice.ending
+fn notice_line(notice: Notice) {
+  match notice {
+    :info(text) => ui.label(text, style: success)
+    :warning(text) => ui.label(text, style: warning)
+    :exported(done) => ui.with_size(
+      height: :fit,
+      (columns, _) => ui.label(export_message(done, columns), style: success),
+    )
+  }
+}
+
+// The chart's name shrinks as far as a lone ellipsis. If that isn't enough, the label cuts the end.
+fn export_message(done: Exported, columns: Size) -> Text {
+  (start, endings) = ("Exported {done.tally} to ", export_files.endings(done.hour))
+  room = max(columns - tui.display_width(endings), tui.display_width(start) + 1)
+  tui.truncate(start + done.chart_name, room) + endings
 }
 
 // `refusal` is for an answer that can't be read.
