@@ -37,13 +37,14 @@ fn State.save(edit self) {
 }
 
 fn autosave(edit state: State) {
-  if state.is_saved() { return }
-  if ui.every("save", save_interval) { state.save() }
+  if not state.is_saved() and ui.every("save", save_interval) { state.save() }
+}
 
-  // The timer stops while the program is suspended. The key goes on to do that once this has saved.
+// Ctrl-Z suspends the program, and autosave's timer with it, so this saves first.
+fn save_before_suspending(edit state: State) {
   ui.intercept_keys(event => {
-    if event is :key(:char('z'), :ctrl) { state.save() }
-    false
+    if event is :key(:char('z'), :ctrl) and not state.is_saved() { state.save() }
+    false  // This passes the key on, so that ui.run suspends the program even if the save failed.
   })
 }
 
@@ -61,6 +62,7 @@ fn run_on_screen(edit state: State, exports: ExportFiles) -> ui.Ending {
       view.show(edit draft.app)
       if replace(edit draft.app.wants_export, false) { export_hour(edit draft.app, exports) }
       autosave(edit draft)
+      save_before_suspending(edit draft)
     })
   })
 
