@@ -59,7 +59,7 @@ fn draw_slider(edit frame: Frame, shown: Timeline) {
 
 fn hint_line(app: App) {
   if app.notice is some(notice) {
-    notice_line(notice)
+    ui.with_size(height: :fit, (columns, _) => notice_line(notice, columns))
   } else if app.sketch is some(drawing) {
     ui.label("Drawing {drawing.tool.title}:  Space corner  Enter finish  Backspace back  Esc drop")
   } else {
@@ -70,14 +70,11 @@ fn hint_line(app: App) {
   }
 }
 
-fn notice_line(notice: Notice) {
+fn notice_line(notice: Notice, columns: Size) {
   match notice {
     :info(text) => ui.label(text, style: success)
     :warning(text) => ui.label(text, style: warning)
-    :exported(done) => ui.with_size(
-      height: :fit,
-      (columns, _) => ui.label(export_message(done, columns), style: success),
-    )
+    :exported(done) => ui.label(export_message(done, columns), style: success)
   }
 }
 
