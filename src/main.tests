@@ -239,6 +239,24 @@ fn export_example(name: Str) -> HostProcess {
   program
 }
 
+test "the example is exported as README.md shows" with scenarios {
+  scenarios.run(main, autostart: false, () => {
+    expect message_at(export_example("bay"), 80) == "{counts_at_12}bay{endings_at_12}"
+    expect (read_file("bay-h012.txt") else "").lines()[..10] == [
+      "bay at +12 h",
+      "",
+      "C1-S1 usable: shore-fixed ice",
+      "1. 65°02.4'N 024°40.8'E",
+      "2. 65°03.9'N 024°28.8'E",
+      "3. 65°03.8'N 024°21.2'E",
+      "",
+      "C1-G1 gap: sheared apart, with 3.7 nm of ice to break",
+      "1. 65°03.8'N 024°21.2'E",
+      "2. 65°00.2'N 024°19.1'E",
+    ]
+  })
+}
+
 // The bottom line, once the terminal has been made this wide.
 fn message_at(program: HostProcess, columns: Size) -> Text {
   program.resize(columns, 24)
