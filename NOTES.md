@@ -43,8 +43,8 @@ These are the ones that neither SPEC.md nor README.md gives.
   it stays with shore-fixed ice.
 - A field that a place was drawn inside closes it only with a spot of ice that began outside the starting
   outline of the place's own field.
-- A turn crushes a closed place even if it only repeats the drift, or the place is then over a shoal or off the
-  chart.
+- A turn that repeats the drift before it is still a turn. A closed place is crushed at a turn even if it's over
+  a shoal or off the chart then.
 
 ### Gaps
 - A gap runs from the end of one usable stretch to the start of the next, or to the channel's end. It's listed

@@ -141,10 +141,10 @@ ice leaves, a stretch that drifts off a shoal is usable again, and sheared ends 
 - A channel is cut exactly where the field on top changes, and none of it is lost. Each stretch moves just as
   its field does, and open water moves as described above.
 - Shore-fixed ice and shoals never move. A drifting field keeps its shape, and how far it goes in an hour
-  depends only on its drift and its own pack. A turn moves nothing at or before its hour.
+  depends only on its drift and its own pack. A turn moves no field at or before its hour.
 - The starting hour has everything where it was drawn, and no hour depends on the ones seen before it.
 - No place is found usable if it's over a shoal, off the chart, closed or crushed. None is found closed unless
-  ice has closed or crushed it.
+  ice has closed or crushed it. NOTES.md says what counts as closed where two outlines overlap from the start.
 - A route has a gap wherever its channel is blocked or has come apart, and nowhere else. If a gap's line
   touches a shoal on its own side of the 180th meridian, its note says SHOAL.
 - The list that the exports are written from has every leg in order, and calls just the usable ones usable.
@@ -156,11 +156,12 @@ since its ends get more decimals until that's so.
 
 **Everything else is only tested.** That includes:
 - that ice goes at the speed and in the direction that you typed, and all latitudes, distances and courses
-- whether two fields' rectangles meet, and that a channel along a field's edge counts as inside it
+- finding which fields' rectangles meet, and that a channel along a field's edge counts as inside it
 - that ice which moves as one opens no gap, and that a turn changes nothing usable at or before its hour
 - the 3 m margin, that nothing farther off counts as over a shoal, and shoals across the 180th meridian
 - a gap's cause and its ice to break
-- the text of the three files, and that the radio list prints the positions that were checked
+- the text of the three files, and that the radio list's check is given every leg and shoal, and passes the
+  positions that are printed
 - opening and saving a chart, reporting failures, the keys, undo and the screen
 - that the program doesn't panic.
 
