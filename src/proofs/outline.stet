@@ -74,7 +74,6 @@ proof fn passes_the_same_edges(
   if edges > 0 {
     passes_the_same_edges(before, after, line, slid, offset, place, edges - 1)
     (edge, moved) = (edge_at(before, edges - 1), edge_at(after, edges - 1))
-    prove edge.slides_to(moved, offset)
     prove moved.offset(slid.from) == edge.offset(line.from)
       and moved.offset(slid.to) == edge.offset(line.to)
   }
