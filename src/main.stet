@@ -42,8 +42,10 @@ fn autosave(edit state: State) {
 
 // Ctrl-Z suspends the program, and autosave's timer with it, so this saves first.
 fn save_before_suspending(edit state: State) {
+  // Each intercept runs the view once more for every key, so there's none unless it's needed.
+  if state.is_saved() { return }
   ui.intercept_keys(event => {
-    if event is :key(:char('z'), :ctrl) and not state.is_saved() { state.save() }
+    if event is :key(:char('z'), :ctrl) { state.save() }
     false  // This passes the key on, so that ui.run suspends the program even if the save failed.
   })
 }
